@@ -1,0 +1,58 @@
+const header = "id,name,department,manager_id\n"
+
+fn problems_in(file: [u8]) -> List<Text> {
+  _ = parse(file) catch e {
+    return e.problems.map(it => if it.line is some(n) { "{n}: {it.reason}" } else { it.reason })
+  }
+
+  []
+}
+
+test "a spreadsheet's export is read, whatever its columns' order and case" {
+  list = parse(
+    "\u{feff}Name, ID ,Salary,Manager_ID,Department,Title\r\n"
+      + "\"Ng, Zoë\", e1 ,9,,Board,Chief\r\n,,,,,\r\nBo,e2,8,e1,Sales,\r\n"
+  )
+
+  expect list.keys() == ["e1", "e2"]
+  expect list["e1"] == Listing { name: "Ng, Zoë", department: "Board", title: "Chief" }
+  expect list["e2"] == Listing { name: "Bo", department: "Sales", manager: "e1" }
+}
+
+test "a file that's cut anywhere but between two people is refused" {
+  first = header + "e12,\"Zoë\nNg\",Board,\n"
+  file = first + "e2,Bo,Sales,e12\n"
+  for size in 0..file.size {
+    expect problems_in(file.bytes[..size]).is_empty() == (size == first.size)
+  }
+}
+
+test "each bad row is reported with its line" {
+  long = "x".repeat(65)
+  file = header + "a,Al,Sales,\n,Bo,Sales,a\nc, ,Sales,a\nd,Di,,a\na,Al,Sales,\ne,Ed,Sales,{long}\n"
+  expect problems_in(file) == [
+    "3: id must have 1 to 64 bytes",
+    "4: name must have 1 to 200 bytes",
+    "5: department must have 1 to 200 bytes",
+    "6: a is listed more than once",
+    "7: manager_id must have at most 64 bytes",
+  ]
+
+  expect problems_in(header + ",Bo,Sales,\n".repeat(500)).size == 100
+}
+
+test "a file that isn't a staff list is refused" {
+  expect problems_in("id,name,department\na,Al,Sales\n") == ["1: there's no manager_id column"]
+  expect problems_in(header) == ["the file looks truncated, since it lists nobody"]
+  expect problems_in([0xff, '\n']) == ["the file isn't UTF-8 text"]
+  expect parse(header + "a,Al\n") fails BadList { problems: [Problem { line: some(2), .. }] }
+}
+
+test "a list has at most 50,000 people" {
+  var file = copy header
+  for i in 0..50_000 { file.add("{i},A,B,\n") }
+  expect parse(file).size == 50_000
+  expect problems_in(file + "x,A,B,\n") == ["50002: the file lists more than 50000 people"]
+}
+
+test "no rows cause a panic" (rows: List<u8>) { _ = problems_in(concat([header, rows, "\n"])) }
