@@ -1,0 +1,13 @@
+// The directory as a plain value, which a new staff list is compared with.
+import ./person { Person, PersonId }
+
+// Someone who has left is kept as they last were, so their `manager` may have left since.
+pub data Directory { active: Map<PersonId, Person> = Map(), former: Map<PersonId, Person> = Map() }
+
+pub fn Directory.knows(self, id: Str) -> Bool { @active.has(id) or @former.has(id) }
+
+// The manager that a known person has, or had when they left. Following these always ends, since a
+// manager is either active or left no earlier than their report did.
+pub fn Directory.last_manager(self, id: Str) -> PersonId? {
+  if @active.get(id) is some(person) { person.manager } else { @former[id].manager }
+}
