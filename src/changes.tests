@@ -1,0 +1,118 @@
+import ./repair
+import ./samples { SampleList, applied, directory_after, list_of }
+
+fn changes_of(weeks: [Str], people: Str) -> Changes {
+  directory = directory_after(weeks)
+  between(directory, repair.chart_for(list_of(people), directory))
+}
+
+// Each move, as "FROM>TO: PEOPLE + TEAM".
+fn moves_of(before: Str, after: Str) -> List<Text> {
+  changes_of([before], after).moves.map(move => {
+    (people, team) = (move.people.map(it => it.id).join(" "), move.team.map(it => " + {it.id}"))
+    "{move.from_manager_id else ""}>{move.to_manager_id else ""}: {people}{team.join("")}"
+  })
+}
+
+test "hires, rehires and departures are told apart" {
+  changes = changes_of(["ceo al>ceo bo>ceo", "ceo bo>ceo"], "ceo al>ceo cy>al@Sales")
+  expect changes == Changes {
+    hires: [Position { id: "cy", name: "CY", department: "Sales", manager_id: "al" }],
+    rehires: [Position { id: "al", name: "AL", department: "Staff", manager_id: "ceo" }],
+    departures: [Position { id: "bo", name: "BO", department: "Staff", manager_id: "ceo" }],
+  }
+}
+
+const company = "ceo x>ceo y>ceo lead>x a>lead b>lead c>b"
+
+test "a team that moves intact is one move" {
+  expect moves_of(company, "ceo x>ceo y>ceo lead>y a>lead b>lead c>b") == ["x>y: lead + a + b + c"]
+  expect moves_of(company, "ceo x>ceo y>ceo lead>y@New a>lead@New b>lead c>b@Other")
+    == ["x>y: lead + a + b + c"]
+}
+
+test "a team that changes only its department is one move" {
+  expect moves_of(company, "ceo x>ceo y>ceo lead>x@New a>lead@New b>lead@New c>b@New")
+    == ["x>x: lead + a + b + c"]
+  expect moves_of(company, "ceo x>ceo y>ceo lead>x@New a>lead b>lead c>b") == ["x>x: lead"]
+  expect moves_of(company, "ceo x>ceo y>ceo lead>x a>lead@New b>lead@Other c>b")
+    == ["lead>lead: a", "lead>lead: b"]
+}
+
+test "a team whose manager is replaced or leaves is one move" {
+  expect moves_of(company, "ceo x>ceo y>ceo new>x a>new b>new c>b") == ["lead>new: a b + c"]
+  expect moves_of(company, "ceo x>ceo y>ceo a>lead b>lead c>b") == ["lead>x: a b + c"]
+}
+
+test "someone who stays behind has a move of their own, and a hire has none" {
+  expect moves_of(company, "ceo x>ceo y>ceo lead>y a>x b>lead c>b new>lead")
+    == ["lead>x: a", "x>y: lead + b + c"]
+}
+
+test "a change at the top is a move" {
+  expect moves_of("ceo a>ceo b>a", "a ceo>a b>a") == ["ceo>: a + b", ">a: ceo"]
+}
+
+test "provisional lines are listed, and confirming one is an update" {
+  gap = "ceo a>lead"
+  expect changes_of(["ceo lead>ceo a>lead"], gap).provisional
+    == [ProvisionalLine { id: "a", name: "A", listed_manager_id: "lead", manager_id: "ceo" }]
+  expect changes_of([gap], "ceo a>ceo") == Changes {
+    updates: [Update { id: "a", field: "listed_manager_id", from: "lead", to: "ceo" }],
+  }
+}
+
+test "a new name, title or email is an update" {
+  directory = directory_after(["ceo"])
+  var list = list_of("ceo")
+  list["ceo"].name = "Jo"
+  list["ceo"].title = "Chief"
+  list["ceo"].email = "jo@example.com"
+  changes = between(directory, repair.chart_for(list, directory))
+  expect changes.updates.map(it => "{it.field}:{it.from}>{it.to}")
+    == ["name:CEO>Jo", "title:>Chief", "email:>jo@example.com"]
+}
+
+// Each person's manager and department.
+fn places(people: Map<PersonId, Person>) -> Map<Text, (Text?, Text)> {
+  var found = Map<Text, (Text?, Text)>()
+  for id, person in people { found[id] = (person.manager, person.listing.department) }
+  found
+}
+
+test "the changes are enough to rebuild the new tree from the old" (weeks: List<SampleList>) {
+  var directory = Directory {}
+  for week in weeks {
+    chart = repair.chart_for(list_of(week.text()), directory)
+    changes = between(directory, chart)
+    var rebuilt = places(directory.active), moved = Set<Text>()
+    for gone in changes.departures { expect rebuilt.swap_remove(gone.id) is not none }
+    for move in changes.moves {
+      expect not move.people.is_empty()
+      for mover in move.people {
+        expect rebuilt[mover.id] != (move.to_manager_id, mover.to_department)
+        expect rebuilt[mover.id].0 == move.from_manager_id
+        rebuilt[mover.id].0 = move.to_manager_id
+      }
+
+      together = move.people + move.team
+      for mover in move.team {
+        expect together.any(other => rebuilt[mover.id].0 == other.id)
+      }
+
+      for mover in together {
+        expect not moved.has(mover.id) and rebuilt[mover.id].1 == mover.from_department
+        moved.add(mover.id)
+        rebuilt[mover.id].1 = mover.to_department
+      }
+    }
+
+    for new in changes.hires + changes.rehires {
+      expect not rebuilt.has(new.id)
+      rebuilt[new.id] = (new.manager_id, new.department)
+    }
+
+    expect rebuilt == places(chart.people)
+    directory = applied(directory, chart)
+  }
+}
