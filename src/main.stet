@@ -8,10 +8,12 @@ import server/http
 import server/saved_state
 import ./access
 import ./directory_routes
+import ./snapshot_routes
 import ./state { database }
 
 fn add_routes(edit router: http.Router<Text>) {
   directory_routes.add_routes(edit router)
+  snapshot_routes.add_routes(edit router)
   router.health("/healthz", () => true)
 }
 
@@ -20,7 +22,11 @@ fn main() {
   host = settings.host("HOST") else "127.0.0.1"
   port = settings.port("PORT") else 8080
   callers = access.Callers.from_settings()
-  http_config = http.Config { max_body: 4_096, staff_role: access.administrator_role }
+  http_config = http.Config {
+    max_body: 4_096,
+    staff_role: access.administrator_role,
+    logged_params: ["id"],
+  }
 
   // Check the settings first, since opening the data may upgrade it, and that can't be undone.
   http_config.validate(host)

@@ -1,5 +1,6 @@
 // These tests run the real server on a simulated network, disk and clock.
-import server/scenarios { TestClient, anonymous, as_user }
+import server/scenarios { Reply, TestClient, anonymous, as_user }
+import ./samples { file_of }
 
 with scenarios
 
@@ -21,5 +22,58 @@ test "the directory is only for those who have a token" {
     expect client("eve").get("/people/ceo").status() == 401
     expect client("rae").get("/people/ceo").status() == 404
     expect client("ann").get("/people/ceo").status() == 404
+  })
+}
+
+const company = "ceo vp>ceo lead>vp@Sales a>lead@Sales b>lead@Sales c>lead@Sales d>lead@Sales"
+
+fn upload(name: Str, people: Str) -> Reply {
+  client(name).post("/snapshots", file_of(people), :text)
+}
+
+// Uploads a list as Ann, and returns its snapshot's path.
+fn uploaded(people: Str) -> Text { "/snapshots/{upload("ann", people).text_at("id")}" }
+
+fn error_of(reply: Reply) -> Text { "{reply.status()} {reply.text_at("error")}" }
+
+test "an upload is described, and changes nobody" {
+  with_server(() => {
+    reply = upload("ann", company)
+    expect reply.status() == 201 and reply.text_at("status") == "ready"
+    expect reply.int_at("counts.hires") == 7 and reply.text_at("uploaded.by") == "ann"
+
+    path = "/snapshots/{reply.text_at("id")}"
+    expect client("bo").get(path).body == reply.body
+    expect client("bo").get("{path}/changes").json_at("hires.1")
+      == `{"id":"vp","name":"VP","department":"Staff","manager_id":"ceo"}`
+    expect client("rae").get("/people/ceo").status() == 404
+  })
+}
+
+test "a bad file is refused with its problems, and isn't kept" {
+  with_server(() => {
+    reply = upload("ann", "ceo a>ceo a>ceo")
+    expect error_of(reply) == "422 bad_staff_list"
+    expect reply.json_at("problems") == `[{"line":4,"reason":"a is listed more than once"}]`
+    expect error_of(upload("ann", "ceo a>b b>a")) == "422 bad_staff_list"
+    expect error_of(client("ann").post("/snapshots", "", :text)) == "422 bad_staff_list"
+    expect client("ann").get("/snapshots").int_at("items.size") == 0
+  })
+}
+
+test "ten snapshots may be pending, and discarding one makes room" {
+  with_server(() => {
+    ann = client("ann")
+    paths = List.filled_by(10, _ => uploaded(company))
+    expect error_of(upload("ann", company)) == "409 too_many_pending"
+    expect ann.post("{paths[0]}/discard", "").text_at("status") == "discarded"
+    expect error_of(ann.post("{paths[0]}/discard", "")) == "409 discarded"
+    expect error_of(ann.get("{paths[0]}/changes")) == "410 gone"
+
+    newest = uploaded(company)
+    page = ann.get("/snapshots?limit=10")
+    expect "/snapshots/{page.text_at("items.0.id")}" == newest
+    expect ann.get("/snapshots?from={page.text_at("next")}").text_at("items.0.status")
+      == "discarded"
   })
 }

@@ -1,15 +1,38 @@
 // The stored data, and the rules that every change to it has to pass.
 import server/saved_state { Tx }
 import server/store
-import ./person { Person }
+import ./changes { Changes }
+import ./chart { Chart }
+import ./directory { Directory }
+import ./holds { Impact }
+import ./person { Person, PersonId }
+import ./snapshot { Snapshot }
+
+pub data Former { person: Person, left_at: Moment }
 
 pub type State {
+  pub version: Int = 0,                                   // The number of commits so far.
   pub people: store.Table<Text, Person> = store.Table(),  // Those who are active, by id.
+  pub former: store.Table<Text, Former> = store.Table(),
+  pub snapshots: store.Table<Text, Snapshot> = store.Table(),
+
+  // These are the large parts of a snapshot, under its id. Only a pending one has a chart and
+  // impacts. Its changes are also kept once it's committed.
+  pub charts: store.Table<Text, Chart> = store.Table(),
+  pub impacts: store.Table<Text, Map<Text, Impact>> = store.Table(),
+  pub changes: store.Table<Text, Changes> = store.Table(),
 }
 
 pub State is store.Tables
 
 pub const database = saved_state.Database<State>.new()
+
+pub fn State.directory(self) -> Directory {
+  var directory = Directory {}
+  for row in @people.all() { directory.active[row.key()] = row.value() }
+  for row in @former.all() { directory.former[row.key()] = row.value().person }
+  directory
+}
 
 pub State is saved_state.Stored {
   fn rules(_before: State, _after: State, edit _tx: Tx) {}

@@ -1,0 +1,52 @@
+// An uploaded staff list, from its comparison with the directory until it's committed or dropped.
+import json { Json }
+import ./changes { Changes }
+import ./chart { Chart }
+import ./directory { Directory }
+import ./holds { Impact }
+import ./repair
+import ./staff_list { StaffList }
+
+// Who did something, and when.
+pub data Act is Json { by: Text, at: Moment }
+
+// A pending snapshot is superseded when another is committed, since it was compared with a
+// directory that's now out of date.
+pub type Status = pending | committed(Act) | discarded(Act) | superseded
+
+pub data Snapshot { uploaded: Act, base_version: Int, counts: Counts, status: Status = :pending }
+
+pub data Counts is Json {
+  people: Int,
+  hires: Int,
+  rehires: Int,
+  departures: Int,
+  moves: Int,
+  updates: Int,
+  provisional: Int,
+}
+
+// What a staff list would do to one version of the directory.
+pub data Plan { base_version: Int, chart: Chart, changes: Changes, impacts: Map<Text, Impact> }
+
+pub fn Plan.new(list: StaffList, directory: Directory, base_version: Int) -> Plan {
+  chart = repair.chart_for(list, directory)
+  Plan {
+    base_version,
+    changes: changes.between(directory, chart),
+    impacts: holds.impacts(directory.active, chart),
+    chart,
+  }
+}
+
+pub fn Plan.counts(self) -> Counts {
+  Counts {
+    people: @chart.people.size,
+    hires: @changes.hires.size,
+    rehires: @changes.rehires.size,
+    departures: @changes.departures.size,
+    moves: @changes.moves.size,
+    updates: @changes.updates.size,
+    provisional: @changes.provisional.size,
+  }
+}

@@ -1,0 +1,109 @@
+// The routes by which administrators upload and review snapshots.
+import error
+import json { Json }
+import server/http { Created, Reply, Request, Response, Staff }
+import server/saved_state { Tx }
+import server/verbs { Verbs }
+import ./holds { Hold }
+import ./paging { Page }
+import ./snapshot { Act, Counts, Plan }
+import ./staff_list { BadList, Problem }
+import ./state { database, State }
+import ./workflow
+
+// These routes handle a whole staff list at once.
+const large = http.Options { cpu: 20s, memory: 1 << 30 }
+
+pub fn add_routes(edit router: http.Router<Text>) {
+  router.read("GET /snapshots", list)
+  router.with(large, group => {
+    group.with(
+      http.Options { max_body: 16 << 20 },
+      uploads => uploads.write("POST /snapshots", upload),
+    )
+    group.read("GET /snapshots/:id", show)
+    group.read("GET /snapshots/:id/changes", show_changes)
+    group.write("POST /snapshots/:id/discard", discard)
+  })
+}
+
+type Stage = ready | held | committed | discarded | superseded
+
+data SnapshotView {
+  id: Text,
+  status: Stage,
+  base_version: Int,
+  counts: Counts,
+  holds: List<Hold>,
+  uploaded: Act,
+  closed: Act?,
+}
+
+SnapshotView is Json { writes_null = true }
+
+fn view(state: State, id: Str) -> SnapshotView {
+  snapshot = error.found(state.snapshots.get(id))
+  found = state.impacts.read(id, impacts => holds.find(impacts, Map())) else []
+  (status, closed): (Stage, Act?) = match snapshot.status {
+    :pending => (if found.is_empty() { :ready } else { :held }, none)
+    :committed(act) => (:committed, act)
+    :discarded(act) => (:discarded, act)
+    :superseded => (:superseded, none)
+  }
+
+  SnapshotView {
+    id,
+    status,
+    base_version: snapshot.base_version,
+    counts: snapshot.counts,
+    holds: found,
+    uploaded: snapshot.uploaded,
+    closed,
+  }
+}
+
+fn act_of(tx: Tx) -> Act { Act { by: tx.user_id, at: tx.now } }
+
+data Refusal is Json { error: Text = "bad_staff_list", message: Text, problems: List<Problem> }
+
+// The comparison comes before the write, so that other writers don't wait for it.
+fn upload(caller: Staff<Text>, request: Request, file: http.Body) -> Response {
+  plan = database.read(request, state => {
+    Frozen.of(Plan(staff_list.parse(file.bytes), state.directory(), state.version))
+  }) catch BadList(bad) {
+    refusal = Refusal { message: bad.problems[0].reason, problems: bad.problems }
+    return http.json(422, json.encode(refusal))
+  }
+
+  database.write(request, caller, (state, tx) => {
+    id = tx.new_id()
+    workflow.submit(edit state, id, plan, act_of(tx))
+    Created(view(state, id)).respond()
+  })
+}
+
+fn list(_: Staff<Text>, request: Request, wanted: paging.Wanted) -> Page<SnapshotView> {
+  database.read(request, state => {
+    newest_first = state.snapshots.all().reversed()
+    paging.reply(newest_first.page(wanted.from, wanted.limit, (id, _) => view(state, id)))
+  })
+}
+
+fn show(_: Staff<Text>, request: Request, id: Str) -> SnapshotView {
+  database.read(request, state => view(state, id))
+}
+
+fn show_changes(_: Staff<Text>, request: Request, id: Str) -> Response {
+  database.read(request, state => {
+    if not state.snapshots.has(id) { fail error.not_found() }
+    state.changes.read(id, changes => http.json_of(200, changes))
+      else fail error.new(410, "it was never committed, so its changes weren't kept", code: "gone")
+  })
+}
+
+fn discard(caller: Staff<Text>, request: Request, id: Str) -> Response {
+  database.write(request, caller, (state, tx) => {
+    workflow.discard(edit state, id, act_of(tx))
+    http.json_of(200, view(state, id))
+  })
+}
