@@ -20,6 +20,8 @@ pub fn Callers.from_settings() -> Callers {
   }
 }
 
+pub fn administrators() -> List<Text> { settings.Given<Callers>.get().administrators.names() }
+
 pub fn sign_in(request: http.SignInRequest) -> auth.SignIn<Text> {
   callers = settings.Given<Callers>.get()
   if auth.verify_token(request.bearer(), callers.administrators) is some(proof) {

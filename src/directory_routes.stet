@@ -3,7 +3,7 @@ import error
 import json { Json }
 import server/http { Request, SignedIn }
 import server/verbs { Verbs }
-import ./person { Person }
+import ./person { Person, PersonId }
 import ./state { database }
 
 pub fn add_routes(edit router: http.Router<Text>) { router.read("GET /people/:id*", show_person) }
@@ -35,5 +35,6 @@ fn PersonView.new(id: Str, person: Person) -> PersonView {
 }
 
 fn show_person(_: SignedIn<Text>, request: Request, id: http.WithSlashes) -> PersonView {
-  database.read(request, state => PersonView(id.text, error.found(state.people.get(id.text))))
+  key = error.found(PersonId.of(id.text))
+  database.read(request, state => PersonView(key, error.found(state.people.get(key))))
 }

@@ -1,5 +1,5 @@
 // These tests run the real server on a simulated network, disk and clock.
-import server/scenarios { Reply, TestClient, anonymous, as_user }
+import server/scenarios { Reply, TestClient, anonymous, as_user, kill, start }
 import ./samples { file_of }
 
 with scenarios
@@ -75,5 +75,79 @@ test "ten snapshots may be pending, and discarding one makes room" {
     expect "/snapshots/{page.text_at("items.0.id")}" == newest
     expect ann.get("/snapshots?from={page.text_at("next")}").text_at("items.0.status")
       == "discarded"
+  })
+}
+
+fn act(name: Str, path: Str, step: Str) -> Reply { client(name).post("{path}/{step}", "") }
+
+// Uploads and commits a list that needs no second approval, and returns its snapshot's path.
+fn committed(people: Str) -> Text {
+  path = uploaded(people)
+  expect act("ann", path, "commit").text_at("status") == "committed"
+  path
+}
+
+fn is_active(id: Str) -> Bool { client("rae").get("/people/{id}").status() == 200 }
+
+test "a commit applies departures, repairs, rehires and moves" {
+  with_server(() => {
+    _ = committed(company)
+    _ = committed(company.replace(" lead>vp@Sales", ""))
+    expect not is_active("lead")
+    a = client("rae").get("/people/a")
+    expect a.text_at("manager_id") == "vp" and a.text_at("listed_manager_id") == "lead"
+    expect a.json_at("provisional") == "true"
+
+    changes = client("bo").get("{committed(company)}/changes")
+    expect changes.text_at("rehires.0.id") == "lead" and changes.int_at("moves.size") == 1
+    expect is_active("lead") and client("rae").get("/people/a").json_at("provisional") == "false"
+  })
+}
+
+test "a list that has lost a department waits for a second administrator" {
+  with_server(() => {
+    _ = committed(company)
+    path = uploaded("ceo vp>ceo")
+    expect client("ann").get(path).text_at("status") == "held"
+    expect client("ann").get(path).text_at("holds.0.reason") == "department_vanished"
+    expect error_of(act("ann", path, "approve")) == "403 own_upload"
+    expect act("rae", path, "approve").status() == 403
+    for name in ["ann", "bo"] { expect error_of(act(name, path, "commit")) == "409 held" }
+    expect is_active("a")
+
+    for _ in 0..2 {
+      expect act("bo", path, "approve").int_at("approvals.size") == 1
+    }
+
+    expect client("ann").get(path).text_at("status") == "ready" and is_active("a")
+
+    // The approval is for that upload, and not for another of the same file.
+    expect error_of(act("ann", uploaded("ceo vp>ceo"), "commit")) == "409 held"
+    expect act("ann", path, "commit").text_at("closed.by") == "ann"
+    expect not is_active("a")
+  })
+}
+
+test "a commit happens once, and supersedes the other pending snapshots" {
+  with_server(() => {
+    other = uploaded("boss")
+    path = committed(company)
+    expect error_of(act("ann", path, "commit")) == "409 committed"
+    expect error_of(act("ann", path, "discard")) == "409 committed"
+    expect error_of(act("ann", other, "commit")) == "409 superseded"
+    expect error_of(act("bo", other, "approve")) == "409 superseded"
+    expect act("ann", "/snapshots/nothing", "commit").status() == 404
+  })
+}
+
+test "an approval ends when its administrator is removed" {
+  with_server(() => {
+    _ = committed(company)
+    path = uploaded("ceo vp>ceo")
+    expect act("bo", path, "approve").text_at("status") == "ready"
+    kill()
+    start(["ADMIN_TOKENS=ann:{token("ann")}"])
+    expect client("ann").get(path).text_at("status") == "held"
+    expect error_of(act("ann", path, "commit")) == "409 held"
   })
 }

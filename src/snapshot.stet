@@ -14,7 +14,18 @@ pub data Act is Json { by: Text, at: Moment }
 // directory that's now out of date.
 pub type Status = pending | committed(Act) | discarded(Act) | superseded
 
-pub data Snapshot { uploaded: Act, base_version: Int, counts: Counts, status: Status = :pending }
+pub data Snapshot {
+  uploaded: Act,
+  base_version: Int,
+  counts: Counts,
+  approvals: List<Act> = [],
+  status: Status = :pending,
+}
+
+// An approval only counts for as long as whoever gave it is an administrator.
+pub fn Snapshot.has_second_approval(self, administrators: [Text]) -> Bool {
+  @approvals.any(approval => approval.by != @uploaded.by and administrators.has(approval.by))
+}
 
 pub data Counts is Json {
   people: Int,

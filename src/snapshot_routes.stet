@@ -1,9 +1,10 @@
-// The routes by which administrators upload and review snapshots.
+// The routes by which administrators upload, review and commit snapshots.
 import error
 import json { Json }
 import server/http { Created, Reply, Request, Response, Staff }
 import server/saved_state { Tx }
 import server/verbs { Verbs }
+import ./access
 import ./holds { Hold }
 import ./paging { Page }
 import ./snapshot { Act, Counts, Plan }
@@ -23,6 +24,8 @@ pub fn add_routes(edit router: http.Router<Text>) {
     )
     group.read("GET /snapshots/:id", show)
     group.read("GET /snapshots/:id/changes", show_changes)
+    group.write("POST /snapshots/:id/approve", approve)
+    group.write("POST /snapshots/:id/commit", commit)
     group.write("POST /snapshots/:id/discard", discard)
   })
 }
@@ -36,16 +39,18 @@ data SnapshotView {
   counts: Counts,
   holds: List<Hold>,
   uploaded: Act,
+  approvals: List<Act>,
   closed: Act?,
 }
 
 SnapshotView is Json { writes_null = true }
 
-fn view(state: State, id: Str) -> SnapshotView {
+fn view(state: State, id: Str, administrators: [Text]) -> SnapshotView {
   snapshot = error.found(state.snapshots.get(id))
   found = state.impacts.read(id, impacts => holds.find(impacts, Map())) else []
+  may_commit = found.is_empty() or snapshot.has_second_approval(administrators)
   (status, closed): (Stage, Act?) = match snapshot.status {
-    :pending => (if found.is_empty() { :ready } else { :held }, none)
+    :pending => (if may_commit { :ready } else { :held }, none)
     :committed(act) => (:committed, act)
     :discarded(act) => (:discarded, act)
     :superseded => (:superseded, none)
@@ -58,6 +63,7 @@ fn view(state: State, id: Str) -> SnapshotView {
     counts: snapshot.counts,
     holds: found,
     uploaded: snapshot.uploaded,
+    approvals: snapshot.approvals,
     closed,
   }
 }
@@ -78,19 +84,25 @@ fn upload(caller: Staff<Text>, request: Request, file: http.Body) -> Response {
   database.write(request, caller, (state, tx) => {
     id = tx.new_id()
     workflow.submit(edit state, id, plan, act_of(tx))
-    Created(view(state, id)).respond()
+    Created(view(state, id, access.administrators())).respond()
   })
 }
 
 fn list(_: Staff<Text>, request: Request, wanted: paging.Wanted) -> Page<SnapshotView> {
   database.read(request, state => {
     newest_first = state.snapshots.all().reversed()
-    paging.reply(newest_first.page(wanted.from, wanted.limit, (id, _) => view(state, id)))
+    paging.reply(
+      newest_first.page(
+        wanted.from,
+        wanted.limit,
+        (id, _) => view(state, id, access.administrators()),
+      )
+    )
   })
 }
 
 fn show(_: Staff<Text>, request: Request, id: Str) -> SnapshotView {
-  database.read(request, state => view(state, id))
+  database.read(request, state => view(state, id, access.administrators()))
 }
 
 fn show_changes(_: Staff<Text>, request: Request, id: Str) -> Response {
@@ -101,9 +113,23 @@ fn show_changes(_: Staff<Text>, request: Request, id: Str) -> Response {
   })
 }
 
+fn approve(caller: Staff<Text>, request: Request, id: Str) -> Response {
+  database.write(request, caller, (state, tx) => {
+    workflow.approve(edit state, id, act_of(tx))
+    http.json_of(200, view(state, id, access.administrators()))
+  })
+}
+
+fn commit(caller: Staff<Text>, request: Request, id: Str) -> Response {
+  database.write(request, caller, (state, tx) => {
+    workflow.commit(edit state, id, act_of(tx), access.administrators())
+    http.json_of(200, view(state, id, access.administrators()))
+  })
+}
+
 fn discard(caller: Staff<Text>, request: Request, id: Str) -> Response {
   database.write(request, caller, (state, tx) => {
     workflow.discard(edit state, id, act_of(tx))
-    http.json_of(200, view(state, id))
+    http.json_of(200, view(state, id, access.administrators()))
   })
 }

@@ -11,9 +11,9 @@ import ./snapshot { Snapshot }
 pub data Former { person: Person, left_at: Moment }
 
 pub type State {
-  pub version: Int = 0,                                   // The number of commits so far.
-  pub people: store.Table<Text, Person> = store.Table(),  // Those who are active, by id.
-  pub former: store.Table<Text, Former> = store.Table(),
+  pub version: Int = 0,                                       // The number of commits so far.
+  pub people: store.Table<PersonId, Person> = store.Table(),  // Those who are active, by id.
+  pub former: store.Table<PersonId, Former> = store.Table(),
   pub snapshots: store.Table<Text, Snapshot> = store.Table(),
 
   // These are the large parts of a snapshot, under its id. Only a pending one has a chart and
@@ -27,9 +27,10 @@ pub State is store.Tables
 
 pub const database = saved_state.Database<State>.new()
 
+pub fn State.active(self) -> Map<PersonId, Person> { @people.all().to_map() }
+
 pub fn State.directory(self) -> Directory {
-  var directory = Directory {}
-  for row in @people.all() { directory.active[row.key()] = row.value() }
+  var directory = Directory { active: @active() }
   for row in @former.all() { directory.former[row.key()] = row.value().person }
   directory
 }

@@ -1,7 +1,10 @@
 // The steps that a snapshot goes through. Each runs inside one change to the store.
 import error
+import ./chart { Chart }
+import ./holds
+import ./person { Person, PersonId }
 import ./snapshot { Act, Plan, Snapshot }
-import ./state { State }
+import ./state { Former, State }
 
 // Each pending snapshot holds a whole chart in memory.
 const max_pending = 10
@@ -24,6 +27,56 @@ pub fn submit(edit state: State, id: Str, take plan: Plan, uploaded: Act) {
   state.charts.insert(id, chart)
   state.impacts.insert(id, impacts)
   state.changes.insert(id, changes)
+}
+
+pub fn approve(edit state: State, id: Str, act: Act) {
+  var snapshot = pending(state, id)
+  if act.by == snapshot.uploaded.by {
+    fail error.forbidden("the uploader can't be the second administrator", code: "own_upload")
+  }
+
+  if snapshot.approvals.any(approval => approval.by == act.by) { return }
+  snapshot.approvals.push(act)
+  state.snapshots.put(id, snapshot)
+}
+
+pub fn commit(edit state: State, id: Str, act: Act, administrators: [Text]) {
+  snapshot = pending(state, id)
+  chart = state.charts.get(id) else panic("a pending snapshot has a chart")
+
+  // This looks at the people who would really be removed, and not at the impacts saved for display.
+  before = state.active()
+  is_held = not holds.find(holds.impacts(before, chart), Map()).is_empty()
+  if is_held and not snapshot.has_second_approval(administrators) {
+    fail error.conflict("it's waiting for a second administrator's approval", code: "held")
+  }
+
+  replace_people(edit state, before, chart, act.at)
+  state.version += 1
+  close(edit state, id, Snapshot { ..snapshot, status: :committed(act) })
+  supersede_pending(edit state)
+}
+
+// Writes only the rows that differ, which in a usual week is few of them.
+fn replace_people(edit state: State, before: Map<PersonId, Person>, chart: Chart, now: Moment) {
+  for id, person in before {
+    if chart.people.has(id) { continue }
+    state.people.remove(id)
+    state.former.put(id, Former { person, left_at: now })
+  }
+
+  for id, person in chart.people {
+    if before.get(id) == person { continue }
+    state.people.put(id, person)
+    state.former.remove(id)
+  }
+}
+
+fn supersede_pending(edit state: State) {
+  for id in state.charts.all().keys() {
+    snapshot = state.snapshots.get(id) else panic("a chart belongs to a snapshot")
+    close(edit state, id, Snapshot { ..snapshot, status: :superseded })
+  }
 }
 
 pub fn discard(edit state: State, id: Str, act: Act) {
