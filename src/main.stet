@@ -10,10 +10,12 @@ import ./access
 import ./directory_routes
 import ./snapshot_routes
 import ./state { database }
+import ./threshold_routes
 
 fn add_routes(edit router: http.Router<Text>) {
   directory_routes.add_routes(edit router)
   snapshot_routes.add_routes(edit router)
+  threshold_routes.add_routes(edit router)
   router.health("/healthz", () => true)
 }
 

@@ -1,4 +1,5 @@
 // These tests run the real server on a simulated network, disk and clock.
+import json
 import server/scenarios { Reply, TestClient, anonymous, as_user, kill, start }
 import ./samples { file_of }
 
@@ -149,5 +150,57 @@ test "an approval ends when its administrator is removed" {
     start(["ADMIN_TOKENS=ann:{token("ann")}"])
     expect client("ann").get(path).text_at("status") == "held"
     expect error_of(act("ann", path, "commit")) == "409 held"
+  })
+}
+
+fn set_threshold(name: Str, percent: Int) -> Reply {
+  client(name).put("/thresholds/Sales", json.object().put("percent", percent).finish())
+}
+
+test "one administrator can't raise a threshold to get departures through" {
+  with_server(() => {
+    _ = committed(company)
+    path = uploaded("ceo vp>ceo lead>vp@Sales a>lead@Sales b>lead@Sales")
+    for _ in 0..2 { expect set_threshold("ann", 40).status() == 202 }
+    expect client("bo").get("/thresholds/Sales").int_at("pending_raise.percent") == 40
+    expect error_of(act("ann", path, "commit")) == "409 held"
+
+    // The two have to ask for the same number.
+    expect set_threshold("bo", 50).int_at("percent") == 20
+    expect set_threshold("ann", 40).int_at("percent") == 20
+    expect set_threshold("bo", 40).status() == 200
+    expect client("ann").get("/thresholds").json_at("items")
+      == `[{"department":"Sales","percent":40,"pending_raise":null}]`
+    expect act("ann", path, "commit").status() == 200
+  })
+}
+
+test "a lower threshold applies at once, even to a snapshot that was ready" {
+  with_server(() => {
+    _ = committed(company)
+    path = uploaded(company.replace(" d>lead@Sales", ""))
+    expect client("ann").get(path).text_at("status") == "ready"
+    expect set_threshold("bo", 10).status() == 200
+    expect client("ann").get(path).int_at("holds.0.threshold_percent") == 10
+    expect error_of(act("ann", path, "commit")) == "409 held"
+  })
+}
+
+test "a threshold needs a real department and a percentage" {
+  with_server(() => {
+    expect set_threshold("ann", 10).status() == 404
+    _ = committed(company + " e>vp@R/D")
+    expect client("ann").get("/thresholds/R%2FD").int_at("percent") == 20
+    for percent in [-1, 101] { expect set_threshold("ann", percent).status() == 400 }
+  })
+}
+
+test "a request for a raise ends when its administrator is removed" {
+  with_server(() => {
+    _ = committed(company)
+    expect set_threshold("bo", 90).status() == 202
+    kill()
+    start(["ADMIN_TOKENS=ann:{token("ann")}"])
+    expect set_threshold("ann", 90).int_at("percent") == 20
   })
 }

@@ -1,5 +1,6 @@
 // An uploaded staff list, from its comparison with the directory until it's committed or dropped.
 import json { Json }
+import server/saved_state { Tx }
 import ./changes { Changes }
 import ./chart { Chart }
 import ./directory { Directory }
@@ -9,6 +10,8 @@ import ./staff_list { StaffList }
 
 // Who did something, and when.
 pub data Act is Json { by: Text, at: Moment }
+
+pub fn Act.new(tx: Tx) -> Act { Act { by: tx.user_id, at: tx.now } }
 
 // A pending snapshot is superseded when another is committed, since it was compared with a
 // directory that's now out of date.

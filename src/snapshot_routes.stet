@@ -2,7 +2,6 @@
 import error
 import json { Json }
 import server/http { Created, Reply, Request, Response, Staff }
-import server/saved_state { Tx }
 import server/verbs { Verbs }
 import ./access
 import ./holds { Hold }
@@ -47,7 +46,7 @@ SnapshotView is Json { writes_null = true }
 
 fn view(state: State, id: Str, administrators: [Text]) -> SnapshotView {
   snapshot = error.found(state.snapshots.get(id))
-  found = state.impacts.read(id, impacts => holds.find(impacts, Map())) else []
+  found = state.impacts.read(id, impacts => holds.find(impacts, state.threshold_percents())) else []
   may_commit = found.is_empty() or snapshot.has_second_approval(administrators)
   (status, closed): (Stage, Act?) = match snapshot.status {
     :pending => (if may_commit { :ready } else { :held }, none)
@@ -68,8 +67,6 @@ fn view(state: State, id: Str, administrators: [Text]) -> SnapshotView {
   }
 }
 
-fn act_of(tx: Tx) -> Act { Act { by: tx.user_id, at: tx.now } }
-
 data Refusal is Json { error: Text = "bad_staff_list", message: Text, problems: List<Problem> }
 
 // The comparison comes before the write, so that other writers don't wait for it.
@@ -83,7 +80,7 @@ fn upload(caller: Staff<Text>, request: Request, file: http.Body) -> Response {
 
   database.write(request, caller, (state, tx) => {
     id = tx.new_id()
-    workflow.submit(edit state, id, plan, act_of(tx))
+    workflow.submit(edit state, id, plan, Act(tx))
     Created(view(state, id, access.administrators())).respond()
   })
 }
@@ -115,21 +112,21 @@ fn show_changes(_: Staff<Text>, request: Request, id: Str) -> Response {
 
 fn approve(caller: Staff<Text>, request: Request, id: Str) -> Response {
   database.write(request, caller, (state, tx) => {
-    workflow.approve(edit state, id, act_of(tx))
+    workflow.approve(edit state, id, Act(tx))
     http.json_of(200, view(state, id, access.administrators()))
   })
 }
 
 fn commit(caller: Staff<Text>, request: Request, id: Str) -> Response {
   database.write(request, caller, (state, tx) => {
-    workflow.commit(edit state, id, act_of(tx), access.administrators())
+    workflow.commit(edit state, id, Act(tx), access.administrators())
     http.json_of(200, view(state, id, access.administrators()))
   })
 }
 
 fn discard(caller: Staff<Text>, request: Request, id: Str) -> Response {
   database.write(request, caller, (state, tx) => {
-    workflow.discard(edit state, id, act_of(tx))
+    workflow.discard(edit state, id, Act(tx))
     http.json_of(200, view(state, id, access.administrators()))
   })
 }

@@ -4,16 +4,28 @@ import server/store
 import ./changes { Changes }
 import ./chart { Chart }
 import ./directory { Directory }
-import ./holds { Impact }
+import ./holds { Impact, Percent }
 import ./person { Person, PersonId }
 import ./snapshot { Snapshot }
+import ./threshold { Threshold }
 
 pub data Former { person: Person, left_at: Moment }
 
+pub data PeopleIndexes { department: store.Index<Text> }
+
+pub PeopleIndexes is store.Indexes<PersonId, Person> {
+  fn add_keys(edit self, _id: PersonId, person: Person) {
+    @department.add(person.listing.department)
+  }
+}
+
+pub type People = store.Table<PersonId, Person, store.InMemory, PeopleIndexes>
+
 pub type State {
-  pub version: Int = 0,                                       // The number of commits so far.
-  pub people: store.Table<PersonId, Person> = store.Table(),  // Those who are active, by id.
+  pub version: Int = 0,                // The number of commits so far.
+  pub people: People = store.Table(),  // Those who are active, by id.
   pub former: store.Table<PersonId, Former> = store.Table(),
+  pub thresholds: store.Table<Text, Threshold> = store.Table(),  // By department.
   pub snapshots: store.Table<Text, Snapshot> = store.Table(),
 
   // These are the large parts of a snapshot, under its id. Only a pending one has a chart and
@@ -33,6 +45,15 @@ pub fn State.directory(self) -> Directory {
   var directory = Directory { active: @active() }
   for row in @former.all() { directory.former[row.key()] = row.value().person }
   directory
+}
+
+pub fn State.threshold_percents(self) -> Map<Text, Percent> {
+  var percents = Map<Text, Percent>()
+  for department, threshold in @thresholds.all().to_map() {
+    percents[department] = threshold.percent
+  }
+
+  percents
 }
 
 pub State is saved_state.Stored {
