@@ -4,9 +4,15 @@ import json { Json }
 import server/http { Request, SignedIn }
 import server/verbs { Verbs }
 import ./person { Person, PersonId }
-import ./state { database }
+import ./state { State, database }
+import ./paging { Page }
 
-pub fn add_routes(edit router: http.Router<Text>) { router.read("GET /people/:id*", show_person) }
+pub fn add_routes(edit router: http.Router<Text>) {
+  router.read("GET /directory", show_directory)
+  router.read("GET /people", list_people)
+  router.read("GET /people/:id*", show_person)
+  router.read("GET /people/:id*/chain", show_chain)
+}
 
 data PersonView {
   id: Text,
@@ -34,7 +40,83 @@ fn PersonView.new(id: Str, person: Person) -> PersonView {
   }
 }
 
+// Someone who has left gets 410.
+fn active_person(state: State, id: Str) -> Person {
+  key = error.found(PersonId.of(id))
+  if state.former.get(key) is some(former) {
+    fail error.new(410, "their departure was committed at {former.left_at}", code: "departed")
+  }
+
+  error.found(state.people.get(key))
+}
+
+data DirectoryView { version: Int, people: Int, provisional: Int, top_id: Text? }
+DirectoryView is Json { writes_null = true }
+
+fn show_directory(_: SignedIn<Text>, request: Request) -> DirectoryView {
+  database.read(request, state => DirectoryView {
+    version: state.version,
+    people: state.people.size(),
+    provisional: state.people.all_by(it => it.provisional).count(),
+    top_id: state.people.all_with_key(it => it.manager, "").keys().first(),
+  })
+}
+
 fn show_person(_: SignedIn<Text>, request: Request, id: http.WithSlashes) -> PersonView {
-  key = error.found(PersonId.of(id.text))
-  database.read(request, state => PersonView(key, error.found(state.people.get(key))))
+  database.read(request, state => PersonView(id.text, active_person(state, id.text)))
+}
+
+data Chain is Json { managers: List<PersonView> }
+
+// A person's managers, from their own up to the top.
+fn show_chain(_: SignedIn<Text>, request: Request, id: http.WithSlashes) -> Chain {
+  database.read(request, state => {
+    var managers = List<PersonView>(), next = active_person(state, id.text).manager
+    while next is some(manager_id) {
+      manager = state.people.get(manager_id) else panic("every manager is active")
+      managers.push(PersonView(manager_id, manager))
+      next = manager.manager
+    }
+
+    Chain { managers }
+  })
+}
+
+data Filter is http.Query {
+  department: Text? = none,
+  manager_id: Text? = none,
+  provisional: Bool? = none,
+  from: Text = "",
+  limit: paging.PageSize = paging.default_size,
+}
+
+fn Filter.view_if_wanted(self, id: Str, person: Person) -> PersonView? {
+  if @department is some(department) and person.listing.department != department { return none }
+  if @manager_id is some(manager) and person.manager != manager { return none }
+  if @provisional is some(wanted) and person.is_provisional() != wanted { return none }
+  PersonView(id, person)
+}
+
+// This walks the index that's likely to have the fewest people, and tests the other filters on
+// each.
+fn list_people(_: SignedIn<Text>, request: Request, filter: Filter) -> Page<PersonView> {
+  database.read(request, state => {
+    people = state.people
+    rows = if filter.manager_id is some(manager) {
+      people.all_with_key(it => it.manager, manager)
+    } else if filter.provisional == true {
+      people.all_by(it => it.provisional)
+    } else if filter.department is some(department) {
+      people.all_with_key(it => it.department, department)
+    } else {
+      return paging.reply(
+        people.all()
+          .page(filter.from, filter.limit, (id, person) => filter.view_if_wanted(id, person))
+      )
+    }
+
+    paging.reply(
+      rows.page(filter.from, filter.limit, (id, person) => filter.view_if_wanted(id, person))
+    )
+  })
 }

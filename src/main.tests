@@ -204,3 +204,33 @@ test "a request for a raise ends when its administrator is removed" {
     expect set_threshold("ann", 90).int_at("percent") == 20
   })
 }
+
+// The ids in a list that Rae reads.
+fn ids_at(path: Str, list: Str = "items") -> Text {
+  reply = client("rae").get(path)
+  List.filled_by(reply.int_at("{list}.size"), i => reply.text_at("{list}.{i}.id")).join(" ")
+}
+
+test "a reader can browse the tree" {
+  with_server(() => {
+    rae = client("rae")
+    expect rae.get("/directory").body == `{"version":0,"people":0,"provisional":0,"top_id":null}`
+    _ = committed(company + " x/1>gone@Sales")
+    expect rae.get("/directory").body == `{"version":1,"people":8,"provisional":1,"top_id":"ceo"}`
+    expect ids_at("/people/a/chain", "managers") == "lead vp ceo"
+    expect ids_at("/people/x%2F1/chain", "managers") == "ceo"
+    expect ids_at("/people/ceo/chain", "managers") == ""
+
+    expect ids_at("/people?department=Staff") == "ceo vp"
+    expect ids_at("/people?manager_id=ceo") == "vp x/1"
+    expect ids_at("/people?manager_id=ceo&department=Sales") == "x/1"
+    expect ids_at("/people?manager_id=ceo&provisional=false") == "vp"
+    expect ids_at("/people?provisional=true") == "x/1"
+    expect ids_at("/people?limit=5") == "a b c ceo d"
+    expect ids_at("/people?from={rae.get("/people?limit=5").text_at("next")}") == "lead vp x/1"
+
+    _ = committed(company)
+    expect error_of(rae.get("/people/x%2F1")) == "410 departed"
+    expect ids_at("/people?provisional=true") == ""
+  })
+}

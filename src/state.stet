@@ -11,11 +11,17 @@ import ./threshold { Threshold }
 
 pub data Former { person: Person, left_at: Moment }
 
-pub data PeopleIndexes { department: store.Index<Text> }
+pub data PeopleIndexes {
+  department: store.Index<Text>,
+  manager: store.Index<Text>,          // The top person is under "".
+  provisional: store.Index<PersonId>,  // Only those with a provisional manager, by their own id.
+}
 
 pub PeopleIndexes is store.Indexes<PersonId, Person> {
-  fn add_keys(edit self, _id: PersonId, person: Person) {
+  fn add_keys(edit self, id: PersonId, person: Person) {
     @department.add(person.listing.department)
+    @manager.add(person.manager else "")
+    if person.is_provisional() { @provisional.add(id) }
   }
 }
 
