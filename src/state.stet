@@ -1,4 +1,4 @@
-// The stored data, and the rules that every change to it has to pass.
+// The stored data.
 import server/saved_state { Tx }
 import server/store
 import ./changes { Changes }
@@ -6,6 +6,7 @@ import ./chart { Chart }
 import ./directory { Directory }
 import ./holds { Impact, Percent }
 import ./person { Person, PersonId }
+import ./rules
 import ./snapshot { Snapshot }
 import ./threshold { Threshold }
 
@@ -29,6 +30,7 @@ pub type People = store.Table<PersonId, Person, store.InMemory, PeopleIndexes>
 
 pub type State {
   pub version: Int = 0,                // The number of commits so far.
+  pub latest_snapshot: Text? = none,   // The id of the one that was last committed.
   pub people: People = store.Table(),  // Those who are active, by id.
   pub former: store.Table<PersonId, Former> = store.Table(),
   pub thresholds: store.Table<Text, Threshold> = store.Table(),  // By department.
@@ -63,5 +65,5 @@ pub fn State.threshold_percents(self) -> Map<Text, Percent> {
 }
 
 pub State is saved_state.Stored {
-  fn rules(_before: State, _after: State, edit _tx: Tx) {}
+  fn rules(before: State, after: State, edit tx: Tx) { rules.guard(before, after, edit tx) }
 }

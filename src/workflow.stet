@@ -53,6 +53,7 @@ pub fn commit(edit state: State, id: Str, act: Act, administrators: [Text]) {
 
   replace_people(edit state, before, chart, act.at)
   state.version += 1
+  state.latest_snapshot = id
   close(edit state, id, Snapshot { ..snapshot, status: :committed(act) })
   supersede_pending(edit state)
 }

@@ -1,0 +1,106 @@
+// The rules that every change to the store has to pass, whichever route makes it. The routes refuse
+// bad requests themselves, so these only matter if one has a bug. They're written apart from the
+// code that they check, and shouldn't come to share its helpers.
+import server/saved_state { Tx }
+import ./holds
+import ./snapshot { Snapshot }
+import ./state { People, State }
+
+pub fn guard(before: State, after: State, edit tx: Tx) {
+  // A new table won't compile until it's listed here. Give it a rule, or write `name: _`.
+  State {
+    version,
+    latest_snapshot: _,
+    people,
+    former: _,
+    thresholds,
+    snapshots,
+    charts: _,
+    impacts: _,
+    changes: _,
+  } = after
+
+  if version == before.version {
+    tx.guard_rule(
+      "people change only in a commit",
+      people.all_changes(before.people, (_, _, _) => false),
+    )
+  } else {
+    tx.guard_rule("everyone has one chain of managers to the top", is_one_tree(people))
+    tx.guard_rule("a commit applies one current snapshot", applies_snapshot(before, after))
+    tx.guard_rule(
+      "large departures need a second administrator",
+      is_seconded(before, after) or losses_are_small(before, people),
+    )
+  }
+
+  is_honest =
+    snapshots.all_changes(before.snapshots, (_, was, now) => is_honest_edit(was, now, tx.user_id))
+  tx.guard_rule("nobody uploads or approves in another's name", is_honest)
+
+  raises_are_seconded = thresholds.all_changes(before.thresholds, (_, was, now) => {
+    percent = now?.percent else holds.default_threshold
+    if now?.raise is some(raise) and raise != was?.raise and raise.requested.by != tx.user_id {
+      return false
+    }
+
+    percent <= (was?.percent else holds.default_threshold)
+      or (was?.raise is some(asked)
+        and asked.percent == percent
+        and asked.requested.by != tx.user_id)
+  })
+
+  tx.guard_rule("raising a threshold takes two administrators", raises_are_seconded)
+}
+
+// Levels fall by one with each step up, so every chain ends, and only one person can be its end.
+fn is_one_tree(people: People) -> Bool {
+  var tops = 0
+  for row in people.all() {
+    person = row.value()
+    if person.manager is some(manager) {
+      if people.read(manager, above => above.level) != person.level - 1 { return false }
+    } else {
+      tops += 1
+    }
+  }
+
+  tops == 1
+}
+
+fn applies_snapshot(before: State, after: State) -> Bool {
+  id = after.latest_snapshot else return false
+  was = before.snapshots.get(id) else return false
+  was.status is :pending
+    and was.base_version == before.version
+    and after.version - 1 == before.version
+    and after.snapshots.get(id)?.status is some(:committed(_))
+    and before.charts.read(id, chart => chart.people == after.active()) == true
+}
+
+fn is_seconded(before: State, after: State) -> Bool {
+  snapshot = before.snapshots.get(after.latest_snapshot else return false) else return false
+  snapshot.approvals.any(approval => approval.by != snapshot.uploaded.by)
+}
+
+fn losses_are_small(before: State, after: People) -> Bool {
+  var departures = Map<Text, Int>()
+  keeps_departments = after.all_changes(before.people, (_, was, now) => {
+    department = was?.listing.department else return true
+    if now is none { departures.increment(department) }
+    after.count_by(it => it.department, department) > 0
+  })
+
+  keeps_departments and departures.all((department, count) => {
+    percent = before.thresholds.get(department)?.percent else holds.default_threshold
+    count * 100 <= percent * before.people.count_by(it => it.department, department)
+  })
+}
+
+fn is_honest_edit(before: Snapshot?, after: Snapshot?, user_id: Str) -> Bool {
+  now = after else return false
+  was = before else return now.uploaded.by == user_id and now.approvals.is_empty()
+  was.status is :pending
+    and now.uploaded == was.uploaded
+    and now.approvals.all(approval => approval.by == user_id or was.approvals.has(approval))
+}

@@ -1,0 +1,99 @@
+// These tests break each rule on purpose. The routes never do, so nothing else would notice if a
+// rule were weakened or removed.
+import ./person { PersonId }
+import ./samples { list_of }
+import ./snapshot { Act, Plan }
+import ./threshold { Raise, Threshold }
+import ./workflow
+
+fn by(name: Str) -> Act { Act { by: name, at: Moment.epoch() } }
+
+fn submit(edit state: State, id: Str, people: Str) {
+  workflow.submit(
+    edit state,
+    id,
+    Plan(list_of(people), state.directory(), state.version),
+    by("ann"),
+  )
+}
+
+const company = "ceo a>ceo b>a c>a d>a s>ceo@Sales"
+
+// A directory of `company`, and Ann's pending snapshot of `people`, whose id is "next".
+fn with_pending(people: Str) -> State {
+  var state = State {}
+  submit(edit state, "first", company)
+  workflow.commit(edit state, "first", by("ann"), ["ann"])
+  submit(edit state, "next", people)
+  state
+}
+
+// The name of the rule that refuses this edit by Ann, or "" if none does.
+fn broken_by(before: State, make_edit: fn(edit State)) -> Text {
+  var after = copy before, tx = saved_state.fake_tx("ann", Moment.epoch())
+  make_edit(edit after)
+  saved_state.run_rules(before, after, edit tx)
+  tx.broken_rule?.text() else ""
+}
+
+// Commits as if Bo had approved, whether or not he had before this change.
+fn force_commit(edit state: State) {
+  workflow.approve(edit state, "next", by("bo"))
+  workflow.commit(edit state, "next", by("ann"), ["ann", "bo"])
+}
+
+test "people change only in a commit, to what its snapshot says" {
+  state = with_pending(company)
+  expect broken_by(state, it => it.people.remove("d")) == "people change only in a commit"
+  expect broken_by(state, it => it.version += 1) == "a commit applies one current snapshot"
+  expect broken_by(state, it => workflow.commit(edit it, "next", by("ann"), ["ann"])) == ""
+  expect broken_by(state, it => {
+    workflow.commit(edit it, "next", by("ann"), ["ann"])
+    it.people.remove("d")
+  }) == "a commit applies one current snapshot"
+}
+
+test "a commit can't leave a loop, a second top or a missing manager" {
+  manager: PersonId? = each(some("b"), none, some("nobody"))
+  expect broken_by(with_pending(company), it => {
+    workflow.commit(edit it, "next", by("ann"), ["ann"])
+    expect it.people.update("a", person => { person.manager = manager })
+  }) == "everyone has one chain of managers to the top"
+}
+
+test "a commit can't pass a threshold or empty a department without an earlier approval" {
+  var state = with_pending(each("ceo a>ceo b>a s>ceo@Sales", company.replace("@Sales", "")))
+  expect broken_by(state, it => force_commit(edit it))
+    == "large departures need a second administrator"
+  workflow.approve(edit state, "next", by("bo"))
+  expect broken_by(state, it => force_commit(edit it)) == ""
+}
+
+test "nobody uploads or approves in another's name" {
+  expect broken_by(with_pending(company), it => {
+    if each(true, false) {
+      workflow.approve(edit it, "next", by("bo"))
+    } else {
+      expect it.snapshots.update("next", snapshot => { snapshot.uploaded = by("bo") })
+    }
+  }) == "nobody uploads or approves in another's name"
+}
+
+test "a threshold rises only to what another administrator has asked for" {
+  rule = "raising a threshold takes two administrators"
+  var state = State {}
+  for (department, name) in [("Own", "ann"), ("Other", "bo")] {
+    state.thresholds.put(department, Threshold {
+      percent: 5,
+      raise: Raise { percent: 50, requested: by(name) },
+    })
+  }
+
+  expect broken_by(state, it => it.thresholds.put("Other", Threshold { percent: 50 })) == ""
+  expect broken_by(state, it => it.thresholds.put("Other", Threshold { percent: 51 })) == rule
+  expect broken_by(state, it => it.thresholds.put("Own", Threshold { percent: 50 })) == rule
+  expect broken_by(state, it => it.thresholds.remove("Own")) == rule
+
+  forged = Threshold { raise: Raise { percent: 50, requested: by("bo") } }
+  expect broken_by(state, it => it.thresholds.put("New", forged)) == rule
+}
