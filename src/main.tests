@@ -1,6 +1,9 @@
 // These tests run the real server on a simulated network, disk and clock.
 import json
-import server/scenarios { Reply, TestClient, anonymous, as_user, kill, start }
+import tasks
+import server/access_test { Customer }
+import server/request_search
+import server/scenarios { Reply, TestClient, anonymous, as_user, kill, power_loss, start }
 import ./samples { file_of }
 
 with scenarios
@@ -233,4 +236,99 @@ test "a reader can browse the tree" {
     expect error_of(rae.get("/people/x%2F1")) == "410 departed"
     expect ids_at("/people?provisional=true") == ""
   })
+}
+
+// `simulate(only: [], …)` has no faults, and tries the server's tasks in many orders.
+test "of two snapshots that are committed at once, just one is applied" {
+  with_server(() => {
+    _ = committed(company)
+    names = ["ann", "bo"]
+    paths = names.map(name => uploaded("{company} by_{name}>vp"))
+    replies = simulate(only: [], () => tasks.map_index(2, i => act(names[i], paths[i], "commit")))
+    expect replies.map(reply => Int(reply.status())).sorted() == [200, 409]
+    for i in 0..2 {
+      expect is_active("by_{names[i]}") == (replies[i].status() == 200)
+    }
+  })
+}
+
+test "an upload that overlaps a commit is never left pending against the old directory" {
+  with_server(() => {
+    path = uploaded(company)
+    replies = simulate(only: [], () => tasks.map_index(2, i => {
+      if i == 0 { upload("bo", "ceo") } else { act("ann", path, "commit") }
+    }))
+
+    expect replies[1].status() == 200
+    if replies[0].status() == 201 {
+      expected = if replies[0].int_at("base_version") == 0 { "409 superseded" } else { "409 held" }
+      expect error_of(act("bo", "/snapshots/{replies[0].text_at("id")}", "commit")) == expected
+    } else {
+      expect error_of(replies[0]) == "409 stale"
+    }
+  })
+}
+
+// This runs many times, with a crash, a power loss, a full disk or a failed sync at each step.
+test "whatever fails, a commit is whole or absent, and a retry applies it once" {
+  with_server(() => {
+    _ = committed(company)
+    path = uploaded(company.replace("lead>vp@Sales", "new>vp@Sales"))
+    ann = client("ann").with_header("idempotency-key", "week-2")
+    reply = simulate(() => ann.post("{path}/commit", ""))
+
+    is_applied = client("ann").get(path).text_at("status") == "committed"
+    if reply.end is :status(200) { expect is_applied }
+    expect is_active("new") == is_applied and is_active("lead") != is_applied
+    expect ids_at("/people/a/chain", "managers")
+      == if is_applied { "vp ceo" } else { "lead vp ceo" }
+
+    expect ann.post("{path}/commit", "").status() == 200
+    expect client("rae").get("/directory").int_at("version") == 2
+  })
+}
+
+test "a held snapshot and its approval outlast a power loss" {
+  with_server(() => {
+    _ = committed(company)
+    path = uploaded("ceo")
+    expect act("bo", path, "approve").status() == 200
+    power_loss()
+    start([])
+    expect act("ann", path, "commit").status() == 200
+    expect ids_at("/people") == "ceo"
+  })
+}
+
+// Passes through each state of a snapshot, so that the two tests below find a request for every
+// route, including any that's added later.
+fn set_up_office(name: Str) -> Customer {
+  for people in ["{company} {name}>vp@{name}", "{company} {name}>gone"] {
+    path = uploaded(people)
+    _ = act("bo", path, "approve")
+    _ = act("ann", path, "commit")
+  }
+
+  _ = act("ann", uploaded("ceo"), "discard")
+  _ = uploaded("ceo {name}>ceo")
+  _ = set_threshold("ann", 30)
+  for path in ["/people/{name}", "/people/{name}/chain", "/thresholds/Sales"] {
+    _ = client("ann").get(path)
+  }
+
+  Customer {
+    people: [client("ann"), client("bo"), client("rae")],
+    refused: [(client("rae"), "/* except /directory /people/* /healthz")],
+  }
+}
+
+test "a reader can only read the directory, and a stranger can't even do that" {
+  set_time_limit(5m)
+  access_test.run(with_server, set_up_office, [:shared("/*")])
+}
+
+// This sends thousands of generated requests, and fails if one breaks a rule in rules.stet, causes
+// a panic or gets a 500.
+test "no sequence of requests breaks a rule" (seed: request_search.Seed) {
+  request_search.run(with_server, seed, set_up_office)
 }
