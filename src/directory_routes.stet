@@ -11,7 +11,9 @@ pub fn add_routes(edit router: http.Router<Text>) {
   router.read("GET /directory", show_directory)
   router.read("GET /people", list_people)
   router.read("GET /people/:id*", show_person)
-  router.read("GET /people/:id*/chain", show_chain)
+
+  // A chain may be as long as the whole staff list.
+  router.with(http.Options { cpu: 5s }, group => group.read("GET /people/:id*/chain", show_chain))
 }
 
 data PersonView {

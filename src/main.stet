@@ -12,6 +12,9 @@ import ./snapshot_routes
 import ./state { database }
 import ./threshold_routes
 
+// A snapshot of the largest file is saved in one change, as a chart and as a list of changes.
+const store_options = saved_state.Options { max_change_bytes: 256 << 20 }
+
 fn add_routes(edit router: http.Router<Text>) {
   directory_routes.add_routes(edit router)
   snapshot_routes.add_routes(edit router)
@@ -32,7 +35,7 @@ fn main() {
 
   // Check the settings first, since opening the data may upgrade it, and that can't be undone.
   http_config.validate(host)
-  with saved_state.Store = database.open(), settings.Given = settings.give(callers) {
+  with saved_state.Store = database.open(store_options), settings.Given = settings.give(callers) {
     cores.each(config.core_count(port), _ => {
       http.serve(
         host,

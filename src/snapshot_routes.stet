@@ -15,12 +15,12 @@ import ./workflow
 const large = http.Options { cpu: 20s, memory: 1 << 30 }
 
 pub fn add_routes(edit router: http.Router<Text>) {
-  router.read("GET /snapshots", list)
   router.with(large, group => {
     group.with(
       http.Options { max_body: 16 << 20 },
       uploads => uploads.write("POST /snapshots", upload),
     )
+    group.read("GET /snapshots", list)
     group.read("GET /snapshots/:id", show)
     group.read("GET /snapshots/:id/changes", show_changes)
     group.write("POST /snapshots/:id/approve", approve)

@@ -1,9 +1,11 @@
-// Runs the built server on real sockets and files.
+// Runs the built server on real sockets and files, with the largest lists that it accepts.
 import exec
 import settings
 import web
 
 const ann_token: Literal = "ann-0123456789abcdef"
+const bo_token: Literal = "bo-0123456789abcdef"
+const size = 50_000
 
 // Starts the server, and waits until it says that it's ready.
 fn start() -> exec.Child {
@@ -12,7 +14,7 @@ fn start() -> exec.Child {
     output: :pipe,
     error: :inherit,
     overrides: exec.any_environment(),
-    settings: [exec.EnvVar { name: "ADMIN_TOKENS", value: "ann:{ann_token}" }],
+    settings: [exec.EnvVar { name: "ADMIN_TOKENS", value: "ann:{ann_token},bo:{bo_token}" }],
   }
 
   :started(server) = exec.start(program, options) else panic("the server didn't start")
@@ -20,9 +22,72 @@ fn start() -> exec.Child {
   server
 }
 
-fn main() {
+fn client(token: Str) -> web.Client {
   url = settings.url("URL") else panic("URL isn't set")
+  web.Client { site: web.site(url), auth: web.bearer_from_secret(token, url), timeout: 120s }
+}
+
+fn id_of(number: Int) -> Text { number.zero_pad(64) }
+
+// A file of nearly 16 MiB. Everyone's name and department change with the week, and `line_of` gives
+// each row's number and its manager's.
+fn file_for(week: Int, line_of: fn(Int) -> (Int, Int?)) -> Text {
+  var file = "id,name,department,manager_id\n"
+  for row in 0..size {
+    (number, manager) = line_of(row)
+    text = "{week}-{number}".pad_end(100, 'x')
+    file.add("{id_of(number)},{text},{text},{if manager is some(it) { id_of(it) } else { "" }}\n")
+  }
+
+  file
+}
+
+// Uploads, reviews, approves and commits a file, and checks some of its counts.
+fn sync(file: Str, counts: [(Str, Int)]) {
+  (ann, bo) = (client(ann_token), client(bo_token))
+  began = Clock.monotonic()
+  reply = ann.post("/snapshots", :bytes("text/csv", file)).json()
+  for (name, count) in counts {
+    if reply.at("counts").at(name).int() != count { panic("the count of {name} is wrong") }
+  }
+
+  id = reply.at("id").text()
+  uploaded = Clock.monotonic()
+  _ = bo.request("/snapshots/{id}/changes", web.Request { max_body: 256 << 20 })
+  _ = bo.post("/snapshots/{id}/approve", :empty)
+  approved = Clock.monotonic()
+  _ = ann.post("/snapshots/{id}/commit", :empty)
+  Log.line(
+    "upload {uploaded - began}, review {approved - uploaded}, commit {Clock.monotonic() - approved}"
+  )
+}
+
+fn chain_size(number: Int) -> Int {
+  reply =
+    client(ann_token).request("/people/{id_of(number)}/chain", web.Request { max_body: 256 << 20 })
+  reply.json().at("managers").items().count()
+}
+
+fn main() {
+  var server = start()
+
+  // One chain of everybody, and then the same chain upside down.
+  last = size - 1
+  sync(file_for(1, i => (i, if i == 0 { none } else { i - 1 })), [("hires", size)])
+  sync(file_for(2, i => (i, if i == last { none } else { i + 1 })), [("moves", size)])
+  if chain_size(0) != last { panic("the chain is wrong") }
+
+  // All but the top are replaced, by people whose listed managers are those who leave.
+  sync(file_for(3, i => if i == last { (i, none) } else { (size + i, i) }), [
+    ("departures", last),
+    ("provisional", last),
+  ])
+
+  // The commit is really on the disk.
+  _ = exec.stop(server, :kill, 0s)
   server = start()
-  _ = web.Client { site: web.site(url) }.get("/healthz")
-  if exec.stop(server, :term, 10s) is not :exited(0) { panic("the server didn't stop cleanly") }
+  if chain_size(size) != 1 { panic("the last commit is lost") }
+  sync(file_for(4, i => (i, if i == 0 { none } else { i / 8 })), [("rehires", last)])
+
+  if exec.stop(server, :term, 30s) is not :exited(0) { panic("the server didn't stop cleanly") }
 }
