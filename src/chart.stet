@@ -3,7 +3,7 @@ import server/store
 import ./person { Listing, Person, PersonId }
 
 pub type Chart { pub readonly top: PersonId, pub readonly people: Map<PersonId, Person> }
-  claim @people.has(@top)
+  claim @people.get(@top) is some(person) and person.manager is none
   claim every id, person in @people {
     match person.manager {
       none => id == @top and person.level == 0
@@ -12,6 +12,22 @@ pub type Chart { pub readonly top: PersonId, pub readonly people: Map<PersonId, 
   }
 
 pub Chart is store.Row
+
+// Who is reached by going up `steps` managers from `id`, or none if the chain ends sooner.
+spec fn Chart.above(self, id: PersonId, steps: Int) -> PersonId? {
+  if steps <= 0 { return id }
+  @above(try @people.get(id)?.manager, steps - 1)
+}
+
+// Chart's claims are about one step. This is the spec's rule, about the whole chain.
+pub proof fn chain_leads_to_top(chart: Chart, id: PersonId) {
+  require chart.people.has(id)
+  claim chart.above(id, chart.people[id].level) == chart.top
+  claim chart.people[chart.top].manager is none
+  decreases chart.people[id].level
+
+  if chart.people[id].manager is some(manager) { chain_leads_to_top(chart, manager) }
+}
 
 // A chart of one person.
 pub fn Chart.new(top: PersonId, listing: Listing) -> Chart {
@@ -27,6 +43,16 @@ pub fn Chart.add(edit self, id: PersonId, listing: Listing, manager: PersonId) {
   @people[id] = Person { listing, manager, level: @people[manager].level + 1 }
 }
 
+spec fn Chart.follows(
+  self,
+  listings: Map<PersonId, Listing>,
+  managers: Map<PersonId, PersonId>,
+) -> Bool {
+  every id, person in @people {
+    listings.get(id) == person.listing and managers.get(id) == person.manager
+  }
+}
+
 // Builds the chart in which each listed person reports to their entry in `managers`, a level at a
 // time. It leaves out anyone whose managers don't lead to `top`.
 pub fn Chart.from_top(
@@ -35,6 +61,7 @@ pub fn Chart.from_top(
   managers: Map<PersonId, PersonId>,
 ) -> Chart {
   require listings.has(top) and not managers.has(top)
+  claim result.follows(listings, managers)
 
   var reports = Map<PersonId, List<PersonId>>()
   for id, manager in managers { reports.get_or_insert(manager, []).push(id) }
@@ -42,9 +69,13 @@ pub fn Chart.from_top(
   var chart = Chart(top, listings[top]), waiting = Deque<PersonId>()
   waiting.push_back(top)
   while waiting.pop_front() is some(manager) {
+    invariant chart.follows(listings, managers)
+
     team = reports.get(manager) else continue
     for id in team.sorted() {
-      chart.add(id, listings[id], manager)
+      invariant chart.follows(listings, managers)
+
+      chart.add(id, listings[id], managers[id])
       waiting.push_back(id)
     }
   }

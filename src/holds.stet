@@ -21,13 +21,72 @@ pub data Hold is Json {
   threshold_percent: Percent,
 }
 
+spec fn headcount_of(people: Map<PersonId, Person>, department: Text) -> Int {
+  people.count((_, person) => person.listing.department == department)
+}
+
+spec fn departures_from(before: Map<PersonId, Person>, after: Chart, department: Text) -> Int {
+  before.count((id, person) => person.listing.department == department and not after.people.has(id))
+}
+
+spec fn has_anyone_in(chart: Chart, department: Text) -> Bool {
+  any _, person in chart.people { person.listing.department == department }
+}
+
+// Whether a department that has people would vanish, or lose more of them than `percent` allows.
+pub spec fn is_at_risk(
+  before: Map<PersonId, Person>,
+  after: Chart,
+  department: Text,
+  percent: Int,
+) -> Bool {
+  size = headcount_of(before, department)
+  size > 0
+    and (not has_anyone_in(after, department)
+      or departures_from(before, after, department) * 100 > size * percent)
+}
+
+pub fn needs_second_approval(
+  before: Map<PersonId, Person>,
+  after: Chart,
+  thresholds: Map<Text, Percent>,
+) -> Bool {
+  claim result == any department: Text {
+    is_at_risk(before, after, department, thresholds.get(department) else 20)
+  }
+
+  not find(impacts(before, after), thresholds).is_empty()
+}
+
 // Returns the impact on each department that has people now.
 pub fn impacts(before: Map<PersonId, Person>, after: Chart) -> Map<Text, Impact> {
-  var remaining = Set<Text>()
-  for _, person in after.people { remaining.add(person.listing.department) }
+  claim every department: Text {
+    if result.get(department) is some(impact) {
+      impact.headcount == headcount_of(before, department)
+        and impact.headcount > 0
+        and impact.departures == departures_from(before, after, department)
+        and impact.has_vanished == not has_anyone_in(after, department)
+    } else {
+      headcount_of(before, department) == 0
+    }
+  }
 
+  remaining = departments_in(after)
   var found = Map<Text, Impact>()
   for id, person in before {
+    invariant every name: Text {
+      (found.get(name)?.headcount else 0)
+            + _rest.entry_list().count(it => it.value.listing.department == name)
+          == headcount_of(before, name)
+        and (found.get(name)?.departures else 0) + _rest.entry_list()
+            .count(it => it.value.listing.department == name and not after.people.has(it.key))
+          == departures_from(before, after, name)
+    }
+
+    invariant every name, it in found {
+      it.headcount > 0 and it.has_vanished == not remaining.has(name)
+    }
+
     department = person.listing.department
     empty = Impact { headcount: 0, departures: 0, has_vanished: not remaining.has(department) }
     edit impact = found.get_or_insert(department, empty)
@@ -38,8 +97,18 @@ pub fn impacts(before: Map<PersonId, Person>, after: Chart) -> Map<Text, Impact>
   found
 }
 
+fn departments_in(chart: Chart) -> Set<Text> {
+  claim every department: Text { result.has(department) == has_anyone_in(chart, department) }
+
+  Set.of(chart.people.map((_, person) => Text(person.listing.department)))
+}
+
 // `thresholds` has the departments whose threshold has been set.
 pub fn find(departments: Map<Text, Impact>, thresholds: Map<Text, Percent>) -> List<Hold> {
+  claim result.is_empty() == every department, impact in departments {
+    impact.reason_to_hold(thresholds.get(department) else default_threshold) is none
+  }
+
   var holds = List<Hold>()
   for department, impact in departments {
     threshold_percent = thresholds.get(department) else default_threshold

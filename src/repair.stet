@@ -6,6 +6,10 @@ import ./person { Listing, PersonId }
 import ./staff_list { BadList, StaffList }
 
 pub fn chart_for(list: StaffList, directory: Directory) -> Chart {
+  claim if succeeds {
+    every id: PersonId { result.people.get(id)?.listing == list.get(id) }
+  }
+
   top = find_top(list, directory)
   var forest = Forest {}, orphans = List<PersonId>()
   for id, listing in list {

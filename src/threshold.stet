@@ -16,6 +16,16 @@ pub fn Threshold.after_request(
   act: Act,
   administrators: [Text],
 ) -> Threshold {
+  claim if percent <= @percent { result.percent == percent }
+  claim if result.percent > @percent {
+    @raise is some(raise)
+      and raise.percent == result.percent
+      and raise.requested.by != act.by
+      and administrators.has(raise.requested.by)
+  }
+
+  claim if result.raise is some(raise) { raise.requested == act and raise.percent == percent }
+
   is_seconded = @raise is some(raise)
     and raise.percent == percent
     and raise.requested.by != act.by

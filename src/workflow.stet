@@ -46,7 +46,7 @@ pub fn commit(edit state: State, id: Str, act: Act, administrators: [Text]) {
 
   // This looks at the people who would really be removed, and not at the impacts saved for display.
   before = state.active()
-  is_held = not holds.find(holds.impacts(before, chart), state.threshold_percents()).is_empty()
+  is_held = holds.needs_second_approval(before, chart, state.threshold_percents())
   if is_held and not snapshot.has_second_approval(administrators) {
     fail error.conflict("it's waiting for a second administrator's approval", code: "held")
   }
