@@ -5,14 +5,33 @@ import ./directory { Directory }
 import ./person { Listing, PersonId }
 import ./staff_list { BadList, StaffList }
 
+// The manager that the list gives someone, unless they're an orphan or the top.
+spec fn listed_manager(list: StaffList, id: PersonId) -> PersonId? {
+  manager = try list.get(id)?.manager
+  if list.has(manager) { manager } else { none }
+}
+
+spec fn follows_list(forest: Forest, list: StaffList, id: PersonId) -> Bool {
+  listed_manager(list, id) is none or forest.managers.get(id) == listed_manager(list, id)
+}
+
 pub fn chart_for(list: StaffList, directory: Directory) -> Chart {
   claim if succeeds {
     every id: PersonId { result.people.get(id)?.listing == list.get(id) }
   }
 
+  claim if succeeds {
+    every _, person in result.people {
+      if person.listing.manager is some(manager) and list.has(manager) { person.manager == manager }
+    }
+  }
+
   top = find_top(list, directory)
   var forest = Forest {}, orphans = List<PersonId>()
   for id, listing in list {
+    invariant every other, _ in list { _rest.has(other) or follows_list(forest, list, other) }
+    invariant every other in orphans { listed_manager(list, other) is none }
+
     if listing.manager is some(manager) and list.has(manager) {
       if not forest.attach(id, manager) {
         fail BadList.because("the managers above {id} lead back to {id}")
@@ -26,8 +45,12 @@ pub fn chart_for(list: StaffList, directory: Directory) -> Chart {
   // first.
   var leavers = Leavers {}
   for id in orphans.sorted() {
+    invariant every other, _ in list { follows_list(forest, list, other) }
+
     var candidate = leavers.skip(first_candidate(id, list[id], directory), list, directory)
     while candidate is some(manager) and not forest.attach(id, manager) {
+      invariant every other, _ in list { follows_list(forest, list, other) }
+
       candidate = leavers.skip(directory.last_manager(manager), list, directory)
     }
 

@@ -3,6 +3,7 @@
 // code that they check, and shouldn't come to share its helpers.
 import server/saved_state { Tx }
 import ./holds
+import ./person { PersonId }
 import ./snapshot { Snapshot }
 import ./state { People, State }
 
@@ -52,6 +53,22 @@ pub fn guard(before: State, after: State, edit tx: Tx) {
 
   tx.guard_rule("raising a threshold takes two administrators", raises_are_seconded)
 }
+
+// Each person's manager is active and one level higher, apart from one person at level 0.
+pub spec fn has_single_chains(people: People) -> Bool {
+  every id: PersonId {
+    if people.row(id) is some(person) {
+      match person.manager {
+        some(manager) => people.row(manager) is some(above) and above.level == person.level - 1
+        none => person.level == 0 and every other: PersonId {
+          if people.row(other) is some(peer) and peer.manager is none { other == id }
+        }
+      }
+    }
+  }
+}
+
+pub proof fn new_state_has_single_chains() { claim has_single_chains(State {}.people) }
 
 // Levels fall by one with each step up, so every chain ends, and only one person can be its end.
 fn is_one_tree(people: People) -> Bool {

@@ -47,7 +47,11 @@ pub State is store.Tables
 
 pub const database = saved_state.Database<State>.new()
 
-pub fn State.active(self) -> Map<PersonId, Person> { @people.all().to_map() }
+pub fn State.active(self) -> Map<PersonId, Person> {
+  claim every id: PersonId { result.get(id) == @people.row(id) }
+
+  @people.all().to_map()
+}
 
 pub fn State.directory(self) -> Directory {
   var directory = Directory { active: @active() }
@@ -56,6 +60,10 @@ pub fn State.directory(self) -> Directory {
 }
 
 pub fn State.threshold_percents(self) -> Map<Text, Percent> {
+  claim every department: Text {
+    result.get(department) == @thresholds.row(department)?.percent
+  }
+
   var percents = Map<Text, Percent>()
   for department, threshold in @thresholds.all().to_map() {
     percents[department] = threshold.percent
@@ -65,5 +73,14 @@ pub fn State.threshold_percents(self) -> Map<Text, Percent> {
 }
 
 pub State is saved_state.Stored {
-  fn rules(before: State, after: State, edit tx: Tx) { rules.guard(before, after, edit tx) }
+  fn rules(before: State, after: State, edit tx: Tx) {
+    rules.guard(before, after, edit tx)
+
+    // This is proved of every route. The `if` leaves out the tests that break a rule on purpose.
+    if not tx.skips_proof {
+      proved require if rules.has_single_chains(before.people) {
+        rules.has_single_chains(after.people)
+      }
+    }
+  }
 }

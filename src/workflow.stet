@@ -40,7 +40,36 @@ pub fn approve(edit state: State, id: Str, act: Act) {
   state.snapshots.put(id, snapshot)
 }
 
+spec fn is_seconded(state: State, id: Str, administrators: [Text]) -> Bool {
+  snapshot = state.snapshots.row(id) else return false
+  any approval in snapshot.approvals {
+    approval.by != snapshot.uploaded.by and administrators.has(approval.by)
+  }
+}
+
+spec fn risks_no_department(state: State, id: Str) -> Bool {
+  chart = state.charts.row(id) else return false
+  every department: Text {
+    not holds.is_at_risk(
+      state.active(),
+      chart,
+      department,
+      state.thresholds.row(department)?.percent else 20,
+    )
+  }
+}
+
 pub fn commit(edit state: State, id: Str, act: Act, administrators: [Text]) {
+  // The active people become just those in the snapshot's chart, which is a single tree.
+  claim if succeeds {
+    (old state).charts.row(id) is some(chart)
+      and every person: PersonId { state.people.row(person) == chart.people.get(person) }
+  }
+
+  claim if succeeds {
+    is_seconded(old state, id, administrators) or risks_no_department(old state, id)
+  }
+
   snapshot = pending(state, id)
   chart = state.charts.get(id) else panic("a pending snapshot has a chart")
 
@@ -60,13 +89,26 @@ pub fn commit(edit state: State, id: Str, act: Act, administrators: [Text]) {
 
 // Writes only the rows that differ, which in a usual week is few of them.
 fn replace_people(edit state: State, before: Map<PersonId, Person>, chart: Chart, now: Moment) {
+  proved require every id: PersonId { before.get(id) == state.people.row(id) }
+  claim every id: PersonId { state.people.row(id) == chart.people.get(id) }
+
   for id, person in before {
+    invariant every other: PersonId {
+      state.people.row(other)
+        == if _rest.has(other) or chart.people.has(other) { before.get(other) } else { none }
+    }
+
     if chart.people.has(id) { continue }
     state.people.remove(id)
     state.former.put(id, Former { person, left_at: now })
   }
 
   for id, person in chart.people {
+    invariant every other: PersonId {
+      state.people.row(other)
+        == if _rest.has(other) { before.get(other) } else { chart.people.get(other) }
+    }
+
     if before.get(id) == person { continue }
     state.people.put(id, person)
     state.former.remove(id)
