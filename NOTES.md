@@ -18,3 +18,40 @@
    uploader's approval alone. Nor can one administrator raise a threshold to get around that.
 6. What's committed is what was reviewed: a snapshot is applied whole, at most once, and only to the
    directory that it was compared with.
+
+## Other rules
+**The file**
+- Cells are trimmed. Column names ignore case, but ids and departments are compared exactly.
+- An id has at most 64 bytes, a name or a department 200, and a title or an email 254.
+- A file with no title or email column clears those for everyone, which shows as updates.
+- One bad row, a repeated id or a loop of managers refuses the whole file. Up to 100 rows are reported.
+- A file that's cut exactly between two rows is only noticed by the departures that it causes.
+- If several people have a blank manager, the current top stays there and the rest are repaired. If the
+  current top isn't one of them, or nobody has a blank manager, the file is refused.
+
+**Repairs**
+- The search goes up the tree as it was before the snapshot. It starts at the manager whom the file
+  names, even one who left long ago. If that's blank or unknown, or is the same as in the last file, it
+  starts at the person's current manager.
+- A former superior who'd now be below the person is passed over. If two repairs would make a loop
+  together, the person whose id sorts first gets their nearest manager.
+- If nobody is found, as for a new hire with an unknown manager, the person goes under the top.
+- A line stays provisional until a file names a manager who's in that file.
+
+**Moves**
+- Everyone who goes from the same manager to the same new one is in one move, along with all those
+  below them who keep their manager, even if their departments change too.
+- A change of department alone is a move whose two managers are the same. Those below who also change
+  department are part of it.
+- A repair that changes someone's manager is a move too. Hires and rehires are never in one.
+
+**Holds and approvals**
+- A transfer to another department isn't a departure, and hires don't offset departures.
+- Holds follow the thresholds as they are at the commit, and are only shown while a snapshot is pending.
+- An approval is for one upload. It, or a request for a raise, doesn't count while whoever made it is
+  no longer an administrator.
+- Any request for a threshold replaces that department's pending raise. A department that has no
+  people and no threshold gets 404.
+- Any administrator may commit or discard any snapshot. A commit supersedes all other pending ones.
+- At most 10 snapshots may be pending. Only pending and committed ones keep their list of changes.
+- Committed changes and people who've left are kept for good. An id is never taken to be someone new.
