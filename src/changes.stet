@@ -14,7 +14,7 @@ pub data Changes {
   provisional: List<ProvisionalLine> = [],  // All that there would be, and not just the new ones.
 }
 
-pub Changes is Json { writes_null = true }
+pub Changes is Json
 
 pub data Position { id: Text, name: Text, department: Text, manager_id: Text? }
 
@@ -29,6 +29,11 @@ pub data TeamMove {
 pub data Mover { id: Text, name: Text, from_department: Text, to_department: Text }
 pub data Update { id: Text, field: Text, from: Text, to: Text }
 pub data ProvisionalLine { id: Text, name: Text, listed_manager_id: Text?, manager_id: Text? }
+
+// The option only covers a record's own fields, so each one that may lack a manager needs it.
+pub Position is Json { writes_null = true }
+pub TeamMove is Json { writes_null = true }
+pub ProvisionalLine is Json { writes_null = true }
 
 pub fn between(directory: Directory, chart: Chart) -> Changes {
   var changes = Changes { moves: team_moves(directory.active, chart) }

@@ -108,6 +108,23 @@ test "a commit applies departures, repairs, rehires and moves" {
   })
 }
 
+test "a missing manager is written as null in every part of the changes" {
+  with_server(() => {
+    first = client("bo").get("{committed("ceo a>ceo b>ceo")}/changes")
+    expect first.json_at("hires.0")
+      == `{"id":"ceo","name":"CEO","department":"Staff","manager_id":null}`
+
+    swapped = client("bo").get("{uploaded("a ceo>a b>ceo")}/changes")
+    expect swapped.json_at("moves.0.to_manager_id") == "null"
+    expect swapped.json_at("moves.1.from_manager_id") == "null"
+
+    expect client("bo").get("{uploaded("ceo a>ceo b")}/changes").json_at("provisional")
+      == `[{"id":"b","name":"B","listed_manager_id":null,"manager_id":"ceo"}]`
+    expect client("bo").get("{uploaded("a b>a")}/changes").json_at("departures")
+      == `[{"id":"ceo","name":"CEO","department":"Staff","manager_id":null}]`
+  })
+}
+
 test "a list that has lost a department waits for a second administrator" {
   with_server(() => {
     _ = committed(company)
