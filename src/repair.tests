@@ -1,3 +1,4 @@
+import random
 import ./samples { SampleList, applied, directory_after, list_of }
 
 // The provisional lines that the last list gets, after the others have been committed.
@@ -99,5 +100,130 @@ test "any run of lists gives trees that follow them" (weeks: List<SampleList>) {
 
     directory = applied(directory, chart)
     expect chart_for(list, directory).people == chart.people
+  }
+}
+
+// ## A slow model, written from NOTES.md. It shares no code with `chart_for`.
+
+// Each person's manager once the list is repaired, or none if the list has to be refused.
+fn model(list: StaffList, directory: Directory) -> Map<PersonId, PersonId?>? {
+  blank = list.keys().filter(id => list[id].manager is none)
+  top = try blank.first_where(id => blank.size == 1 or directory.active.get(id)?.level == 0)
+
+  var managers = Map<PersonId, PersonId?>()
+  for id, listing in list {
+    managers[id] = if listing.manager is some(named) and list.has(named) { named } else { none }
+  }
+
+  if managers.any((id, manager) => manager is some(it) and is_under(managers, it, id)) {
+    return none
+  }
+
+  for id in list.keys().sorted() {
+    if id == top or managers[id] is not none { continue }
+    managers[id] = superiors(id, list[id].manager, directory)
+        .first_where(it => list.has(it) and not is_under(managers, it, id))
+      else top
+  }
+
+  managers
+}
+
+// Whether going up from `id` meets `other`. This allows for a loop.
+fn is_under(managers: Map<PersonId, PersonId?>, id: PersonId, other: PersonId) -> Bool {
+  var at = id
+  for _ in 0..managers.size {
+    if at == other { return true }
+    at = managers[at] else return false
+  }
+
+  false
+}
+
+// Those who may stand in as an orphan's manager, nearest first.
+fn superiors(id: PersonId, named: PersonId?, directory: Directory) -> List<PersonId> {
+  var everyone = copy directory.former
+  for other, person in directory.active { everyone[other] = person }
+
+  var start = named
+  if named is some(it) and not everyone.has(it) { start = none }
+  if directory.active.get(id) is some(was) and (start is none or was.listing.manager == named) {
+    start = was.manager
+  }
+
+  chain(it => everyone[it].manager, start)
+}
+
+// Returns the directory once the list is committed, which is the same one if it's refused.
+fn checked_against_model(list: StaffList, directory: Directory) -> Directory {
+  chart = chart_for(list, directory) catch _ {
+    expect model(list, directory) is none
+    return directory
+  }
+
+  var managers = Map<PersonId, PersonId?>()
+  for id, person in chart.people {
+    managers[id] = person.manager
+    is_named = list[id].manager is some(named) and list.has(named)
+    expect person.is_provisional() == (id != chart.top and not is_named)
+  }
+
+  expect model(list, directory) == managers
+  applied(directory, chart)
+}
+
+fn listing_under(manager: PersonId?) -> Listing {
+  Listing { name: "Someone", department: "Staff", manager }
+}
+
+test "every list of up to four people is repaired as the model says" {
+  set_time_limit(120s)
+  directory = directory_after(
+    each<List<Str>>(
+      [],
+      ["a b>a c>b d>c"],
+      ["a b>a c>a d>c"],
+      ["a b>a x>b c>x d>c", "a b>a c>x d>c"],  // c's line is provisional already.
+      ["a b>a c>b x>c d>x", "a b>a c>a d"],    // So is d's, and x's manager has moved since x left.
+      // x left, and then so did their manager.
+      ["a b>a c>b x>c d>a", "a b>a c>b d>a", "a b>a d>b"],
+      ["x a>x b>a c>b d>x", "d a>d b>d"],  // The top has left.
+    )
+  )
+
+  // Each person is left out, or has one of these managers. Nobody has heard of "typo".
+  ids: List<PersonId> = ["a", "b", "c", "d"]
+  managers: List<PersonId?> = [none, "a", "b", "c", "d", "x", "typo"]
+  choices = managers.size + 1
+  for number in 0..choices.pow(ids.size) {
+    var list = StaffList()
+    for i, id in ids {
+      manager = managers.get(number / choices.pow(i) % choices) else continue
+      list[id] = listing_under(manager)
+    }
+
+    _ = checked_against_model(list, directory)
+  }
+}
+
+test "a year of lists, with people coming and going, is repaired as the model says" (seed: u64) {
+  var rng = random.new(seed), directory = Directory {}
+  var order = List.filled_by(12, i => PersonId("p{i}"))
+  for _ in 0..52 {
+    // A manager comes shortly before their report in `order`, so chains are long and have no loop.
+    if rng.below(4) == 0 { order.swap(rng.below(order.size), rng.below(order.size)) }
+    var list = StaffList()
+    list[order[0]] = listing_under(none)
+    for i in 1..order.size {
+      list[order[i]] = match rng.below(12) {
+        0..=3 => continue
+        4 => listing_under(none)
+        5 => listing_under("typo")
+        6..=8 => directory.active.get(order[i])?.listing else continue
+        else => listing_under(order[max(i - 1 - rng.below(2), 0)])
+      }
+    }
+
+    directory = checked_against_model(list, directory)
   }
 }
