@@ -29,6 +29,13 @@ pub proof fn chain_leads_to_top(chart: Chart, id: PersonId) {
   if chart.people[id].manager is some(manager) { chain_leads_to_top(chart, manager) }
 }
 
+// Whether `other` is `id`, or one of the managers above them.
+pub spec fn Chart.is_at_or_below(self, id: PersonId, other: PersonId) -> Bool {
+  decreases @people.get(id)?.level else 0
+
+  id == other or (@people.get(id)?.manager is some(manager) and @is_at_or_below(manager, other))
+}
+
 // A chart of one person.
 pub fn Chart.new(top: PersonId, listing: Listing) -> Chart {
   var people = Map<PersonId, Person>()

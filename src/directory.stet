@@ -4,6 +4,11 @@ import ./person { Person, PersonId }
 // Someone who has left is kept as they last were, so their `manager` may have left since.
 pub data Directory { active: Map<PersonId, Person> = Map(), former: Map<PersonId, Person> = Map() }
 
+pub spec fn Directory.person(self, id: PersonId) -> Person? { @active.get(id) else @former.get(id) }
+
+// A number of steps up a chain of managers. Unlike an Int, it has no limit.
+pub spec data Steps { count: Int }
+
 pub fn Directory.knows(self, id: Str) -> Bool { @active.has(id) or @former.has(id) }
 
 // The manager that a known person has, or had when they left. Following these always ends, since a

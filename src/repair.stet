@@ -1,7 +1,9 @@
 // Turns a staff list into a chart, by finding a provisional manager for each orphan: someone other
 // than the top person whose manager is blank, or isn't on the list.
+part proofs/repair
+
 import ./chart { Chart }
-import ./directory { Directory }
+import ./directory { Directory, Steps }
 import ./person { Listing, PersonId }
 import ./staff_list { BadList, StaffList }
 
@@ -11,8 +13,53 @@ spec fn listed_manager(list: StaffList, id: PersonId) -> PersonId? {
   if list.has(manager) { manager } else { none }
 }
 
-spec fn follows_list(forest: Forest, list: StaffList, id: PersonId) -> Bool {
-  listed_manager(list, id) is none or forest.managers.get(id) == listed_manager(list, id)
+// Where an orphan's search begins, if the list gives `named` as their manager.
+spec fn start_of_search(directory: Directory, id: PersonId, named: PersonId?) -> PersonId? {
+  known = if named is some(it) and directory.person(it) is not none { named } else { none }
+  was = directory.active.get(id) else return known
+  if known is none or named == was.listing.manager { was.manager } else { named }
+}
+
+// Whether going up the old tree from `from` comes to `to`, and passes over only those who have left
+// or are now below the orphan. Above the old top is none.
+spec fn climbs_within(
+  directory: Directory,
+  chart: Chart,
+  orphan: PersonId,
+  from: PersonId?,
+  to: PersonId?,
+  steps: Int,
+) -> Bool {
+  if from == to { return true }
+  if steps <= 0 { return false }
+  from is some(passed)
+    and (not chart.people.has(passed) or chart.is_at_or_below(passed, orphan))
+    and climbs_within(directory, chart, orphan, directory.person(passed)?.manager, to, steps - 1)
+}
+
+spec fn climbs(
+  directory: Directory,
+  chart: Chart,
+  orphan: PersonId,
+  from: PersonId?,
+  to: PersonId?,
+) -> Bool {
+  any steps: Steps {
+    climbs_within(directory, chart, orphan, from, to, steps.count)
+  }
+}
+
+// Whether `manager` is the nearest remaining one above an orphan, or the top if there's nobody.
+spec fn is_nearest(
+  directory: Directory,
+  chart: Chart,
+  orphan: PersonId,
+  named: PersonId?,
+  manager: PersonId,
+) -> Bool {
+  start = start_of_search(directory, orphan, named)
+  climbs(directory, chart, orphan, start, manager)
+    or (manager == chart.top and climbs(directory, chart, orphan, start, none))
 }
 
 pub fn chart_for(list: StaffList, directory: Directory) -> Chart {
@@ -26,40 +73,126 @@ pub fn chart_for(list: StaffList, directory: Directory) -> Chart {
     }
   }
 
-  top = find_top(list, directory)
-  var forest = Forest {}, orphans = List<PersonId>()
-  for id, listing in list {
-    invariant every other, _ in list { _rest.has(other) or follows_list(forest, list, other) }
-    invariant every other in orphans { listed_manager(list, other) is none }
-
-    if listing.manager is some(manager) and list.has(manager) {
-      if not forest.attach(id, manager) {
-        fail BadList.because("the managers above {id} lead back to {id}")
-      }
-    } else if id != top {
-      orphans.push(id)
+  // The orphans are just those who are marked as provisional.
+  claim if succeeds {
+    every id, person in result.people {
+      person.is_provisional() == (id != result.top and listed_manager(list, id) is none)
     }
+  }
+
+  claim if succeeds {
+    every id, person in result.people {
+      if listed_manager(list, id) is none and person.manager is some(manager) {
+        is_nearest(directory, result, id, person.listing.manager, manager)
+      }
+    }
+  }
+
+  top = find_top(list, directory)
+  var forest = listed_lines(list)
+  attach_orphans(edit forest, top, list, directory)
+  chart = Chart.from_top(top, list, forest.managers)
+  if not list.all((id, _) => chart.people.has(id)) { panic("everyone was attached") }
+  prove is_outcome(chart, top, list, forest.managers)
+  chart
+}
+
+fn listed_lines(list: StaffList) -> Forest {
+  claim if succeeds {
+    every id: PersonId { result.managers.get(id) == listed_manager(list, id) }
+  }
+
+  var forest = Forest {}
+  for id, listing in list {
+    invariant every other: PersonId {
+      forest.managers.get(other)
+        == if _rest.has(other) { none } else { listed_manager(list, other) }
+    }
+
+    if listing.manager is some(manager) and list.has(manager) and not forest.attach(id, manager) {
+      fail BadList.because("the managers above {id} lead back to {id}")
+    }
+  }
+
+  forest
+}
+
+fn attach_orphans(edit forest: Forest, top: PersonId, list: StaffList, directory: Directory) {
+  claim every id, manager in (old forest).managers { forest.managers.get(id) == manager }
+  claim every id, manager in forest.managers {
+    (old forest).managers.has(id)
+      or (list.has(id) and is_repaired(id, manager, top, list, directory, forest.managers))
   }
 
   // One orphan's new manager can rule out another's, so the file's order mustn't decide who's
   // first.
+  orphans = list.keys().filter(id => id != top and not forest.managers.has(id)).sorted()
   var leavers = Leavers {}
-  for id in orphans.sorted() {
-    invariant every other, _ in list { follows_list(forest, list, other) }
-
-    var candidate = leavers.skip(first_candidate(id, list[id], directory), list, directory)
-    while candidate is some(manager) and not forest.attach(id, manager) {
-      invariant every other, _ in list { follows_list(forest, list, other) }
-
-      candidate = leavers.skip(directory.last_manager(manager), list, directory)
+  for done, id in orphans {
+    invariant leavers.is_right(list, directory)
+    invariant every other in orphans[done..] { not forest.managers.has(other) }
+    invariant every other, manager in (old forest).managers {
+      forest.managers.get(other) == manager
     }
 
-    if candidate is none and not forest.attach(id, top) { panic("the top is below nobody") }
+    invariant every other, manager in forest.managers {
+      (old forest).managers.has(other)
+        or (list.has(other) and is_repaired(other, manager, top, list, directory, forest.managers))
+    }
+
+    spec earlier = forest.managers
+    attach_orphan(edit forest, edit leavers, id, top, list, directory)
+    prove every chart: Chart {
+      if is_outcome(chart, top, list, forest.managers) { is_outcome(chart, top, list, earlier) }
+    }
+  }
+}
+
+fn attach_orphan(
+  edit forest: Forest,
+  edit leavers: Leavers,
+  id: PersonId,
+  top: PersonId,
+  list: StaffList,
+  directory: Directory,
+) {
+  proved require not forest.managers.has(id) and leavers.is_right(list, directory)
+  claim leavers.is_right(list, directory)
+  claim every other: PersonId {
+    other == id or forest.managers.get(other) == (old forest).managers.get(other)
   }
 
-  chart = Chart.from_top(top, list, forest.managers)
-  if not list.all((id, _) => chart.people.has(id)) { panic("everyone was attached") }
-  chart
+  claim forest.managers.get(id) is some(manager)
+    and is_repaired(id, manager, top, list, directory, (old forest).managers)
+
+  start = first_candidate(id, list[id], directory)
+  prove start == start_of_search(directory, id, list[id].manager)
+  var candidate = leavers.skip(start, list, directory)
+  while candidate is some(manager) {
+    invariant leavers.is_right(list, directory)
+    invariant identical(forest.managers, (old forest).managers)
+    invariant every chart: Chart {
+      if is_outcome(chart, top, list, (old forest).managers) {
+        climbs(directory, chart, id, start, candidate)
+      }
+    }
+
+    if forest.attach(id, manager) { return }
+    spec passed = manager
+    above = directory.last_manager(manager)
+    candidate = leavers.skip(above, list, directory)
+    prove every chart: Chart {
+      if is_outcome(chart, top, list, (old forest).managers) {
+        climbs(directory, chart, id, start, candidate)
+      }
+    } by {
+      climbs_one(directory, chart, id, passed)
+      climbs_on(directory, chart, id, start, passed, above)
+      climbs_on(directory, chart, id, start, above, candidate)
+    }
+  }
+
+  if not forest.attach(id, top) { panic("the top is below nobody") }
 }
 
 // The top is the one person without a manager. If there are several, the current top stays.
@@ -93,21 +226,47 @@ type Forest {
   managers: Map<PersonId, PersonId> = Map(),
   shortcuts: Map<PersonId, PersonId> = Map(),
 }
+  claim every id, higher in @shortcuts { ends_up_below(@managers, id, higher) }
 
 // Gives a manager to someone who has none yet. Returns false if that would make a loop.
 fn Forest.attach(edit self, id: PersonId, manager: PersonId) -> Bool {
+  proved require not @managers.has(id)
+  claim if result {
+    every other: PersonId {
+      @managers.get(other) == if other == id { some(manager) } else { (old @managers).get(other) }
+    }
+  } else {
+    identical(@managers, old @managers) and ends_up_below(@managers, manager, id)
+  }
+
   root = @root_above(manager)
   if root == id { return false }
   @managers[id] = manager
+  prove every chart: Chart {
+    if has_lines(chart, @managers) { has_lines(chart, old @managers) }
+  }
+
   @shortcuts[id] = root
   true
 }
 
 fn Forest.root_above(edit self, id: PersonId) -> PersonId {
-  var at = id, passed = List<PersonId>()
-  while @shortcuts.get(at) is some(higher) { passed.push(replace(edit at, higher)) }
+  claim identical(@managers, old @managers) and ends_up_below(@managers, id, result)
 
-  for each_id in passed { @shortcuts[each_id] = at }
+  var at = id, passed = List<PersonId>()
+  while @shortcuts.get(at) is some(higher) {
+    invariant ends_up_below(@managers, id, at)
+    invariant every lower in passed { ends_up_below(@managers, lower, at) }
+
+    passed.push(replace(edit at, higher))
+  }
+
+  for each_id in passed {
+    invariant every lower, higher in @shortcuts { ends_up_below(@managers, lower, higher) }
+
+    @shortcuts[each_id] = at
+  }
+
   at
 }
 
@@ -116,12 +275,25 @@ type Leavers { nearest: Map<PersonId, PersonId?> = Map() }
 
 // Returns the first person who's on the list, going up the old tree from `start` itself.
 fn Leavers.skip(edit self, start: PersonId?, list: StaffList, directory: Directory) -> PersonId? {
+  proved require @is_right(list, directory)
+  claim @is_right(list, directory) and passes_only_leavers(list, directory, start, result)
+
+  proof passes_nobody(list, directory, start)
   var at = start, passed = List<PersonId>()
   while at is some(id) and not list.has(id) {
+    invariant passes_only_leavers(list, directory, start, at)
+    invariant every lower in passed { passes_only_leavers(list, directory, lower, at) }
+
     passed.push(id)
+    proof passes_one_leaver(list, directory, id)
     at = @nearest.get(id) else directory.last_manager(id)
   }
 
-  for id in passed { @nearest[id] = at }
+  for id in passed {
+    invariant @is_right(list, directory)
+
+    @nearest[id] = at
+  }
+
   at
 }
