@@ -1,4 +1,6 @@
 // Describes how a new chart differs from the directory, for the people who review it.
+part proofs/changes
+
 import json { Json }
 import ./chart { Chart }
 import ./directory { Directory }
@@ -35,7 +37,113 @@ pub Position is Json { writes_null = true }
 pub TeamMove is Json { writes_null = true }
 pub ProvisionalLine is Json { writes_null = true }
 
+spec fn lists(movers: [Mover], id: Text) -> Bool {
+  any mover in movers { mover.id == id }
+}
+
+spec fn TeamMove.has(self, id: Text) -> Bool { lists(@people, id) or lists(@team, id) }
+spec fn TeamMove.is_transfer(self) -> Bool { @from_manager_id == @to_manager_id }
+
+spec fn TeamMove.has_nobody_twice(self) -> Bool {
+  every id: Text {
+    @people.count(it => it.id == id) + @team.count(it => it.id == id) <= 1
+  }
+}
+
+spec fn changes_department(was: Person, now: Person) -> Bool {
+  was.listing.department != now.listing.department
+}
+
+// Each person's details are right, and they either make the move themselves, or keep a manager
+// who's in it too.
+spec fn TeamMove.is_true(self, before: Map<PersonId, Person>, after: Chart) -> Bool {
+  @people.size > 0
+    and @has_nobody_twice()
+    and every mover in @people {
+      before.get(mover.id) is some(was)
+        and after.people.get(mover.id) is some(now)
+        and mover.shows(was, now)
+        and was.manager == @from_manager_id
+        and now.manager == @to_manager_id
+        and (not @is_transfer() or changes_department(was, now))
+    }
+    and every mover in @team {
+      before.get(mover.id) is some(was)
+        and after.people.get(mover.id) is some(now)
+        and mover.shows(was, now)
+        and was.manager == now.manager
+        and now.manager is some(manager)
+        and @has(manager)
+        and (not @is_transfer() or changes_department(was, now))
+    }
+}
+
+spec fn Mover.shows(self, was: Person, now: Person) -> Bool {
+  @name == now.listing.name
+    and @from_department == was.listing.department
+    and @to_department == now.listing.department
+}
+
+// Whoever keeps their manager comes along in that manager's move. For a transfer, that's only if
+// they change department too.
+spec fn TeamMove.is_whole(self, before: Map<PersonId, Person>, after: Chart) -> Bool {
+  every id, now in after.people {
+    if before.get(id) is some(was)
+        and was.manager == now.manager
+        and now.manager is some(manager)
+        and @has(manager)
+        and (not @is_transfer() or changes_department(was, now)) {
+      lists(@team, id)
+    }
+  }
+}
+
+// Whether two moves have nobody in common, and go different ways.
+spec fn TeamMove.is_apart_from(self, other: TeamMove) -> Bool {
+  every id: Text { not (@has(id) and other.has(id)) }
+    and (@from_manager_id != other.from_manager_id
+      or @to_manager_id != other.to_manager_id
+      or (@is_transfer() and every mine in @people {
+        every theirs in other.people { mine.to_department != theirs.to_department }
+      }))
+}
+
+// Everyone who has a new manager or department is in a move, and each move is true, whole and apart
+// from the others.
+pub spec fn are_the_moves(report: [TeamMove], before: Map<PersonId, Person>, after: Chart) -> Bool {
+  every move in report { move.is_true(before, after) and move.is_whole(before, after) }
+    and every j in 0..report.size {
+      every i in 0..j { report[i].is_apart_from(report[j]) }
+    }
+    and every id, now in after.people {
+      if before.get(id) is some(was)
+          and (was.manager != now.manager or changes_department(was, now)) {
+        any move in report { move.has(id) }
+      }
+    }
+}
+
+// The spec's own example. If one person gets a new manager, and nothing changes outside the team
+// below them, the report has just one move, and that has just that team.
+pub proof fn intact_team_is_one_move(directory: Directory, chart: Chart, lead: PersonId) {
+  require moves_intact(lead, directory.active, chart)
+  claim between(directory, chart).moves is [move]
+    and every id, _ in chart.people { move.has(id) == chart.is_at_or_below(id, lead) }
+
+  one_move(between(directory, chart).moves, lead, directory.active, chart)
+}
+
+spec fn moves_intact(lead: PersonId, before: Map<PersonId, Person>, after: Chart) -> Bool {
+  after.people.has(lead) and every id, now in after.people {
+    before.get(id) is some(was)
+      and (was.manager != now.manager) == (id == lead)
+      and (after.is_at_or_below(id, lead) or not changes_department(was, now))
+  }
+}
+
 pub fn between(directory: Directory, chart: Chart) -> Changes {
+  claim are_the_moves(result.moves, directory.active, chart)
+
   var changes = Changes { moves: team_moves(directory.active, chart) }
   for id, person in chart.people {
     if directory.active.get(id) is some(was) {
@@ -72,9 +180,33 @@ fn ProvisionalLine.new(id: Str, person: Person) -> ProvisionalLine {
 }
 
 fn team_moves(before: Map<PersonId, Person>, after: Chart) -> List<TeamMove> {
+  claim are_the_moves(result, before, after)
+
   found = moves.find(before, after)
+  grouped = group(found, before, after)
+  proof groups_are_the_moves(grouped, found, before, after)
+  grouped.values()
+}
+
+fn group(
+  found: Map<PersonId, Move>,
+  before: Map<PersonId, Person>,
+  after: Chart,
+) -> Map<Move, TeamMove> {
+  claim every move, entry in result { is_group(entry, move, found, before, after) }
+  claim every id, move in found { result.get(move) is some(entry) and entry.has(id) }
+
   var grouped = Map<Move, TeamMove>()
   for id, move in found {
+    invariant every key, entry in grouped { is_group(entry, key, found, before, after) }
+    invariant every other, key in found {
+      _rest.has(other) or (grouped.get(key) is some(entry) and entry.has(other))
+    }
+
+    invariant every _, entry in grouped {
+      every other: PersonId { not (_rest.has(other) and entry.has(other)) }
+    }
+
     was = before[id]
     person = after.people[id]
     mover = Mover {
@@ -84,15 +216,15 @@ fn team_moves(before: Map<PersonId, Person>, after: Chart) -> List<TeamMove> {
       to_department: person.listing.department,
     }
 
-    edit group = grouped.get_or_insert(move, TeamMove(move))
-    if person.manager == group.to_manager_id {
-      group.people.push(mover)
+    edit entry = grouped.get_or_insert(move, TeamMove(move))
+    if person.manager == entry.to_manager_id {
+      entry.people.push(mover)
     } else {
-      group.team.push(mover)
+      entry.team.push(mover)
     }
   }
 
-  grouped.values()
+  grouped
 }
 
 fn TeamMove.new(move: Move) -> TeamMove {

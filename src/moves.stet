@@ -9,7 +9,7 @@ pub type Move =
   | transfer(manager: PersonId?, to: Department)
 
 // Whether `move` is the right one for a person, given everyone else's.
-spec fn is_reported(
+pub spec fn is_reported(
   before: Person?,
   after: Person,
   move: Move?,

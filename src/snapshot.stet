@@ -53,7 +53,19 @@ pub fn Plan.new(list: StaffList, directory: Directory, base_version: Int) -> Pla
   }
 }
 
+pub spec fn Counts.are_of(self, chart: Chart, changes: Changes) -> Bool {
+  @people == chart.people.size
+    and @hires == changes.hires.size
+    and @rehires == changes.rehires.size
+    and @departures == changes.departures.size
+    and @moves == changes.moves.size
+    and @updates == changes.updates.size
+    and @provisional == changes.provisional.size
+}
+
 pub fn Plan.counts(self) -> Counts {
+  claim result.are_of(@chart, @changes)
+
   Counts {
     people: @chart.people.size,
     hires: @changes.hires.size,
