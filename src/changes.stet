@@ -141,11 +141,72 @@ spec fn moves_intact(lead: PersonId, before: Map<PersonId, Person>, after: Chart
   }
 }
 
+// Whether `report` has just those of `people` that are `wanted`, each once and with their details.
+spec fn are_positions_of(
+  report: [Position],
+  people: Map<PersonId, Person>,
+  wanted: fn(PersonId) -> Bool,
+) -> Bool {
+  every id: PersonId {
+    report.count(it => it.id == id) == Int(people.has(id) and wanted(id))
+  }
+    and every it in report {
+      people.get(it.id) is some(person)
+        and it.name == person.listing.name
+        and it.department == person.listing.department
+        and it.manager_id == person.manager
+    }
+}
+
+spec fn are_lines_of(
+  report: [ProvisionalLine],
+  people: Map<PersonId, Person>,
+  wanted: fn(PersonId) -> Bool,
+) -> Bool {
+  every id: PersonId {
+    report.count(it => it.id == id) == Int(people.has(id) and wanted(id))
+  }
+    and every it in report {
+      people.get(it.id) is some(person)
+        and it.name == person.listing.name
+        and it.listed_manager_id == person.listing.manager
+        and it.manager_id == person.manager
+    }
+}
+
+spec fn is_provisional(chart: Chart, id: PersonId) -> Bool {
+  chart.people.get(id) is some(person) and person.manager != person.listing.manager
+}
+
+spec fn has_left(directory: Directory, id: PersonId) -> Bool {
+  directory.former.has(id) and not directory.active.has(id)
+}
+
 pub fn between(directory: Directory, chart: Chart) -> Changes {
+  claim are_positions_of(result.hires, chart.people, id => directory.person(id) is none)
+  claim are_positions_of(result.rehires, chart.people, id => has_left(directory, id))
+  claim are_positions_of(result.departures, directory.active, id => not chart.people.has(id))
+  claim are_lines_of(result.provisional, chart.people, id => is_provisional(chart, id))
   claim are_the_moves(result.moves, directory.active, chart)
 
   var changes = Changes { moves: team_moves(directory.active, chart) }
   for id, person in chart.people {
+    invariant are_positions_of(
+      changes.hires,
+      chart.people,
+      it => not _rest.has(it) and directory.person(it) is none,
+    )
+    invariant are_positions_of(
+      changes.rehires,
+      chart.people,
+      it => not _rest.has(it) and has_left(directory, it),
+    )
+    invariant are_lines_of(
+      changes.provisional,
+      chart.people,
+      it => not _rest.has(it) and is_provisional(chart, it),
+    )
+
     if directory.active.get(id) is some(was) {
       changes.updates.append(updates(id, was, person))
     } else if directory.former.has(id) {
@@ -158,6 +219,12 @@ pub fn between(directory: Directory, chart: Chart) -> Changes {
   }
 
   for id, person in directory.active {
+    invariant are_positions_of(
+      changes.departures,
+      directory.active,
+      it => not _rest.has(it) and not chart.people.has(it),
+    )
+
     if not chart.people.has(id) { changes.departures.push(Position(id, person)) }
   }
 
