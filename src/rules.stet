@@ -13,7 +13,7 @@ pub fn guard(before: State, after: State, edit tx: Tx) {
     version,
     latest_snapshot: _,
     people,
-    former: _,
+    former,
     thresholds,
     snapshots,
     charts: _,
@@ -24,7 +24,8 @@ pub fn guard(before: State, after: State, edit tx: Tx) {
   if version == before.version {
     tx.guard_rule(
       "people change only in a commit",
-      people.all_changes(before.people, (_, _, _) => false),
+      people.all_changes(before.people, (_, _, _) => false)
+        and former.all_changes(before.former, (_, _, _) => false),
     )
   } else {
     tx.guard_rule("everyone has one chain of managers to the top", is_one_tree(people))
@@ -34,6 +35,12 @@ pub fn guard(before: State, after: State, edit tx: Tx) {
       is_seconded(before, after) or losses_are_small(before, people),
     )
   }
+
+  tx.guard_rule(
+    "the former staff are just those who have left, as they last were",
+    people.all_changes(before.people, (id, _, _) => is_filed_rightly(id, before, after))
+      and former.all_changes(before.former, (id, _, _) => is_filed_rightly(id, before, after)),
+  )
 
   is_honest =
     snapshots.all_changes(before.snapshots, (_, was, now) => is_honest_edit(was, now, tx.user_id))
@@ -54,22 +61,6 @@ pub fn guard(before: State, after: State, edit tx: Tx) {
   tx.guard_rule("raising a threshold takes two administrators", raises_are_seconded)
 }
 
-// Each person's manager is active and one level higher, apart from one person at level 0.
-pub spec fn has_single_chains(people: People) -> Bool {
-  every id: PersonId {
-    if people.row(id) is some(person) {
-      match person.manager {
-        some(manager) => people.row(manager) is some(above) and above.level == person.level - 1
-        none => person.level == 0 and every other: PersonId {
-          if people.row(other) is some(peer) and peer.manager is none { other == id }
-        }
-      }
-    }
-  }
-}
-
-pub proof fn new_state_has_single_chains() { claim has_single_chains(State {}.people) }
-
 // Levels fall by one with each step up, so every chain ends, and only one person can be its end.
 fn is_one_tree(people: People) -> Bool {
   var tops = 0
@@ -83,6 +74,12 @@ fn is_one_tree(people: People) -> Bool {
   }
 
   tops == 1
+}
+
+fn is_filed_rightly(id: PersonId, before: State, after: State) -> Bool {
+  if after.people.has(id) { return not after.former.has(id) }
+  if before.people.get(id) is some(leaver) { return after.former.get(id)?.person == leaver }
+  after.former.get(id) == before.former.get(id)
 }
 
 fn applies_snapshot(before: State, after: State) -> Bool {

@@ -3,6 +3,7 @@
 import ./person { PersonId }
 import ./samples { list_of }
 import ./snapshot { Act, Plan }
+import ./state { Former }
 import ./threshold { Raise, Threshold }
 import ./workflow
 
@@ -36,6 +37,8 @@ fn broken_by(before: State, make_edit: fn(edit State)) -> Text {
   tx.broken_rule?.text() else ""
 }
 
+fn commit_next(edit state: State) { workflow.commit(edit state, "next", by("ann"), ["ann"]) }
+
 // Commits as if Bo had approved, whether or not he had before this change.
 fn force_commit(edit state: State) {
   workflow.approve(edit state, "next", by("bo"))
@@ -46,9 +49,9 @@ test "people change only in a commit, to what its snapshot says" {
   state = with_pending(company)
   expect broken_by(state, it => it.people.remove("d")) == "people change only in a commit"
   expect broken_by(state, it => it.version += 1) == "a commit applies one current snapshot"
-  expect broken_by(state, it => workflow.commit(edit it, "next", by("ann"), ["ann"])) == ""
+  expect broken_by(state, it => commit_next(edit it)) == ""
   expect broken_by(state, it => {
-    workflow.commit(edit it, "next", by("ann"), ["ann"])
+    commit_next(edit it)
     it.people.remove("d")
   }) == "a commit applies one current snapshot"
 }
@@ -56,9 +59,36 @@ test "people change only in a commit, to what its snapshot says" {
 test "a commit can't leave a loop, a second top or a missing manager" {
   manager: PersonId? = each(some("b"), none, some("nobody"))
   expect broken_by(with_pending(company), it => {
-    workflow.commit(edit it, "next", by("ann"), ["ann"])
+    commit_next(edit it)
     expect it.people.update("a", person => { person.manager = manager })
   }) == "everyone has one chain of managers to the top"
+}
+
+test "whoever leaves is kept as they were, until they come back" {
+  rule = "the former staff are just those who have left, as they last were"
+  var state = with_pending(company.replace(" d>a", ""))
+  ghost = Former { person: state.active()["b"], left_at: Moment.epoch() }
+  expect broken_by(state, it => commit_next(edit it)) == ""
+  expect broken_by(state, it => {
+    commit_next(edit it)
+    match each(0..4) {
+      0 => it.former.remove("d")
+      1 => it.former.put("d", ghost)         // not as they were
+      2 => it.former.put("b", ghost)         // still active
+      else => it.former.put("ghost", ghost)  // never here
+    }
+  }) == rule
+
+  commit_next(edit state)
+  expect broken_by(state, it => it.former.remove("d")) == "people change only in a commit"
+
+  // Now d is rehired.
+  submit(edit state, "back", company)
+  expect broken_by(state, it => workflow.commit(edit it, "back", by("ann"), ["ann"])) == ""
+  expect broken_by(state, it => {
+    workflow.commit(edit it, "back", by("ann"), ["ann"])
+    it.former.put("d", ghost)
+  }) == rule
 }
 
 test "a commit can't pass a threshold or empty a department without an earlier approval" {

@@ -6,6 +6,7 @@ import ./chart { Chart }
 import ./directory { Directory }
 import ./holds { Impact, Percent }
 import ./person { Person, PersonId }
+import ./promises
 import ./rules
 import ./snapshot { Snapshot }
 import ./threshold { Threshold }
@@ -53,9 +54,26 @@ pub fn State.active(self) -> Map<PersonId, Person> {
   @people.all().to_map()
 }
 
+pub spec fn State.has_directory(self, directory: Directory) -> Bool {
+  every id: PersonId {
+    directory.active.get(id) == @people.row(id)
+      and directory.former.get(id) == @former.row(id)?.person
+  }
+}
+
 pub fn State.directory(self) -> Directory {
+  claim @has_directory(result)
+
   var directory = Directory { active: @active() }
-  for row in @former.all() { directory.former[row.key()] = row.value().person }
+  for row in @former.all() {
+    invariant every id: PersonId {
+      directory.former.get(id)
+        == if _rest.rows_left().has(id) { none } else { @former.row(id)?.person }
+    }
+
+    directory.former[row.key()] = row.value().person
+  }
+
   directory
 }
 
@@ -76,11 +94,13 @@ pub State is saved_state.Stored {
   fn rules(before: State, after: State, edit tx: Tx) {
     rules.guard(before, after, edit tx)
 
-    // This is proved of every route. The `if` leaves out the tests that break a rule on purpose.
+    // These are proved of every route. The `if` leaves out the tests that break a rule on purpose.
     if not tx.skips_proof {
-      proved require if rules.has_single_chains(before.people) {
-        rules.has_single_chains(after.people)
-      }
+      spec was_valid = promises.is_valid(before)
+      proved require if was_valid { promises.has_single_chains(after.people) }
+      proved require if was_valid { promises.keeps_leavers(before, after) }
+      proof promises.chains_still_end(before, after)
+      proved require if was_valid { promises.is_valid(after) }
     }
   }
 }

@@ -3,6 +3,7 @@ import error
 import ./chart { Chart }
 import ./holds
 import ./person { Person, PersonId }
+import ./promises
 import ./snapshot { Act, Plan, Snapshot }
 import ./state { Former, State }
 
@@ -91,11 +92,23 @@ pub fn commit(edit state: State, id: Str, act: Act, administrators: [Text]) {
 fn replace_people(edit state: State, before: Map<PersonId, Person>, chart: Chart, now: Moment) {
   proved require every id: PersonId { before.get(id) == state.people.row(id) }
   claim every id: PersonId { state.people.row(id) == chart.people.get(id) }
+  claim if promises.nobody_is_both(old state) {
+    promises.nobody_is_both(state) and promises.keeps_leavers(old state, state)
+  }
 
   for id, person in before {
     invariant every other: PersonId {
       state.people.row(other)
         == if _rest.has(other) or chart.people.has(other) { before.get(other) } else { none }
+    }
+
+    invariant every other: PersonId {
+      state.former.row(other)?.person
+        == if _rest.has(other) or chart.people.has(other) or not before.has(other) {
+          (old state).former.row(other)?.person
+        } else {
+          before.get(other)
+        }
     }
 
     if chart.people.has(id) { continue }
@@ -107,6 +120,19 @@ fn replace_people(edit state: State, before: Map<PersonId, Person>, chart: Chart
     invariant every other: PersonId {
       state.people.row(other)
         == if _rest.has(other) { before.get(other) } else { chart.people.get(other) }
+    }
+
+    invariant if promises.nobody_is_both(old state) {
+      every other: PersonId {
+        state.former.row(other)?.person
+          == if not chart.people.has(other) {
+            before.get(other) else (old state).former.row(other)?.person
+          } else if _rest.has(other) {
+            (old state).former.row(other)?.person
+          } else {
+            none
+          }
+      }
     }
 
     if before.get(id) == person { continue }

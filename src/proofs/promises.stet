@@ -1,0 +1,74 @@
+// Why following managers always ends. A former person's chain is the same as before a change until
+// it meets someone who's active, and from there it follows the tree.
+part of promises
+
+pub proof fn chains_still_end(before: State, after: State) {
+  claim if all_chains_end(before)
+      and keeps_leavers(before, after)
+      and has_single_chains(after.people) {
+    all_chains_end(after)
+  }
+
+  if all_chains_end(before) and keeps_leavers(before, after) and has_single_chains(after.people) {
+    prove every id: PersonId {
+      if after.people.row(id) is not none { chain_ends(after, id) }
+    } by {
+      active_chain_ends(after, id)
+    }
+
+    prove every id: PersonId {
+      every steps: Steps {
+        if chain_ends_within(before, id, steps.count) { chain_ends(after, id) }
+      }
+    } by {
+      chain_still_ends(before, after, id, steps.count)
+    }
+  }
+}
+
+proof fn active_chain_ends(state: State, id: PersonId) {
+  require has_single_chains(state.people), state.people.row(id) is not none
+  claim chain_ends(state, id)
+  decreases state.people.row(id)?.level else 0
+
+  if state.people.row(id)?.manager is some(manager) { active_chain_ends(state, manager) }
+  ends_after_manager(state, id)
+}
+
+proof fn chain_still_ends(before: State, after: State, id: PersonId, steps: Int) {
+  require keeps_leavers(before, after), has_single_chains(after.people)
+  require chain_ends_within(before, id, steps)
+  claim chain_ends(after, id)
+  decreases max(steps, 0)
+
+  if after.people.row(id) is not none {
+    active_chain_ends(after, id)
+  } else {
+    if last_known(before, id)?.manager is some(manager) {
+      chain_still_ends(before, after, manager, steps - 1)
+    }
+
+    ends_after_manager(after, id)
+  }
+}
+
+proof fn ends_after_manager(state: State, id: PersonId) {
+  require last_known(state, id) is some(person)
+    and if person.manager is some(manager) { chain_ends(state, manager) }
+  claim chain_ends(state, id)
+
+  if last_known(state, id)?.manager is some(manager) {
+    prove every steps: Steps {
+      if chain_ends_within(state, manager, steps.count) { chain_ends(state, id) }
+    } by {
+      ends_in(state, id, Steps { count: steps.count + 1 })
+    }
+  } else {
+    ends_in(state, id, Steps { count: 1 })
+  }
+}
+
+proof fn ends_in(state: State, id: PersonId, steps: Steps) {
+  require chain_ends_within(state, id, steps.count)
+  claim chain_ends(state, id)
+}
