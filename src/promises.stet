@@ -8,7 +8,10 @@ import ./state { People, State }
 
 // A new store is valid, and every change keeps it so. The other promises may rely on that.
 pub spec fn is_valid(state: State) -> Bool {
-  has_single_chains(state.people) and nobody_is_both(state) and all_chains_end(state)
+  has_single_chains(state.people)
+    and nobody_is_both(state)
+    and all_chains_end(state)
+    and pending_are_current(state)
 }
 
 pub proof fn new_state_is_valid() { claim is_valid(State {}) }
@@ -60,4 +63,61 @@ spec fn chain_ends_within(state: State, id: PersonId, steps: Int) -> Bool {
   person = last_known(state, id) else return false
   manager = person.manager else return true
   chain_ends_within(state, manager, steps - 1)
+}
+
+// ## Snapshots
+
+// Just the pending snapshots have a chart, and each was compared with this version of the
+// directory.
+pub spec fn pending_are_current(state: State) -> Bool {
+  every id: Text {
+    if state.snapshots.row(id) is some(snapshot) and snapshot.status is :pending {
+      state.charts.row(id) is not none and snapshot.base_version == state.version
+    } else {
+      state.charts.row(id) is none
+    }
+  }
+}
+
+// Whether this change commits the snapshot `id`, whole, to the version that it was compared with.
+pub spec fn commits(before: State, after: State, id: Text) -> Bool {
+  before.snapshots.row(id) is some(was)
+    and was.status is :pending
+    and was.base_version == before.version
+    and after.snapshots.row(id)?.status is some(:committed(_))
+    and after.version == before.version + 1
+    and after.latest_snapshot == id
+    and before.charts.row(id) is some(chart)
+    and every person: PersonId { after.people.row(person) == chart.people.get(person) }
+}
+
+pub spec fn leaves_directory_alone(before: State, after: State) -> Bool {
+  after.version == before.version and every id: PersonId {
+    after.people.row(id) == before.people.row(id) and after.former.row(id) == before.former.row(id)
+  }
+}
+
+pub spec fn changes_directory_only_by_commit(before: State, after: State) -> Bool {
+  leaves_directory_alone(before, after)
+    or (after.latest_snapshot is some(id) and commits(before, after, id))
+}
+
+// A snapshot's chart, changes, counts and impacts stay as they were uploaded, and its changes
+// outlast its commit. Once it's closed it stays so, and so it's committed at most once.
+pub spec fn keeps_snapshot(before: State, after: State, id: Text) -> Bool {
+  was = before.snapshots.row(id) else return true
+  now = after.snapshots.row(id) else return false
+  keeps_changes = identical(after.changes.row(id), before.changes.row(id))
+  if was.status is not :pending { return now == was and keeps_changes }
+
+  now.uploaded == was.uploaded
+    and now.base_version == was.base_version
+    and now.counts == was.counts
+    and match now.status {
+      :pending => keeps_changes
+        and identical(after.charts.row(id), before.charts.row(id))
+        and identical(after.impacts.row(id), before.impacts.row(id))
+      :committed(_) => keeps_changes and commits(before, after, id)
+      :discarded(_) | :superseded => true
+    }
 }

@@ -11,14 +11,14 @@ pub fn guard(before: State, after: State, edit tx: Tx) {
   // A new table won't compile until it's listed here. Give it a rule, or write `name: _`.
   State {
     version,
-    latest_snapshot: _,
+    latest_snapshot,
     people,
     former,
     thresholds,
     snapshots,
-    charts: _,
-    impacts: _,
-    changes: _,
+    charts,
+    impacts,
+    changes,
   } = after
 
   if version == before.version {
@@ -45,6 +45,30 @@ pub fn guard(before: State, after: State, edit tx: Tx) {
   is_honest =
     snapshots.all_changes(before.snapshots, (_, was, now) => is_honest_edit(was, now, tx.user_id))
   tx.guard_rule("nobody uploads or approves in another's name", is_honest)
+
+  committed = if version == before.version { none } else { latest_snapshot }
+  tx.guard_rule(
+    "a snapshot is marked as committed only when it's applied",
+    snapshots.all_changes(before.snapshots, (id, _, now) => {
+      now?.status is not some(:committed(_)) or committed == id
+    }),
+  )
+
+  // A part is only written with a new snapshot, and only dropped once it's no longer needed.
+  is_fixed = snapshots.all_changes(before.snapshots, (_, was, now) => {
+    was is none or (was?.counts == now?.counts and was?.base_version == now?.base_version)
+  })
+    and charts.all_changes(before.charts, (id, _, now) => {
+      if now is none { not is_pending(after, id) } else { not before.snapshots.has(id) }
+    })
+    and impacts.all_changes(before.impacts, (id, _, now) => {
+      if now is none { not is_pending(after, id) } else { not before.snapshots.has(id) }
+    })
+    and changes.all_changes(before.changes, (id, _, now) => {
+      if now is none { is_dropped(after, id) } else { not before.snapshots.has(id) }
+    })
+
+  tx.guard_rule("what was reviewed is never rewritten", is_fixed)
 
   raises_are_seconded = thresholds.all_changes(before.thresholds, (_, was, now) => {
     percent = now?.percent else holds.default_threshold
@@ -90,6 +114,12 @@ fn applies_snapshot(before: State, after: State) -> Bool {
     and after.version - 1 == before.version
     and after.snapshots.get(id)?.status is some(:committed(_))
     and before.charts.read(id, chart => chart.people == after.active()) == true
+}
+
+fn is_pending(state: State, id: Str) -> Bool { state.snapshots.get(id)?.status is some(:pending) }
+
+fn is_dropped(state: State, id: Str) -> Bool {
+  state.snapshots.get(id)?.status is some(:discarded(_) | :superseded)
 }
 
 fn is_seconded(before: State, after: State) -> Bool {

@@ -99,6 +99,37 @@ test "a commit can't pass a threshold or empty a department without an earlier a
   expect broken_by(state, it => force_commit(edit it)) == ""
 }
 
+test "what was reviewed can't be rewritten or dropped, even after an approval" {
+  var state = with_pending("ceo a>ceo")
+  if each(true, false) { workflow.approve(edit state, "next", by("bo")) }
+  other = Plan(list_of("ceo"), state.directory(), state.version)
+  expect broken_by(state, it => match each(0..10) {
+    0 => it.charts.put("next", other.chart)
+    1 => it.changes.put("next", other.changes)
+    2 => it.impacts.put("next", other.impacts)
+    3 => expect it.snapshots.update("next", snapshot => { snapshot.counts.departures = 0 })
+    4 => expect it.snapshots.update("next", snapshot => { snapshot.base_version += 1 })
+    5 => it.charts.remove("next")
+    6 => it.changes.remove("next")
+    7 => it.impacts.remove("next")
+    8 => it.changes.put("first", other.changes)  // This one has been committed.
+    else => it.changes.remove("first")
+  }) == "what was reviewed is never rewritten"
+
+  expect broken_by(state, it => workflow.discard(edit it, "next", by("ann"))) == ""
+  expect broken_by(state, it => submit(edit it, "third", company)) == ""
+}
+
+test "a snapshot can't be marked as committed without being applied" {
+  var state = with_pending(company)
+  submit(edit state, "rival", company)
+  expect broken_by(state, it => {
+    rival = it.snapshots.get("rival") else panic("it was just submitted")
+    if each(true, false) { commit_next(edit it) }
+    it.snapshots.put("rival", Snapshot { ..rival, status: :committed(by("ann")) })
+  }) == "a snapshot is marked as committed only when it's applied"
+}
+
 test "nobody uploads or approves in another's name" {
   expect broken_by(with_pending(company), it => {
     if each(true, false) {

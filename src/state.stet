@@ -101,6 +101,10 @@ pub State is saved_state.Stored {
       proved require if was_valid { promises.keeps_leavers(before, after) }
       proof promises.chains_still_end(before, after)
       proved require if was_valid { promises.is_valid(after) }
+      proved require if was_valid { promises.changes_directory_only_by_commit(before, after) }
+      proved require if was_valid {
+        every id: Text { promises.keeps_snapshot(before, after, id) }
+      }
     }
   }
 }

@@ -141,8 +141,37 @@ fn replace_people(edit state: State, before: Map<PersonId, Person>, chart: Chart
   }
 }
 
+spec fn is_superseded(before: State, after: State, id: Text) -> Bool {
+  before.snapshots.row(id) is some(was)
+    and after.snapshots.row(id) == Snapshot { ..was, status: :superseded }
+    and after.charts.row(id) is none
+}
+
+spec fn is_untouched(before: State, after: State, id: Text) -> Bool {
+  after.snapshots.row(id) == before.snapshots.row(id)
+    and identical(after.charts.row(id), before.charts.row(id))
+    and identical(after.changes.row(id), before.changes.row(id))
+}
+
 fn supersede_pending(edit state: State) {
-  for id in state.charts.all().keys() {
+  claim every id: Text {
+    if (old state).charts.row(id) is none {
+      is_untouched(old state, state, id)
+    } else {
+      is_superseded(old state, state, id)
+    }
+  }
+
+  ids = state.charts.all().keys()
+  for done, id in ids {
+    invariant every other: Text {
+      if ids[..done].has(other) {
+        is_superseded(old state, state, other)
+      } else {
+        is_untouched(old state, state, other)
+      }
+    }
+
     snapshot = state.snapshots.get(id) else panic("a chart belongs to a snapshot")
     close(edit state, id, Snapshot { ..snapshot, status: :superseded })
   }
