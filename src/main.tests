@@ -167,7 +167,8 @@ test "an approval ends when its administrator is removed" {
     path = uploaded("ceo vp>ceo")
     expect act("bo", path, "approve").text_at("status") == "ready"
     kill()
-    start(["ADMIN_TOKENS=ann:{token("ann")}"])
+    reader = each("rae", "bo")  // Bo may be left as a reader.
+    start(["ADMIN_TOKENS=ann:{token("ann")}", "READER_TOKENS={reader}:{token(reader)}"])
     expect client("ann").get(path).text_at("status") == "held"
     expect error_of(act("ann", path, "commit")) == "409 held"
   })

@@ -3,8 +3,10 @@
 part proofs/promises
 
 import ./directory { Steps }
+import ./holds
 import ./person { Person, PersonId }
 import ./state { People, State }
+import ./threshold { Threshold }
 
 // A new store is valid, and every change keeps it so. The other promises may rely on that.
 pub spec fn is_valid(state: State) -> Bool {
@@ -119,5 +121,68 @@ pub spec fn keeps_snapshot(before: State, after: State, id: Text) -> Bool {
         and identical(after.impacts.row(id), before.impacts.row(id))
       :committed(_) => keeps_changes and commits(before, after, id)
       :discarded(_) | :superseded => true
+    }
+}
+
+// ## Second approvals
+
+// Whether a snapshot needs no second approval, or has one from someone who's still an
+// administrator.
+pub spec fn may_commit(state: State, id: Text, administrators: [Text]) -> Bool {
+  is_seconded(state, id, administrators) or risks_no_department(state, id)
+}
+
+spec fn is_seconded(state: State, id: Text, administrators: [Text]) -> Bool {
+  snapshot = state.snapshots.row(id) else return false
+  any approval in snapshot.approvals {
+    approval.by != snapshot.uploaded.by and administrators.has(approval.by)
+  }
+}
+
+spec fn risks_no_department(state: State, id: Text) -> Bool {
+  chart = state.charts.row(id) else return false
+  any people: Map<PersonId, Person> {
+    state.has_active(people) and every department: Text {
+      not holds.is_at_risk(
+        people,
+        chart,
+        department,
+        state.thresholds.row(department)?.percent else 20,
+      )
+    }
+  }
+}
+
+// The approval and the thresholds that count are those from before the change that commits.
+pub spec fn commits_only_if_allowed(before: State, after: State, administrators: [Text]) -> Bool {
+  leaves_directory_alone(before, after)
+    or (after.latest_snapshot is some(id) and may_commit(before, id, administrators))
+}
+
+// An upload or an approval is only recorded in the name of `user`, who is making the change.
+pub spec fn forges_nothing(before: State, after: State, id: Text, user: Text) -> Bool {
+  now = after.snapshots.row(id) else return true
+  was = before.snapshots.row(id) else return now.uploaded.by == user and now.approvals.size == 0
+  every approval in now.approvals { approval.by == user or was.approvals.has(approval) }
+}
+
+// A threshold only rises to what another administrator has asked for, in their own name.
+pub spec fn raises_only_if_seconded(
+  before: Threshold?,
+  after: Threshold?,
+  user: Text,
+  administrators: [Text],
+) -> Bool {
+  percent = after?.percent else 20
+  is_honest = if after?.raise is some(raise) {
+    raise == before?.raise or raise.requested.by == user
+  }
+
+  is_honest
+    and if percent > (before?.percent else 20) {
+      before?.raise is some(asked)
+        and asked.percent == percent
+        and asked.requested.by != user
+        and administrators.has(asked.requested.by)
     }
 }

@@ -7,7 +7,7 @@ import ./person { PersonId }
 import ./snapshot { Snapshot }
 import ./state { People, State }
 
-pub fn guard(before: State, after: State, edit tx: Tx) {
+pub fn guard(before: State, after: State, administrators: [Text], edit tx: Tx) {
   // A new table won't compile until it's listed here. Give it a rule, or write `name: _`.
   State {
     version,
@@ -32,7 +32,7 @@ pub fn guard(before: State, after: State, edit tx: Tx) {
     tx.guard_rule("a commit applies one current snapshot", applies_snapshot(before, after))
     tx.guard_rule(
       "large departures need a second administrator",
-      is_seconded(before, after) or losses_are_small(before, people),
+      is_seconded(before, after, administrators) or losses_are_small(before, people),
     )
   }
 
@@ -79,7 +79,8 @@ pub fn guard(before: State, after: State, edit tx: Tx) {
     percent <= (was?.percent else holds.default_threshold)
       or (was?.raise is some(asked)
         and asked.percent == percent
-        and asked.requested.by != tx.user_id)
+        and asked.requested.by != tx.user_id
+        and administrators.has(asked.requested.by))
   })
 
   tx.guard_rule("raising a threshold takes two administrators", raises_are_seconded)
@@ -122,9 +123,11 @@ fn is_dropped(state: State, id: Str) -> Bool {
   state.snapshots.get(id)?.status is some(:discarded(_) | :superseded)
 }
 
-fn is_seconded(before: State, after: State) -> Bool {
+fn is_seconded(before: State, after: State, administrators: [Text]) -> Bool {
   snapshot = before.snapshots.get(after.latest_snapshot else return false) else return false
-  snapshot.approvals.any(approval => approval.by != snapshot.uploaded.by)
+  snapshot.approvals.any(
+    approval => approval.by != snapshot.uploaded.by and administrators.has(approval.by)
+  )
 }
 
 fn losses_are_small(before: State, after: People) -> Bool {

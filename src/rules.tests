@@ -1,5 +1,8 @@
 // These tests break each rule on purpose. The routes never do, so nothing else would notice if a
 // rule were weakened or removed.
+import settings
+import system { FakeEnv }
+import ./access { Callers }
 import ./person { PersonId }
 import ./samples { list_of }
 import ./snapshot { Act, Plan }
@@ -29,11 +32,19 @@ fn with_pending(people: Str) -> State {
   state
 }
 
-// The name of the rule that refuses this edit by Ann, or "" if none does.
+with Env = FakeEnv {
+  vars: Map.of_pairs([("ADMIN_TOKENS", "ann:ann-0123456789abcdef,bo:bo-0123456789abcdef")]),
+}
+
+// The name of the rule that refuses this edit by Ann, or "" if none does. She and Bo are the
+// administrators.
 fn broken_by(before: State, make_edit: fn(edit State)) -> Text {
   var after = copy before, tx = saved_state.fake_tx("ann", Moment.epoch())
   make_edit(edit after)
-  saved_state.run_rules(before, after, edit tx)
+  with settings.Given = settings.give(Callers.from_settings()) {
+    saved_state.run_rules(before, after, edit tx)
+  }
+
   tx.broken_rule?.text() else ""
 }
 
@@ -99,6 +110,14 @@ test "a commit can't pass a threshold or empty a department without an earlier a
   expect broken_by(state, it => force_commit(edit it)) == ""
 }
 
+test "an approval doesn't count if it's the uploader's, or from a former administrator" {
+  var state = with_pending("ceo")
+  name = each("ann", "cy")
+  expect state.snapshots.update("next", snapshot => { snapshot.approvals.push(by(name)) })
+  expect broken_by(state, it => force_commit(edit it))
+    == "large departures need a second administrator"
+}
+
 test "what was reviewed can't be rewritten or dropped, even after an approval" {
   var state = with_pending("ceo a>ceo")
   if each(true, false) { workflow.approve(edit state, "next", by("bo")) }
@@ -143,7 +162,7 @@ test "nobody uploads or approves in another's name" {
 test "a threshold rises only to what another administrator has asked for" {
   rule = "raising a threshold takes two administrators"
   var state = State {}
-  for (department, name) in [("Own", "ann"), ("Other", "bo")] {
+  for (department, name) in [("Own", "ann"), ("Other", "bo"), ("Removed", "cy")] {
     state.thresholds.put(department, Threshold {
       percent: 5,
       raise: Raise { percent: 50, requested: by(name) },
@@ -153,6 +172,7 @@ test "a threshold rises only to what another administrator has asked for" {
   expect broken_by(state, it => it.thresholds.put("Other", Threshold { percent: 50 })) == ""
   expect broken_by(state, it => it.thresholds.put("Other", Threshold { percent: 51 })) == rule
   expect broken_by(state, it => it.thresholds.put("Own", Threshold { percent: 50 })) == rule
+  expect broken_by(state, it => it.thresholds.put("Removed", Threshold { percent: 50 })) == rule
   expect broken_by(state, it => it.thresholds.remove("Own")) == rule
 
   forged = Threshold { raise: Raise { percent: 50, requested: by("bo") } }

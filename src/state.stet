@@ -1,6 +1,7 @@
 // The stored data.
 import server/saved_state { Tx }
 import server/store
+import ./access
 import ./changes { Changes }
 import ./chart { Chart }
 import ./directory { Directory }
@@ -48,17 +49,19 @@ pub State is store.Tables
 
 pub const database = saved_state.Database<State>.new()
 
+pub spec fn State.has_active(self, people: Map<PersonId, Person>) -> Bool {
+  every id: PersonId { people.get(id) == @people.row(id) }
+}
+
 pub fn State.active(self) -> Map<PersonId, Person> {
-  claim every id: PersonId { result.get(id) == @people.row(id) }
+  claim @has_active(result)
 
   @people.all().to_map()
 }
 
 pub spec fn State.has_directory(self, directory: Directory) -> Bool {
-  every id: PersonId {
-    directory.active.get(id) == @people.row(id)
-      and directory.former.get(id) == @former.row(id)?.person
-  }
+  @has_active(directory.active)
+    and every id: PersonId { directory.former.get(id) == @former.row(id)?.person }
 }
 
 pub fn State.directory(self) -> Directory {
@@ -92,7 +95,8 @@ pub fn State.threshold_percents(self) -> Map<Text, Percent> {
 
 pub State is saved_state.Stored {
   fn rules(before: State, after: State, edit tx: Tx) {
-    rules.guard(before, after, edit tx)
+    administrators = access.administrators()
+    rules.guard(before, after, administrators, edit tx)
 
     // These are proved of every route. The `if` leaves out the tests that break a rule on purpose.
     if not tx.skips_proof {
@@ -104,6 +108,17 @@ pub State is saved_state.Stored {
       proved require if was_valid { promises.changes_directory_only_by_commit(before, after) }
       proved require if was_valid {
         every id: Text { promises.keeps_snapshot(before, after, id) }
+      }
+
+      proved require promises.commits_only_if_allowed(before, after, administrators)
+      proved require every id: Text { promises.forges_nothing(before, after, id, tx.user_id) }
+      proved require every department: Text {
+        promises.raises_only_if_seconded(
+          before.thresholds.row(department),
+          after.thresholds.row(department),
+          tx.user_id,
+          administrators,
+        )
       }
     }
   }

@@ -41,25 +41,6 @@ pub fn approve(edit state: State, id: Str, act: Act) {
   state.snapshots.put(id, snapshot)
 }
 
-spec fn is_seconded(state: State, id: Str, administrators: [Text]) -> Bool {
-  snapshot = state.snapshots.row(id) else return false
-  any approval in snapshot.approvals {
-    approval.by != snapshot.uploaded.by and administrators.has(approval.by)
-  }
-}
-
-spec fn risks_no_department(state: State, id: Str) -> Bool {
-  chart = state.charts.row(id) else return false
-  every department: Text {
-    not holds.is_at_risk(
-      state.active(),
-      chart,
-      department,
-      state.thresholds.row(department)?.percent else 20,
-    )
-  }
-}
-
 pub fn commit(edit state: State, id: Str, act: Act, administrators: [Text]) {
   // The active people become just those in the snapshot's chart, which is a single tree.
   claim if succeeds {
@@ -67,9 +48,7 @@ pub fn commit(edit state: State, id: Str, act: Act, administrators: [Text]) {
       and every person: PersonId { state.people.row(person) == chart.people.get(person) }
   }
 
-  claim if succeeds {
-    is_seconded(old state, id, administrators) or risks_no_department(old state, id)
-  }
+  claim if succeeds { promises.may_commit(old state, id, administrators) }
 
   snapshot = pending(state, id)
   chart = state.charts.get(id) else panic("a pending snapshot has a chart")
