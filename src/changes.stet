@@ -182,12 +182,60 @@ spec fn has_left(directory: Directory, id: PersonId) -> Bool {
   directory.former.has(id) and not directory.active.has(id)
 }
 
+// The value of a field that an Update can name.
+spec fn value_of(person: Person, field: Text) -> Text? {
+  match field {
+    "name" => person.listing.name
+    "title" => person.listing.title
+    "email" => person.listing.email
+    "listed_manager_id" => person.listing.manager else ""
+    else => none
+  }
+}
+
+spec fn is_updated(was: Person, now: Person, field: Text) -> Bool {
+  value_of(was, field) != value_of(now, field)
+    and (field != "listed_manager_id" or was.manager == now.manager)
+}
+
+spec fn Update.shows(self, was: Person, now: Person) -> Bool {
+  is_updated(was, now, @field) and value_of(was, @field) == @from and value_of(now, @field) == @to
+}
+
+spec fn has_updates_of(report: [Update], id: Text, was: Person, now: Person) -> Bool {
+  every field: Text {
+    if is_updated(was, now, field) {
+      any it in report { it.id == id and it.field == field }
+    }
+  }
+}
+
+// Every update is true, and none is missing for those who are `wanted`.
+spec fn are_updates_of(
+  report: [Update],
+  before: Map<PersonId, Person>,
+  after: Chart,
+  wanted: fn(PersonId) -> Bool,
+) -> Bool {
+  every it in report {
+    before.get(it.id) is some(was) and after.people.get(it.id) is some(now) and it.shows(was, now)
+  }
+    and every id, now in after.people {
+      if wanted(id) and before.get(id) is some(was) { has_updates_of(report, id, was, now) }
+    }
+}
+
+pub spec fn Changes.describe(self, directory: Directory, chart: Chart) -> Bool {
+  are_positions_of(@hires, chart.people, id => directory.person(id) is none)
+    and are_positions_of(@rehires, chart.people, id => has_left(directory, id))
+    and are_positions_of(@departures, directory.active, id => not chart.people.has(id))
+    and are_the_moves(@moves, directory.active, chart)
+    and are_updates_of(@updates, directory.active, chart, _ => true)
+    and are_lines_of(@provisional, chart.people, id => is_provisional(chart, id))
+}
+
 pub fn between(directory: Directory, chart: Chart) -> Changes {
-  claim are_positions_of(result.hires, chart.people, id => directory.person(id) is none)
-  claim are_positions_of(result.rehires, chart.people, id => has_left(directory, id))
-  claim are_positions_of(result.departures, directory.active, id => not chart.people.has(id))
-  claim are_lines_of(result.provisional, chart.people, id => is_provisional(chart, id))
-  claim are_the_moves(result.moves, directory.active, chart)
+  claim result.describe(directory, chart)
 
   var changes = Changes { moves: team_moves(directory.active, chart) }
   for id, person in chart.people {
@@ -206,6 +254,8 @@ pub fn between(directory: Directory, chart: Chart) -> Changes {
       chart.people,
       it => not _rest.has(it) and is_provisional(chart, it),
     )
+
+    invariant are_updates_of(changes.updates, directory.active, chart, it => not _rest.has(it))
 
     if directory.active.get(id) is some(was) {
       changes.updates.append(updates(id, was, person))
@@ -302,6 +352,9 @@ fn TeamMove.new(move: Move) -> TeamMove {
 }
 
 fn updates(id: Str, before: Person, after: Person) -> List<Update> {
+  claim every it in result { it.id == id and it.shows(before, after) }
+  claim has_updates_of(result, id, before, after)
+
   var found = List<Update>()
   compare = [
     ("name", before.listing.name[..], after.listing.name[..]),
