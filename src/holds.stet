@@ -58,10 +58,13 @@ pub fn needs_second_approval(
   not find(impacts(before, after), thresholds).is_empty()
 }
 
-// Returns the impact on each department that has people now.
-pub fn impacts(before: Map<PersonId, Person>, after: Chart) -> Map<Text, Impact> {
-  claim every department: Text {
-    if result.get(department) is some(impact) {
+pub spec fn are_impacts(
+  found: Map<Text, Impact>,
+  before: Map<PersonId, Person>,
+  after: Chart,
+) -> Bool {
+  every department: Text {
+    if found.get(department) is some(impact) {
       impact.headcount == headcount_of(before, department)
         and impact.headcount > 0
         and impact.departures == departures_from(before, after, department)
@@ -70,6 +73,11 @@ pub fn impacts(before: Map<PersonId, Person>, after: Chart) -> Map<Text, Impact>
       headcount_of(before, department) == 0
     }
   }
+}
+
+// Returns the impact on each department that has people now.
+pub fn impacts(before: Map<PersonId, Person>, after: Chart) -> Map<Text, Impact> {
+  claim are_impacts(result, before, after)
 
   remaining = departments_in(after)
   var found = Map<Text, Impact>()

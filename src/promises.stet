@@ -2,9 +2,10 @@
 // None of this runs: rules.stet has the checks that do.
 part proofs/promises
 
-import ./directory { Steps }
+import ./directory { Directory, Steps }
 import ./holds
 import ./person { Person, PersonId }
+import ./repair
 import ./state { People, State }
 import ./threshold { Threshold }
 
@@ -79,6 +80,24 @@ pub spec fn pending_are_current(state: State) -> Bool {
       state.charts.row(id) is none
     }
   }
+}
+
+// A new snapshot's changes, counts and impacts are those of its own chart, compared with the
+// directory as it is, and that chart's managers are right.
+pub spec fn adds_true_snapshot(before: State, after: State, id: Text) -> Bool {
+  if before.snapshots.row(id) is not none { return true }
+  snapshot = after.snapshots.row(id) else return true
+  snapshot.status is :pending
+    and after.charts.row(id) is some(chart)
+    and after.changes.row(id) is some(changes)
+    and after.impacts.row(id) is some(impacts)
+    and snapshot.counts.are_of(chart, changes)
+    and any directory: Directory {
+      after.has_directory(directory)
+        and repair.has_right_managers(chart, directory)
+        and changes.describe(directory, chart)
+        and holds.are_impacts(impacts, directory.active, chart)
+    }
 }
 
 // Whether this change commits the snapshot `id`, whole, to the version that it was compared with.

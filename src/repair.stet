@@ -62,31 +62,27 @@ spec fn is_nearest(
     or (manager == chart.top and climbs(directory, chart, orphan, start, none))
 }
 
+// Everyone whose listed manager is in the chart reports to them. Apart from the top person, the
+// others are orphans, and so have a provisional manager, who is the nearest remaining one.
+pub spec fn has_right_managers(chart: Chart, directory: Directory) -> Bool {
+  every id, person in chart.people {
+    if person.listing.manager is some(named) and chart.people.has(named) {
+      person.manager == named
+    } else {
+      person.is_provisional() == (id != chart.top)
+        and if person.manager is some(manager) {
+          is_nearest(directory, chart, id, person.listing.manager, manager)
+        }
+    }
+  }
+}
+
 pub fn chart_for(list: StaffList, directory: Directory) -> Chart {
   claim if succeeds {
     every id: PersonId { result.people.get(id)?.listing == list.get(id) }
   }
 
-  claim if succeeds {
-    every _, person in result.people {
-      if person.listing.manager is some(manager) and list.has(manager) { person.manager == manager }
-    }
-  }
-
-  // The orphans are just those who are marked as provisional.
-  claim if succeeds {
-    every id, person in result.people {
-      person.is_provisional() == (id != result.top and listed_manager(list, id) is none)
-    }
-  }
-
-  claim if succeeds {
-    every id, person in result.people {
-      if listed_manager(list, id) is none and person.manager is some(manager) {
-        is_nearest(directory, result, id, person.listing.manager, manager)
-      }
-    }
-  }
+  claim if succeeds { has_right_managers(result, directory) }
 
   top = find_top(list, directory)
   var forest = listed_lines(list)

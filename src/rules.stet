@@ -38,8 +38,7 @@ pub fn guard(before: State, after: State, administrators: [Text], edit tx: Tx) {
 
   tx.guard_rule(
     "the former staff are just those who have left, as they last were",
-    people.all_changes(before.people, (id, _, _) => is_filed_rightly(id, before, after))
-      and former.all_changes(before.former, (id, _, _) => is_filed_rightly(id, before, after)),
+    keeps_leavers(before, after),
   )
 
   is_honest =
@@ -101,10 +100,21 @@ fn is_one_tree(people: People) -> Bool {
   tops == 1
 }
 
-fn is_filed_rightly(id: PersonId, before: State, after: State) -> Bool {
-  if after.people.has(id) { return not after.former.has(id) }
-  if before.people.get(id) is some(leaver) { return after.former.get(id)?.person == leaver }
-  after.former.get(id) == before.former.get(id)
+fn keeps_leavers(before: State, after: State) -> Bool {
+  after.people.all_changes(before.people, (id, was, now) => {
+    if now is none {
+      after.former.read(id, it => was == it.person) == true
+    } else {
+      not after.former.has(id)
+    }
+  })
+    and after.former.all_changes(before.former, (id, _, now) => {
+      if now is none {
+        after.people.has(id)
+      } else {
+        before.people.has(id) and not after.people.has(id)
+      }
+    })
 }
 
 fn applies_snapshot(before: State, after: State) -> Bool {

@@ -1,5 +1,6 @@
 // These tests break each rule on purpose. The routes never do, so nothing else would notice if a
 // rule were weakened or removed.
+import error
 import settings
 import system { FakeEnv }
 import ./access { Callers }
@@ -137,6 +138,25 @@ test "what was reviewed can't be rewritten or dropped, even after an approval" {
 
   expect broken_by(state, it => workflow.discard(edit it, "next", by("ann"))) == ""
   expect broken_by(state, it => submit(edit it, "third", company)) == ""
+}
+
+test "a plan is only saved beside the directory that it was compared with" {
+  var state = with_pending(company.replace(" d>a", ""))
+  stale = Plan(list_of(company), state.directory(), state.version)
+  commit_next(edit state)
+  expect workflow.submit(edit state, "stale", stale, by("ann")) fails error.Error {
+    status: 409,
+    ..,
+  }
+
+  // These claim the right version, but lack its active or its former staff.
+  var directory = state.directory()
+  if each(true, false) { directory.active.clear() } else { directory.former.clear() }
+  wrong = Plan(list_of(company), directory, state.version)
+  expect workflow.submit(edit state, "wrong", wrong, by("ann")) fails error.Error {
+    status: 409,
+    ..,
+  }
 }
 
 test "a snapshot can't be marked as committed without being applied" {

@@ -5,6 +5,7 @@ import ./changes { Changes }
 import ./chart { Chart }
 import ./directory { Directory }
 import ./holds { Impact }
+import ./person { PersonId }
 import ./repair
 import ./staff_list { StaffList }
 
@@ -40,16 +41,31 @@ pub data Counts is Json {
   provisional: Int,
 }
 
-// What a staff list would do to one version of the directory.
-pub data Plan { base_version: Int, chart: Chart, changes: Changes, impacts: Map<Text, Impact> }
+// What a staff list would do to one version of the directory. Its parts can't be changed or mixed
+// with another plan's.
+pub type Plan {
+  pub readonly base_version: Int,
+  pub readonly directory: Directory,
+  pub readonly chart: Chart,
+  pub readonly changes: Changes,
+  pub readonly impacts: Map<Text, Impact>,
+}
+  claim repair.has_right_managers(@chart, @directory)
+  claim @changes.describe(@directory, @chart)
+  claim holds.are_impacts(@impacts, @directory.active, @chart)
 
-pub fn Plan.new(list: StaffList, directory: Directory, base_version: Int) -> Plan {
+pub fn Plan.new(list: StaffList, take directory: Directory, base_version: Int) -> Plan {
+  claim if succeeds {
+    every id: PersonId { result.chart.people.get(id)?.listing == list.get(id) }
+  }
+
   chart = repair.chart_for(list, directory)
   Plan {
     base_version,
     changes: changes.between(directory, chart),
     impacts: holds.impacts(directory.active, chart),
     chart,
+    directory,
   }
 }
 

@@ -110,6 +110,7 @@ pub State is saved_state.Stored {
         every id: Text { promises.keeps_snapshot(before, after, id) }
       }
 
+      proved require every id: Text { promises.adds_true_snapshot(before, after, id) }
       proved require promises.commits_only_if_allowed(before, after, administrators)
       proved require every id: Text { promises.forges_nothing(before, after, id, tx.user_id) }
       proved require every department: Text {

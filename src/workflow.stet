@@ -10,8 +10,10 @@ import ./state { Former, State }
 // Each pending snapshot holds a whole chart in memory.
 const max_pending = 10
 
-pub fn submit(edit state: State, id: Str, take plan: Plan, uploaded: Act) {
-  if plan.base_version != state.version {
+pub fn submit(edit state: State, id: Str, plan: Plan, uploaded: Act) {
+  // The plan was made outside this change. Its version is only its maker's word, so the people
+  // are compared too.
+  if plan.base_version != state.version or plan.directory != state.directory() {
     fail error.conflict("the directory has just changed, so upload the file again", code: "stale")
   }
 
@@ -22,12 +24,11 @@ pub fn submit(edit state: State, id: Str, take plan: Plan, uploaded: Act) {
     )
   }
 
-  counts = plan.counts()
-  Plan { base_version, chart, changes, impacts } = take plan
-  state.snapshots.insert(id, Snapshot { uploaded, base_version, counts })
-  state.charts.insert(id, chart)
-  state.impacts.insert(id, impacts)
-  state.changes.insert(id, changes)
+  snapshot = Snapshot { uploaded, base_version: plan.base_version, counts: plan.counts() }
+  state.snapshots.insert(id, snapshot)
+  state.charts.insert(id, plan.chart)
+  state.impacts.insert(id, plan.impacts)
+  state.changes.insert(id, plan.changes)
 }
 
 pub fn approve(edit state: State, id: Str, act: Act) {
