@@ -46,6 +46,20 @@ pub spec fn is_at_risk(
       or departures_from(before, after, department) * 100 > size * percent)
 }
 
+pub proof fn order_is_ignored(
+  a: Map<PersonId, Person>,
+  b: Map<PersonId, Person>,
+  after: Chart,
+  department: Text,
+) {
+  require every id: PersonId { a.get(id) == b.get(id) }
+  claim every percent: Int {
+    is_at_risk(a, after, department, percent) == is_at_risk(b, after, department, percent)
+  }
+
+  permutation_of_equal_maps(a, b)
+}
+
 pub fn needs_second_approval(
   before: Map<PersonId, Person>,
   after: Chart,

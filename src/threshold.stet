@@ -24,6 +24,14 @@ pub fn Threshold.after_request(
       and administrators.has(raise.requested.by)
   }
 
+  claim if @raise is some(raise)
+      and raise.percent == percent
+      and raise.requested.by != act.by
+      and administrators.has(raise.requested.by) {
+    result.percent == percent
+  }
+
+  claim if result.percent != percent { result.percent == @percent and result.raise is not none }
   claim if result.raise is some(raise) { raise.requested == act and raise.percent == percent }
 
   is_seconded = @raise is some(raise)

@@ -31,7 +31,15 @@ pub fn submit(edit state: State, id: Str, plan: Plan, uploaded: Act) {
   state.changes.insert(id, plan.changes)
 }
 
+spec fn is_pending(state: State, id: Text) -> Bool {
+  state.snapshots.row(id)?.status is some(:pending)
+}
+
 pub fn approve(edit state: State, id: Str, act: Act) {
+  claim succeeds
+    == (is_pending(old state, id) and (old state).snapshots.row(id)?.uploaded.by != act.by)
+  claim if succeeds { promises.may_commit(state, id, [act.by]) }
+
   var snapshot = pending(state, id)
   if act.by == snapshot.uploaded.by {
     fail error.forbidden("the uploader can't be the second administrator", code: "own_upload")
@@ -49,7 +57,9 @@ pub fn commit(edit state: State, id: Str, act: Act, administrators: [Text]) {
       and every person: PersonId { state.people.row(person) == chart.people.get(person) }
   }
 
-  claim if succeeds { promises.may_commit(old state, id, administrators) }
+  // It's refused only if it isn't pending, or is waiting for a second administrator.
+  claim succeeds
+    == (is_pending(old state, id) and promises.may_commit(old state, id, administrators))
 
   snapshot = pending(state, id)
   chart = state.charts.get(id) else panic("a pending snapshot has a chart")
@@ -57,6 +67,27 @@ pub fn commit(edit state: State, id: Str, act: Act, administrators: [Text]) {
   // This looks at the people who would really be removed, and not at the impacts saved for display.
   before = state.active()
   is_held = holds.needs_second_approval(before, chart, state.threshold_percents())
+  prove every people: Map<PersonId, Person> {
+    every department: Text {
+      if state.has_active(people) {
+        holds.is_at_risk(
+          people,
+          chart,
+          department,
+          state.thresholds.row(department)?.percent else 20,
+        )
+          == holds.is_at_risk(
+            before,
+            chart,
+            department,
+            state.thresholds.row(department)?.percent else 20,
+          )
+      }
+    }
+  } by {
+    holds.order_is_ignored(people, before, chart, department)
+  }
+
   if is_held and not snapshot.has_second_approval(administrators) {
     fail error.conflict("it's waiting for a second administrator's approval", code: "held")
   }
