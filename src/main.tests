@@ -4,7 +4,7 @@ import tasks
 import server/access_test { Customer }
 import server/request_search
 import server/scenarios { Reply, TestClient, anonymous, as_user, kill, power_loss, start }
-import ./samples { file_of }
+import ./samples { SampleList, file_of }
 
 with scenarios
 
@@ -349,4 +349,177 @@ test "a reader can only read the directory, and a stranger can't even do that" {
 // a panic or gets a 500.
 test "no sequence of requests breaks a rule" (seed: request_search.Seed) {
   request_search.run(with_server, seed, set_up_office)
+}
+
+// ## A plain model of snapshots, approvals and thresholds, written from NOTES.md
+
+type Administrator = ann | bo
+type Share = Int where it is 0 | 20 | 50 | 100
+
+// A snapshot is the newest one, or else the one before that.
+type Action =
+  | upload(Administrator, SampleList)
+  | approve(Administrator, is_newest: Bool)
+  | commit(Administrator, is_newest: Bool)
+  | discard(Administrator, is_newest: Bool)
+  | set_sales_threshold(Administrator, Share)
+  | restart(keeps_bo: Bool)
+
+type Actions = List<Action> where it.size <= 24
+
+data Upload {
+  path: Text,
+  by: Text,
+  departments: Map<Text, Text>,  // By person.
+  changes: Text,                 // As they were first shown.
+  approvers: Set<Text> = Set(),
+  ending: Text? = none,
+}
+
+data Office {
+  departments: Map<Text, Text> = Map(),
+  ever_active: Set<Text> = Set(),
+  uploads: List<Upload> = [],
+  sales_threshold: Int? = none,
+  raise: (Text, Int)? = none,
+  has_bo: Bool = true,
+}
+
+fn Office.is_administrator(self, name: Str) -> Bool { name == "ann" or @has_bo }
+
+fn Office.status(self, snapshot: Upload) -> Text {
+  if snapshot.ending is some(ending) { return ending }
+  is_risky = @departments.any((_, department) => {
+    staff = @departments.keys().filter(id => @departments[id] == department)
+    percent = if department == "Sales" { @sales_threshold else 20 } else { 20 }
+    staff.count(id => not snapshot.departments.has(id)) * 100 > staff.size * percent
+      or not snapshot.departments.values().has(department)
+  })
+
+  if is_risky and not snapshot.approvers.any(name => @is_administrator(name)) {
+    "held"
+  } else {
+    "ready"
+  }
+}
+
+fn Office.upload(edit self, name: Str, people: Str) {
+  reply = upload(name, people)
+  if @uploads.count(it => it.ending is none) == 10 {
+    expect reply.status() == 409
+    return
+  }
+
+  var departments = Map<Text, Text>()
+  for word in people.words() { departments[word.cut('>').0] = word.cut('@').1 else "Staff" }
+  arrivals = departments.keys().filter(id => not @departments.has(id))
+  expect reply.int_at("counts.hires") == arrivals.count(id => not @ever_active.has(id))
+  expect reply.int_at("counts.rehires") == arrivals.count(id => @ever_active.has(id))
+  expect reply.int_at("counts.departures") == @departments.count((id, _) => not departments.has(id))
+
+  path = "/snapshots/{reply.text_at("id")}"
+  changes = client(name).get("{path}/changes").body
+  @uploads.push(Upload { path, by: name, departments, changes })
+}
+
+fn Office.act_on(edit self, name: Str, step: Str, is_newest: Bool) {
+  at = @uploads.size - if is_newest { 1 } else { 2 }
+  snapshot = @uploads.get(at) else return
+  reply = act(name, snapshot.path, step)
+  if snapshot.ending is some(ending) {
+    expect error_of(reply) == "409 {ending}"
+    return
+  }
+
+  if step == "approve" and name == snapshot.by {
+    expect reply.status() == 403
+    return
+  }
+
+  if step == "commit" and @status(snapshot) == "held" {
+    expect error_of(reply) == "409 held"
+    return
+  }
+
+  expect reply.status() == 200
+  match step {
+    "approve" => _ = @uploads[at].approvers.add(name)
+    "discard" => @uploads[at].ending = "discarded"
+    else => {
+      @departments = snapshot.departments
+      @ever_active.extend(@departments.keys())
+      @uploads[at].ending = "committed"
+      for edit other in @uploads { other.ending = other.ending else "superseded" }
+    }
+  }
+}
+
+fn Office.set_sales_threshold(edit self, name: Str, percent: Int) {
+  reply = set_threshold(name, percent)
+  if @sales_threshold is none and not @departments.values().has("Sales") {
+    expect reply.status() == 404
+    return
+  }
+
+  current = @sales_threshold else 20
+  is_seconded =
+    @raise is some((by, asked)) and by != name and @is_administrator(by) and asked == percent
+  applies = percent <= current or is_seconded
+  @sales_threshold = if applies { percent } else { current }
+  @raise = if applies { none } else { (name, percent) }
+  expect reply.int_at("percent") == @sales_threshold
+}
+
+fn Office.take_action(edit self, action: Action) {
+  match action {
+    :restart(keeps_bo) => {
+      @has_bo = keeps_bo
+      kill()
+      start(["ADMIN_TOKENS=ann:{token("ann")}" + if keeps_bo { ",bo:{token("bo")}" } else { "" }])
+    }
+    :upload(:bo, _)
+        | :approve(:bo, _)
+        | :commit(:bo, _)
+        | :discard(:bo, _)
+        | :set_sales_threshold(:bo, _) if not @has_bo =>
+          expect client("bo").get("/snapshots").status() == 401
+    :upload(by, list) => @upload(by.name, list.text())
+    :approve(by, is_newest) => @act_on(by.name, "approve", is_newest)
+    :commit(by, is_newest) => @act_on(by.name, "commit", is_newest)
+    :discard(by, is_newest) => @act_on(by.name, "discard", is_newest)
+    :set_sales_threshold(by, percent) => @set_sales_threshold(by.name, percent)
+  }
+}
+
+fn Office.compare_with_server(self) {
+  expect ids_at("/people") == @departments.keys().sorted().join(" ")
+  for id in @ever_active {
+    expect client("rae").get("/people/{id}").status()
+      == if @departments.has(id) { 200 } else { 410 }
+  }
+
+  for snapshot in @uploads.last_items(3) {
+    status = @status(snapshot)
+    expect client("ann").get(snapshot.path).text_at("status") == status
+    changes = client("ann").get("{snapshot.path}/changes")
+    if status is "discarded" | "superseded" {
+      expect changes.status() == 410
+    } else {
+      expect changes.body == snapshot.changes
+    }
+  }
+}
+
+test "the server agrees with a plain model of the office" (actions: Actions) {
+  set_time_limit(120s)
+  with_server(() => {
+    var office = Office {}
+    office.upload("ann", "p0 p1>p0 p2>p0@Sales p3>p2@Sales p4>p2@Sales p5>p2@Sales")
+    office.act_on("ann", "commit", true)
+    office.upload("ann", "p0 p1>p0 p2>p0@Sales p3>p2@Sales")
+    for action in actions {
+      office.take_action(action)
+      office.compare_with_server()
+    }
+  })
 }
