@@ -62,6 +62,14 @@ test "provisional lines are listed, and confirming one is an update" {
   }
 }
 
+test "a listed manager that becomes blank, or stops being blank, is an update" {
+  (named, blank) = ("ceo a>ceo", "ceo a")
+  expect changes_of([named], blank).updates
+    == [Update { id: "a", field: "listed_manager_id", from: "ceo", to: "" }]
+  expect changes_of([named, blank], named).updates
+    == [Update { id: "a", field: "listed_manager_id", from: "", to: "ceo" }]
+}
+
 test "a new name, title or email is an update" {
   directory = directory_after(["ceo"])
   var list = list_of("ceo")

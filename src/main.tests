@@ -510,13 +510,22 @@ fn Office.compare_with_server(self) {
   }
 }
 
+fn with_sales(size: Int) -> Text {
+  "p0 " + List.filled_by(size, i => "p{i + 1}>p0@Sales").join(" ")
+}
+
 test "the server agrees with a plain model of the office" (actions: Actions) {
   set_time_limit(120s)
   with_server(() => {
     var office = Office {}
-    office.upload("ann", "p0 p1>p0 p2>p0@Sales p3>p2@Sales p4>p2@Sales p5>p2@Sales")
+    office.upload("ann", with_sales(5))
     office.act_on("ann", "commit", true)
-    office.upload("ann", "p0 p1>p0 p2>p0@Sales p3>p2@Sales")
+
+    // One step now changes an answer: a lower threshold holds the first, and a raise frees the
+    // second.
+    office.upload("ann", with_sales(4))
+    office.upload("ann", with_sales(3))
+    office.set_sales_threshold("bo", 50)
     for action in actions {
       office.take_action(action)
       office.compare_with_server()

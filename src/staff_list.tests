@@ -41,6 +41,13 @@ test "each bad row is reported with its line" {
   expect problems_in(header + ",Bo,Sales,\n".repeat(500)).size == 100
 }
 
+test "a title or an email has at most 254 bytes" {
+  column = each("title", "email")
+  start = "id,name,department,manager_id,{column}\na,Al,Sales,,"
+  expect problems_in(start + "x".repeat(254) + "\n").is_empty()
+  expect problems_in(start + "x".repeat(255) + "\n") == ["2: {column} must have at most 254 bytes"]
+}
+
 test "a file that isn't a staff list is refused" {
   expect problems_in("id,name,department\na,Al,Sales\n") == ["1: there's no manager_id column"]
   expect problems_in(header) == ["the file looks truncated, since it lists nobody"]
