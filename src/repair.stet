@@ -165,7 +165,6 @@ fn attach_orphan(
   prove start == start_of_search(directory, id, list[id].manager)
   var candidate = leavers.skip(start, list, directory)
   while candidate is some(manager) {
-    invariant leavers.is_right(list, directory)
     invariant identical(forest.managers, (old forest).managers)
     invariant every chart: Chart {
       if is_outcome(chart, top, list, (old forest).managers) {
@@ -251,17 +250,12 @@ fn Forest.root_above(edit self, id: PersonId) -> PersonId {
 
   var at = id, passed = List<PersonId>()
   while @shortcuts.get(at) is some(higher) {
-    invariant ends_up_below(@managers, id, at)
     invariant every lower in passed { ends_up_below(@managers, lower, at) }
 
     passed.push(replace(edit at, higher))
   }
 
-  for each_id in passed {
-    invariant every lower, higher in @shortcuts { ends_up_below(@managers, lower, higher) }
-
-    @shortcuts[each_id] = at
-  }
+  for each_id in passed { @shortcuts[each_id] = at }
 
   at
 }
@@ -274,7 +268,6 @@ fn Leavers.skip(edit self, start: PersonId?, list: StaffList, directory: Directo
   proved require @is_right(list, directory)
   claim @is_right(list, directory) and passes_only_leavers(list, directory, start, result)
 
-  proof passes_nobody(list, directory, start)
   var at = start, passed = List<PersonId>()
   while at is some(id) and not list.has(id) {
     invariant passes_only_leavers(list, directory, start, at)
@@ -285,11 +278,7 @@ fn Leavers.skip(edit self, start: PersonId?, list: StaffList, directory: Directo
     at = @nearest.get(id) else directory.last_manager(id)
   }
 
-  for id in passed {
-    invariant @is_right(list, directory)
-
-    @nearest[id] = at
-  }
+  for id in passed { @nearest[id] = at }
 
   at
 }

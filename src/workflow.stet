@@ -113,15 +113,6 @@ fn replace_people(edit state: State, before: Map<PersonId, Person>, chart: Chart
         == if _rest.has(other) or chart.people.has(other) { before.get(other) } else { none }
     }
 
-    invariant every other: PersonId {
-      state.former.row(other)?.person
-        == if _rest.has(other) or chart.people.has(other) or not before.has(other) {
-          (old state).former.row(other)?.person
-        } else {
-          before.get(other)
-        }
-    }
-
     if chart.people.has(id) { continue }
     state.people.remove(id)
     state.former.put(id, Former { person, left_at: now })
@@ -131,19 +122,6 @@ fn replace_people(edit state: State, before: Map<PersonId, Person>, chart: Chart
     invariant every other: PersonId {
       state.people.row(other)
         == if _rest.has(other) { before.get(other) } else { chart.people.get(other) }
-    }
-
-    invariant if promises.nobody_is_both(old state) {
-      every other: PersonId {
-        state.former.row(other)?.person
-          == if not chart.people.has(other) {
-            before.get(other) else (old state).former.row(other)?.person
-          } else if _rest.has(other) {
-            (old state).former.row(other)?.person
-          } else {
-            none
-          }
-      }
     }
 
     if before.get(id) == person { continue }

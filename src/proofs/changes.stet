@@ -117,6 +117,7 @@ proof fn finds_place(
   require is_found(found, before, after), found.get(id) == move
   claim has_place(id, move, found, before, after)
 
+  // Everyone in a move is at or below a leader, and so the leaders' own manager can't be in it.
   has_a_leader(id, move, found, before, after)
   if after.people[id].manager is some(manager) and found.get(manager) == move {
     has_a_leader(manager, move, found, before, after)
@@ -211,7 +212,5 @@ proof fn one_move(report: [TeamMove], lead: PersonId, before: Map<PersonId, Pers
       prove report[i].is_true(before, after)
       prove report[i].has(report[i].people[0].id) and move.has(report[i].people[0].id)
     }
-
-    prove report.size == 1 by { cases at == 0 }
   }
 }

@@ -48,6 +48,7 @@ proof fn chain_still_ends(before: State, after: State, id: PersonId, steps: Int)
       chain_still_ends(before, after, manager, steps - 1)
     }
 
+    // They're kept with the manager that they had, whose chain ends.
     ends_after_manager(after, id)
   }
 }

@@ -160,16 +160,6 @@ spec fn Leavers.is_right(self, list: StaffList, directory: Directory) -> Bool {
   every id, nearest in @nearest { passes_only_leavers(list, directory, id, nearest) }
 }
 
-proof fn passes_nobody(list: StaffList, directory: Directory, at: PersonId?) {
-  claim passes_only_leavers(list, directory, at, at)
-
-  prove every chart: Chart {
-    every orphan: PersonId { climbs(directory, chart, orphan, at, at) }
-  } by {
-    climbs_in(directory, chart, orphan, at, at, Steps { count: 0 })
-  }
-}
-
 proof fn passes_one_leaver(list: StaffList, directory: Directory, id: PersonId) {
   require not list.has(id)
   claim passes_only_leavers(list, directory, id, directory.person(id)?.manager)
