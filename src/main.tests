@@ -256,6 +256,38 @@ test "a reader can browse the tree" {
   })
 }
 
+// All that Rae is told about everyone, including a hire, a former employee and a stranger.
+fn readers_view() -> List<Text> {
+  var paths: List<Text> = ["/directory", "/people", "/people?provisional=true", "/snapshots"]
+  for id in ["ceo", "lead", "a", "d", "hire", "nobody"] {
+    paths.append(["/people/{id}", "/people/{id}/chain", "/people?manager_id={id}"])
+  }
+
+  for department in ["Sales", "New"] {
+    paths.append(["/people?department={department}", "/thresholds/{department}"])
+  }
+
+  paths.map(path => {
+    reply = client("rae").get(path)
+    "{path} {reply.status()} {reply.body}"
+  })
+}
+
+test "a reader learns nothing of a snapshot until it's committed" {
+  with_server(() => {
+    _ = committed(company)
+    _ = committed(company.replace(" d>lead@Sales", ""))
+    before = readers_view()
+    path = uploaded("ceo vp>ceo a>lead@New d>vp hire>a@New")
+    expect readers_view() == before
+    for step in ["approve", "discard"] {
+      expect act("bo", path, step).status() == 200
+      expect readers_view() == before
+      expect client("rae").get(path).body == client("rae").get("/snapshots/nothing").body
+    }
+  })
+}
+
 // `simulate(only: [], …)` has no faults, and tries the server's tasks in many orders.
 test "of two snapshots that are committed at once, just one is applied" {
   with_server(() => {
