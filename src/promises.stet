@@ -162,14 +162,13 @@ spec fn risks_no_department(state: State, id: Text) -> Bool {
   chart = state.charts.row(id) else return false
   any people: Map<PersonId, Person> {
     state.has_active(people) and every department: Text {
-      not holds.is_at_risk(
-        people,
-        chart,
-        department,
-        state.thresholds.row(department)?.percent else 20,
-      )
+      not holds.is_at_risk(people, chart, department, threshold_of(state, department))
     }
   }
+}
+
+spec fn threshold_of(state: State, department: Text) -> Int {
+  state.thresholds.row(department)?.percent else 20
 }
 
 // The approval and the thresholds that count are those from before the change that commits.

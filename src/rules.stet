@@ -8,7 +8,8 @@ import ./snapshot { Snapshot }
 import ./state { People, State }
 
 pub fn guard(before: State, after: State, administrators: [Text], edit tx: Tx) {
-  // A new table won't compile until it's listed here. Give it a rule, or write `name: _`.
+  // A new table won't compile until it's listed here. Give it a rule, or write `name: _`. The last
+  // three are checked by `keeps_parts`.
   State {
     version,
     latest_snapshot,
@@ -16,9 +17,9 @@ pub fn guard(before: State, after: State, administrators: [Text], edit tx: Tx) {
     former,
     thresholds,
     snapshots,
-    charts,
-    impacts,
-    changes,
+    charts: _,
+    impacts: _,
+    changes: _,
   } = after
 
   if version == before.version {
@@ -53,21 +54,7 @@ pub fn guard(before: State, after: State, administrators: [Text], edit tx: Tx) {
     }),
   )
 
-  // A part is only written with a new snapshot, and only dropped once it's no longer needed.
-  is_fixed = snapshots.all_changes(before.snapshots, (_, was, now) => {
-    was is none or (was?.counts == now?.counts and was?.base_version == now?.base_version)
-  })
-    and charts.all_changes(before.charts, (id, _, now) => {
-      if now is none { not is_pending(after, id) } else { not before.snapshots.has(id) }
-    })
-    and impacts.all_changes(before.impacts, (id, _, now) => {
-      if now is none { not is_pending(after, id) } else { not before.snapshots.has(id) }
-    })
-    and changes.all_changes(before.changes, (id, _, now) => {
-      if now is none { is_dropped(after, id) } else { not before.snapshots.has(id) }
-    })
-
-  tx.guard_rule("what was reviewed is never rewritten", is_fixed)
+  tx.guard_rule("what was reviewed is never rewritten", keeps_parts(before, after))
 
   raises_are_seconded = thresholds.all_changes(before.thresholds, (_, was, now) => {
     percent = now?.percent else holds.default_threshold
@@ -125,6 +112,22 @@ fn applies_snapshot(before: State, after: State) -> Bool {
     and after.version - 1 == before.version
     and after.snapshots.get(id)?.status is some(:committed(_))
     and before.charts.read(id, chart => chart.people == after.active()) == true
+}
+
+// A snapshot's parts are only written with it, and only dropped once they're no longer needed.
+fn keeps_parts(before: State, after: State) -> Bool {
+  after.snapshots.all_changes(before.snapshots, (_, was, now) => {
+    was is none or (was?.counts == now?.counts and was?.base_version == now?.base_version)
+  })
+    and after.charts.all_changes(before.charts, (id, _, now) => {
+      if now is none { not is_pending(after, id) } else { not before.snapshots.has(id) }
+    })
+    and after.impacts.all_changes(before.impacts, (id, _, now) => {
+      if now is none { not is_pending(after, id) } else { not before.snapshots.has(id) }
+    })
+    and after.changes.all_changes(before.changes, (id, _, now) => {
+      if now is none { is_dropped(after, id) } else { not before.snapshots.has(id) }
+    })
 }
 
 fn is_pending(state: State, id: Str) -> Bool { state.snapshots.get(id)?.status is some(:pending) }

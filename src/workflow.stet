@@ -67,27 +67,7 @@ pub fn commit(edit state: State, id: Str, act: Act, administrators: [Text]) {
   // This looks at the people who would really be removed, and not at the impacts saved for display.
   before = state.active()
   is_held = holds.needs_second_approval(before, chart, state.threshold_percents())
-  prove every people: Map<PersonId, Person> {
-    every department: Text {
-      if state.has_active(people) {
-        holds.is_at_risk(
-          people,
-          chart,
-          department,
-          state.thresholds.row(department)?.percent else 20,
-        )
-          == holds.is_at_risk(
-            before,
-            chart,
-            department,
-            state.thresholds.row(department)?.percent else 20,
-          )
-      }
-    }
-  } by {
-    holds.order_is_ignored(people, before, chart, department)
-  }
-
+  proof promises.one_map_decides_risk(state, id, before)
   if is_held and not snapshot.has_second_approval(administrators) {
     fail error.conflict("it's waiting for a second administrator's approval", code: "held")
   }

@@ -1,7 +1,31 @@
-// Why following managers always ends. A former person's chain is the same as before a change until
-// it meets someone who's active, and from there it follows the tree.
+// The lemmas that the promises need.
 part of promises
 
+// Any map of the active people gives the same answer, whatever order it's in.
+pub proof fn one_map_decides_risk(state: State, id: Text, people: Map<PersonId, Person>) {
+  require state.has_active(people)
+  claim if risks_no_department(state, id) and state.charts.row(id) is some(chart) {
+    every department: Text {
+      not holds.is_at_risk(people, chart, department, threshold_of(state, department))
+    }
+  }
+
+  if state.charts.row(id) is some(chart) {
+    prove every other: Map<PersonId, Person> {
+      every department: Text {
+        if state.has_active(other) {
+          holds.is_at_risk(other, chart, department, threshold_of(state, department))
+            == holds.is_at_risk(people, chart, department, threshold_of(state, department))
+        }
+      }
+    } by {
+      holds.order_is_ignored(other, people, chart, department)
+    }
+  }
+}
+
+// A former person's chain is the same as before a change until it meets someone who's active, and
+// from there it follows the tree.
 pub proof fn chains_still_end(before: State, after: State) {
   claim if all_chains_end(before)
       and keeps_leavers(before, after)
