@@ -17,7 +17,11 @@
 5. Departures above a department's threshold, or a department's vanishing, are never applied on the
    uploader's approval alone. Nor can one administrator raise a threshold to get around that.
 6. What's committed is what was reviewed: a snapshot is applied whole, at most once, and only to the
-   directory that it was compared with.
+   directory that it was compared with. Its changes, counts and holds describe its own chart, and
+   neither its chart nor its changes or counts are ever rewritten.
+7. Whoever leaves is kept as they last were, and nobody is both active and former. Following a former
+   employee's managers always ends.
+8. A reader learns nothing of a snapshot until it's committed.
 
 ## Other rules
 **The file**

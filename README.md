@@ -46,7 +46,7 @@ taken to be truncated. A bad file gets 422, with a list of `problems`.
 |-|-|
 | `POST /snapshots` | Uploads a list, and compares it with the directory. Nobody is changed yet |
 | `GET /snapshots`, `GET /snapshots/:id` | Its `counts`, `holds`, `approvals` and `status`: `ready`, `held`, `committed`, `discarded` or `superseded` |
-| `GET /snapshots/:id/changes` | Its `hires`, `rehires`, `departures`, `moves`, `updates` and `provisional` lines. In a move, `people` are those who lead it, and `team` are those below them who come along |
+| `GET /snapshots/:id/changes` | Its `hires`, `rehires`, `departures`, `moves`, `updates` and `provisional` lines. In a move, `people` are those who lead it, and `team` are those below them who come along. A missing manager is `null`, except in an update, where a blank is `""` |
 | `POST /snapshots/:id/approve` | Gives the second approval. The uploader gets 403 |
 | `POST /snapshots/:id/commit` | Applies it. It gets 409 if it's held, or no longer pending |
 | `POST /snapshots/:id/discard` | Drops it |
@@ -66,24 +66,51 @@ same `Idempotency-Key` header gets its first reply. `GET /healthz` needs no toke
 
 ## What's proved and what's tested
 
-**Proved,** taking the store library's word for its tables:
-- No route can leave an active person without exactly one chain of active managers to one top person.
-- A commit makes the active people exactly those in its snapshot. In a snapshot, everyone whose listed
-  manager is on the list reports to that manager.
-- A commit that empties a department, or whose departures are above a department's threshold, only
-  succeeds if a current administrator other than the uploader is recorded as having approved it.
-- When an administrator asks for a higher threshold, it only rises if another had asked for the same.
-- Someone who keeps their manager is put in the same move as that manager, if that manager gets a new
-  one. So a team that moves intact is in one move. Writing the moves out as a report is only tested.
+The proofs take the store library's word for its tables, and say nothing of a request that panics or
+runs out of time, which saves nothing. They start from a new store, so they don't vouch for rows that
+another version saved.
+
+**Proved of every route,** including any that's added later (src/promises.stet):
+- Each active person has exactly one chain of active managers to one top person.
+- Whoever leaves is kept as they last were, and nobody is both active and former. Following anyone's
+  managers, even a former employee's, meets only known people and comes to an end.
+- The directory changes only by committing a pending snapshot to the version that it was compared
+  with. The active people are then exactly those in its chart, and it's never committed again.
+- In a snapshot, everyone whose listed manager is on the list reports to that manager. The others,
+  apart from the top person, are marked as provisional. Each has the nearest remaining manager above
+  them who isn't now below them, or else the top person. NOTES.md says where that search starts.
+- A snapshot's saved report is true of its chart and of the directory. It has every hire, rehire,
+  departure, update and provisional line, and no others. Its counts are the sizes of those lists and
+  of the list of moves, and each department's saved headcount and departures are right.
+- In that report, everyone who stays and has a new manager or department is in exactly one move.
+  Those who go from the same manager to the same new one share a move with the teams that still
+  report to them. So a team that moves intact is one move.
+- A pending snapshot's chart, report and counts are never rewritten, before or after an approval.
+  Nor is a committed one's report.
+- A commit that empties a department, or whose departures are above a department's threshold, needs
+  an earlier approval from a current administrator other than the uploader.
+- A threshold only rises to what another current administrator has asked for.
+- Nobody uploads, approves or asks for a raise in another's name.
+
+**Proved of the functions that today's routes call:**
+- A snapshot's chart has just the people who were read from the file, with their details.
+- An approval is refused only if the snapshot isn't pending or is the approver's own, and a commit
+  only if it isn't pending or is held. A lower threshold, or a seconded raise, applies at once.
 
 **Checked at run time,** so that a bug would fail the request and save nothing:
-- A snapshot has everyone on its list.
-- People change only in a commit, which applies one pending snapshot to the version of the directory
-  that it was compared with.
-- Nobody uploads, approves or asks for a raise in another's name.
-- The rules above about chains, departures and thresholds, again, by separate code in src/rules.stet.
+- Nobody on the list was left out of the chart, and the directory that an upload was compared with is
+  still the stored one. The proofs above rest on these two checks, which are made on every upload.
+- Separate code in src/rules.stet checks each change again for one chain of managers, keeping those
+  who leave, whole commits, rewritten snapshots, second approvals, raises and names.
 
-**Only tested:** reading the file; that a provisional manager is the nearest remaining one; hires,
-rehires, departures and updates in the report; that an allowed commit succeeds; who may call each
-route; races, crashes and disk failures; and the largest lists. At 50,000 people who all change, an
-upload takes about 2 seconds and a commit about 3, during which other writes wait.
+**Only tested:**
+- Reading the file, and that a good one is accepted.
+- Who is at the top if several managers are blank, and who goes first if two repairs would make a
+  loop. These and the other repairs are compared with a slow model.
+- That transfers to different departments are separate moves.
+- What the routes pass in and send back: the JSON, the `status` and `holds` that are shown, and that
+  the run-time checks let a fair change through. The server is compared with a plain model.
+- Who counts as an administrator, who may call each route, and that a reader learns nothing of a
+  snapshot before it's committed.
+- Races, crashes, disk failures and the largest lists. At 50,000 people who all change, an upload
+  takes about 2 seconds and a commit about 3, during which other writes wait.
