@@ -89,5 +89,11 @@ fn main() {
   if chain_size(size) != 1 { panic("the last commit is lost") }
   sync(file_for(4, i => (i, if i == 0 { none } else { i / 8 })), [("rehires", last)])
 
+  // The last person in one long chain leaves, and is named as everyone's manager. Each orphan's
+  // search then starts below all those who were repaired before.
+  sync(file_for(5, i => (i, if i == last { none } else { i + 1 })), [("people", size)])
+  sync(file_for(5, i => (i + 1, if i + 1 == last { none } else { 0 })), [("provisional", last)])
+  if chain_size(1) != last - 1 { panic("the repaired chain is wrong") }
+
   if exec.stop(server, :term, 30s) is not :exited(0) { panic("the server didn't stop cleanly") }
 }
