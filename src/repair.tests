@@ -1,4 +1,5 @@
 import random
+import tasks
 import ./samples { SampleList, applied, directory_after, list_of }
 
 // The provisional lines that the last list gets, after the others have been committed.
@@ -226,4 +227,48 @@ test "a year of lists, with people coming and going, is repaired as the model sa
 
     directory = checked_against_model(list, directory)
   }
+}
+
+// ## Speed
+
+type Order = rising | falling | shuffled
+type Leaving = lowest | lower_half | every_other
+type Named = same | blank | lowest | anyone_above
+
+// A test counts CPU time in steps. The limit is too low to take one for each pair of people.
+test "a long chain is repaired quickly, whoever leaves and whoever is named" {
+  set_time_limit(120s)
+  size = 5_000
+
+  // Each of these reports to the next. Their order decides who's repaired first.
+  var rng = random.new(1), ids = List.filled_by(size, i => PersonId(i.zero_pad(5)))
+  match each(Order.all) {
+    :rising => {}
+    :falling => ids.reverse()
+    :shuffled => rng.shuffle(edit ids)
+  }
+
+  var before = Chart(ids[size - 1], listing_under(none)), list = StaffList()
+  list[before.top] = listing_under(none)
+  (leaving, named) = (each(Leaving.all), each(Named.all))
+  for i in reverse 0..size - 1 {
+    before.add(ids[i], listing_under(ids[i + 1]), ids[i + 1])
+    leaves = match leaving {
+      :lowest => i == 0
+      :lower_half => i < size / 2
+      :every_other => i % 2 == 0
+    }
+
+    if leaves { continue }
+    list[ids[i]] = match named {
+      :same => listing_under(ids[i + 1])
+      :blank => listing_under(none)
+      :lowest => listing_under(ids[0])
+      :anyone_above => listing_under(ids[i + 1 + rng.below(size - i - 1)])
+    }
+  }
+
+  directory = Directory { active: before.people }
+  chart = tasks.isolated(limits: tasks.Limits { cpu: :total(1s) }, () => chart_for(list, directory))
+  expect chart.people.size == list.size
 }
