@@ -123,9 +123,10 @@ fn attach_orphans(edit forest: Forest, top: PersonId, list: StaffList, directory
   // One orphan's new manager can rule out another's, so the file's order mustn't decide who's
   // first.
   orphans = list.keys().filter(id => id != top and not forest.managers.has(id)).sorted()
-  var leavers = Leavers {}
+  var leavers = Leavers {}, detours = Map<PersonId, Detour>()
   for done, id in orphans {
     invariant leavers.is_right(list, directory)
+    invariant are_right(detours, list, directory, forest.managers)
     invariant every other in orphans[done..] { not forest.managers.has(other) }
     invariant every other, manager in (old forest).managers {
       forest.managers.get(other) == manager
@@ -137,57 +138,67 @@ fn attach_orphans(edit forest: Forest, top: PersonId, list: StaffList, directory
     }
 
     spec earlier = forest.managers
-    attach_orphan(edit forest, edit leavers, id, top, list, directory)
+    nearest = find_nearest(edit forest, edit leavers, edit detours, id, list, directory)
+    if not forest.attach(id, nearest else top) { panic("that manager isn't below the orphan") }
     prove every chart: Chart {
-      if is_outcome(chart, top, list, forest.managers) { is_outcome(chart, top, list, earlier) }
+      if has_lines(chart, forest.managers) { has_lines(chart, earlier) }
     }
   }
 }
 
-fn attach_orphan(
+// The latest search to pass over someone: whose it was, and whom it found.
+data Detour { orphan: PersonId, found: PersonId? }
+
+// Returns the nearest remaining manager above an orphan who isn't now below them.
+fn find_nearest(
   edit forest: Forest,
   edit leavers: Leavers,
-  id: PersonId,
-  top: PersonId,
+  edit detours: Map<PersonId, Detour>,
+  orphan: PersonId,
   list: StaffList,
   directory: Directory,
-) {
-  proved require not forest.managers.has(id) and leavers.is_right(list, directory)
-  claim leavers.is_right(list, directory)
-  claim every other: PersonId {
-    other == id or forest.managers.get(other) == (old forest).managers.get(other)
-  }
+) -> PersonId? {
+  proved require leavers.is_right(list, directory)
+  proved require are_right(detours, list, directory, forest.managers)
+  claim identical(forest.managers, (old forest).managers)
+  claim leavers.is_right(list, directory) and are_right(detours, list, directory, forest.managers)
+  claim passes_over(
+    list,
+    directory,
+    forest.managers,
+    orphan,
+    start_of_search(directory, orphan, list.get(orphan)?.manager),
+    result,
+  )
 
-  claim forest.managers.get(id) is some(manager)
-    and is_repaired(id, manager, top, list, directory, (old forest).managers)
-
-  start = first_candidate(id, list[id], directory)
-  prove start == start_of_search(directory, id, list[id].manager)
-  var candidate = leavers.skip(start, list, directory)
-  while candidate is some(manager) {
-    invariant identical(forest.managers, (old forest).managers)
-    invariant every chart: Chart {
-      if is_outcome(chart, top, list, (old forest).managers) {
-        climbs(directory, chart, id, start, candidate)
-      }
+  start = first_candidate(orphan, list[orphan], directory)
+  prove start == start_of_search(directory, orphan, list[orphan].manager)
+  var candidate = leavers.skip(start, list, directory), passed = List<PersonId>()
+  spec lines = forest.managers
+  while candidate is some(id) and forest.root_above(id) == orphan {
+    invariant identical(forest.managers, lines)
+    invariant passes_over(list, directory, lines, orphan, start, candidate)
+    invariant every lower in passed {
+      passes_over(list, directory, lines, orphan, lower, candidate)
     }
 
-    if forest.attach(id, manager) { return }
-    spec passed = manager
-    above = directory.last_manager(manager)
-    candidate = leavers.skip(above, list, directory)
-    prove every chart: Chart {
-      if is_outcome(chart, top, list, (old forest).managers) {
-        climbs(directory, chart, id, start, candidate)
-      }
-    } by {
-      climbs_one(directory, chart, id, passed)
-      climbs_on(directory, chart, id, start, passed, above)
-      climbs_on(directory, chart, id, start, above, candidate)
+    passed.push(id)
+
+    // Whoever was below an earlier orphan is below this one too, if that orphan is.
+    if detours.get(id) is some(detour) and forest.root_above(detour.orphan) == orphan {
+      proof follows_detour(list, directory, lines, orphan, id, detour)
+      candidate = detour.found
+    } else {
+      proof passes_one_report(list, directory, lines, orphan, id)
+      above = directory.last_manager(id)
+      candidate = leavers.skip(above, list, directory)
+      prove passes_over(list, directory, lines, orphan, above, candidate)
     }
   }
 
-  if not forest.attach(id, top) { panic("the top is below nobody") }
+  for id in passed { detours[id] = Detour { orphan, found: candidate } }
+
+  candidate
 }
 
 // The top is the one person without a manager. If there are several, the current top stays.

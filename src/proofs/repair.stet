@@ -200,3 +200,119 @@ proof fn passes_more_leavers(
     climbs_on(directory, chart, orphan, from, middle, to)
   }
 }
+
+// ## Passing over those who are now below the orphan
+
+spec fn passes_over(
+  list: StaffList,
+  directory: Directory,
+  managers: Map<PersonId, PersonId>,
+  orphan: PersonId,
+  from: PersonId?,
+  to: PersonId?,
+) -> Bool {
+  every chart: Chart {
+    if is_within(chart, list) and has_lines(chart, managers) {
+      climbs(directory, chart, orphan, from, to)
+    }
+  }
+}
+
+spec fn are_right(
+  detours: Map<PersonId, Detour>,
+  list: StaffList,
+  directory: Directory,
+  managers: Map<PersonId, PersonId>,
+) -> Bool {
+  every id, it in detours {
+    passes_over(list, directory, managers, it.orphan, id, it.found)
+  }
+}
+
+proof fn passes_one_report(
+  list: StaffList,
+  directory: Directory,
+  managers: Map<PersonId, PersonId>,
+  orphan: PersonId,
+  id: PersonId,
+) {
+  require ends_up_below(managers, id, orphan)
+  claim passes_over(list, directory, managers, orphan, id, directory.person(id)?.manager)
+
+  prove every chart: Chart {
+    if has_lines(chart, managers) {
+      climbs(directory, chart, orphan, id, directory.person(id)?.manager)
+    }
+  } by {
+    climbs_one(directory, chart, orphan, id)
+  }
+}
+
+proof fn passes_over_more(
+  list: StaffList,
+  directory: Directory,
+  managers: Map<PersonId, PersonId>,
+  orphan: PersonId,
+  from: PersonId?,
+  middle: PersonId?,
+  to: PersonId?,
+) {
+  about passes_over(list, directory, managers, orphan, from, middle),
+    passes_over(list, directory, managers, orphan, middle, to)
+  claim if passes_over(list, directory, managers, orphan, from, middle)
+      and passes_over(list, directory, managers, orphan, middle, to) {
+    passes_over(list, directory, managers, orphan, from, to)
+  }
+
+  prove every chart: Chart {
+    if climbs(directory, chart, orphan, from, middle)
+        and climbs(directory, chart, orphan, middle, to) {
+      climbs(directory, chart, orphan, from, to)
+    }
+  } by {
+    climbs_on(directory, chart, orphan, from, middle, to)
+  }
+}
+
+proof fn follows_detour(
+  list: StaffList,
+  directory: Directory,
+  managers: Map<PersonId, PersonId>,
+  orphan: PersonId,
+  id: PersonId,
+  detour: Detour,
+) {
+  require passes_over(list, directory, managers, detour.orphan, id, detour.found)
+  require ends_up_below(managers, detour.orphan, orphan)
+  claim passes_over(list, directory, managers, orphan, id, detour.found)
+
+  prove every chart: Chart {
+    every steps: Steps {
+      if chart.is_at_or_below(detour.orphan, orphan)
+          and climbs_within(directory, chart, detour.orphan, id, detour.found, steps.count) {
+        climbs_within(directory, chart, orphan, id, detour.found, steps.count)
+      }
+    }
+  } by {
+    climbs_for_superior(directory, chart, detour.orphan, orphan, id, detour.found, steps.count)
+  }
+}
+
+proof fn climbs_for_superior(
+  directory: Directory,
+  chart: Chart,
+  low: PersonId,
+  high: PersonId,
+  from: PersonId?,
+  to: PersonId?,
+  count: Int,
+) {
+  require chart.is_at_or_below(low, high), climbs_within(directory, chart, low, from, to, count)
+  claim climbs_within(directory, chart, high, from, to, count)
+  decreases max(count, 0)
+
+  if from != to and from is some(id) {
+    below_carries_up(chart, id, low, high)
+    climbs_for_superior(directory, chart, low, high, directory.person(id)?.manager, to, count - 1)
+  }
+}
