@@ -149,6 +149,16 @@ test "a list that has lost a department waits for a second administrator" {
   })
 }
 
+test "a list that has lost the top person's row doesn't put an orphan in their place" {
+  with_server(() => {
+    staff = "{company} e>vp f>vp g>vp"
+    _ = committed("{staff} intern>a")
+    _ = committed("{staff} intern")
+    expect client("rae").get("/people/intern").text_at("manager_id") == "a"
+    expect upload("ann", "{staff.trim_prefix("ceo ")} intern").status() == 422
+  })
+}
+
 test "a commit happens once, and supersedes the other pending snapshots" {
   with_server(() => {
     other = uploaded("boss")
