@@ -104,6 +104,30 @@ test "any run of lists gives trees that follow them" (weeks: List<SampleList>) {
   }
 }
 
+// This states a harm, and not the rule for choosing the top, which the model below restates.
+test "losing rows never puts anyone under a person who was below them" (seed: u64) {
+  var rng = random.new(seed), list = list_of("p0")
+  for i in 1..8 { list["p{i}"] = listing_under(PersonId("p{rng.below(i)}")) }
+  var directory = applied(Directory {}, chart_for(list, Directory {}))
+  for _ in 0..3 {
+    list["p{1 + rng.below(7)}"].manager = if rng.below(2) == 0 { none } else { "typo" }
+  }
+
+  before = chart_for(list, directory)
+  directory = applied(directory, before)
+  for _ in 0..3 { _ = list.swap_remove("p{rng.below(8)}") }
+  after = chart_for(list, directory) catch _ {
+    expect not list.has("p0")
+    return
+  }
+
+  for id, person in after.people {
+    for above in chain(it => after.people[it].manager, person.manager) {
+      expect not chain(it => before.people[it].manager, above).has(id)
+    }
+  }
+}
+
 // ## A slow model, written from NOTES.md. It shares no code with `chart_for`.
 
 // Each person's manager once the list is repaired, or none if the list has to be refused.
