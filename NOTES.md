@@ -32,6 +32,8 @@
 - A file that's cut exactly between two rows is only noticed by the departures that it causes.
 - If several people have a blank manager, the current top stays there and the rest are repaired. If the
   current top isn't one of them, or nobody has a blank manager, the file is refused.
+- It's also refused if its only blank is an orphan's that was blank last time too, and one of the
+  managers above them remains and isn't listed below them. The top person's row has probably been lost.
 
 **Repairs**
 - The search goes up the tree as it was before the snapshot. It starts at the manager whom the file

@@ -86,6 +86,13 @@ pub fn chart_for(list: StaffList, directory: Directory) -> Chart {
 
   top = find_top(list, directory)
   var forest = listed_lines(list)
+  if is_still_an_orphan(edit forest, top, list, directory) {
+    fail BadList.because(
+      "the top person seems to be missing: only {top} has a blank manager_id, "
+        + "and it was blank before, when they weren't at the top"
+    )
+  }
+
   attach_orphans(edit forest, top, list, directory)
   chart = Chart.from_top(top, list, forest.managers)
   if not list.all((id, _) => chart.people.has(id)) { panic("everyone was attached") }
@@ -214,6 +221,22 @@ fn find_top(list: StaffList, directory: Directory) -> PersonId {
       "it's unclear who is at the top: {unmanaged.size} people have a blank manager_id, "
         + "such as {unmanaged[0]} and {unmanaged[1]}"
     )
+}
+
+// A blank that was repaired last time doesn't make someone the top, so long as one of their
+// managers remains, and the list doesn't put that manager below them.
+fn is_still_an_orphan(
+  edit forest: Forest,
+  id: PersonId,
+  list: StaffList,
+  directory: Directory,
+) -> Bool {
+  claim identical(forest.managers, (old forest).managers)
+
+  was = directory.active.get(id) else return false
+  var leavers = Leavers {}, detours = Map<PersonId, Detour>()
+  was.listing.manager is none
+    and find_nearest(edit forest, edit leavers, edit detours, id, list, directory) is not none
 }
 
 // Where the search up the old tree begins. That's at the manager whom the list names, if that's

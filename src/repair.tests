@@ -64,6 +64,15 @@ test "a list with a loop or no clear top is refused" {
   expect refusal([ladder, "vp head"]).starts_with("it's unclear who is at the top")
 }
 
+test "a successor whose manager was blank already can still take over" {
+  expect repairs([ladder, ladder + " new", "new vp>ceo head>vp"]) == "vp>new"
+
+  overlap = "ceo vp>ceo head lead>head"
+  expect repairs([ladder, overlap, "head vp>head lead>head"]) == ""
+  expect refusal([ladder, overlap, "head vp>ceo lead>head"])
+    .starts_with("the top person seems to be missing")
+}
+
 // A person and everyone above them, found the slow way.
 fn chain(manager_of: fn(Str) -> PersonId?, start: PersonId?) -> List<PersonId> {
   var ids = List<PersonId>(), at = start
@@ -141,6 +150,13 @@ fn model(list: StaffList, directory: Directory) -> Map<PersonId, PersonId?>? {
   }
 
   if managers.any((id, manager) => manager is some(it) and is_under(managers, it, id)) {
+    return none
+  }
+
+  if directory.active.get(top) is some(was)
+      and was.listing.manager is none
+      and superiors(top, none, directory)
+        .any(it => list.has(it) and not is_under(managers, it, top)) {
     return none
   }
 
