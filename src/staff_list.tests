@@ -19,6 +19,15 @@ test "a spreadsheet's export is read, whatever its columns' order and case" {
   expect list["e2"] == Listing { name: "Bo", department: "Sales", manager: "e1" }
 }
 
+test "a heading is trimmed as a cell is" {
+  expect parse("id,name,department,manager_id,Title\u{a0}\na,Al,Sales,,Chief\n")["a"].title
+    == "Chief"
+}
+
+test "other columns are ignored even if their names repeat" {
+  expect problems_in("id,name,department,manager_id,Phone,Phone\na,Al,Sales,,1,2\n") == []
+}
+
 test "a file that's cut anywhere but between two people is refused" {
   first = header + "e12,\"Zoë\nNg\",Board,\n"
   file = first + "e2,Bo,Sales,e12\n"
