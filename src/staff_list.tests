@@ -1,3 +1,5 @@
+import random
+
 const header = "id,name,department,manager_id\n"
 
 fn problems_in(file: [u8]) -> List<Text> {
@@ -26,6 +28,37 @@ test "a heading is trimmed as a cell is" {
 
 test "other columns are ignored even if their names repeat" {
   expect problems_in("id,name,department,manager_id,Phone,Phone\na,Al,Sales,,1,2\n") == []
+}
+
+// A column's name as someone might type it.
+fn typed(name: Str, edit rng: random.Rng) -> Text {
+  spaces = ["", " ", "\t", "\u{a0}", "\u{3000}"]
+  cased = if rng.below(2) == 0 { name.upper_ascii() } else { Text(name) }
+  "{spaces[rng.below(spaces.size)]}{cased}{spaces[rng.below(spaces.size)]}"
+}
+
+const all_columns: List<Text> = ["id", "name", "department", "manager_id", "title", "email"]
+
+test "each column is found among any others, and only its own repeat is refused" (seed: u64) {
+  var rng = random.new(seed), names = copy all_columns
+  for _ in 0..rng.below(5) { names.push(["phone", "note", ""][rng.below(3)]) }
+  is_repeated = rng.below(4) == 0
+  if is_repeated { names.push(all_columns[rng.below(all_columns.size)]) }
+  rng.shuffle(edit names)
+
+  row = names.map(name => "my {name}").join(",")
+  file = "{names.map(name => typed(name, edit rng)).join(",")}\n{row}\n"
+  if is_repeated {
+    expect parse(file) fails BadList { problems: [Problem { line: some(1), .. }] }
+  } else {
+    expect parse(file)["my id"] == Listing {
+      name: "my name",
+      department: "my department",
+      title: "my title",
+      email: "my email",
+      manager: "my manager_id",
+    }
+  }
 }
 
 test "a file that's cut anywhere but between two people is refused" {
