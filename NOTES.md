@@ -25,7 +25,8 @@
 
 ## Other rules
 **The file**
-- Cells are trimmed. Column names ignore case, but ids and departments are compared exactly.
+- Cells and column names are trimmed. Column names ignore case, but ids and departments are compared
+  exactly. Only a column that's ignored may be repeated.
 - An id has at most 64 bytes, a name or a department 200, and a title or an email 254.
 - A file with no title or email column clears those for everyone, which shows as updates.
 - One bad row, a repeated id or a loop of managers refuses the whole file. Up to 100 rows are reported.

@@ -8,6 +8,7 @@ pub const max_people = 50_000
 const max_columns = 1_000
 const max_problems = 100
 const required_columns: List<Text> = ["id", "name", "department", "manager_id"]
+const optional_columns: List<Text> = ["title", "email"]
 
 pub type StaffList = Map<PersonId, Listing>
 
@@ -39,27 +40,61 @@ pub fn parse(file: [u8]) -> StaffList {
   list
 }
 
-fn read_rows(text: Str) -> StaffList {
-  var reader = csv.named_reader(text, ',', max_columns)
-  reader.rename_columns(name => name.trim().lower_ascii())
-  for column in required_columns {
-    if not reader.names.has(column) { fail BadList.because("there's no {column} column", 1) }
+// The file's current row, and where to find each column that's read.
+type Sheet { reader: csv.Reader, width: Int, columns: Map<Text, Int> }
+
+// Reads the header. `csv.named_reader` would refuse a repeated name, even an ignored one.
+fn Sheet.new(text: Str) -> Sheet {
+  var reader = csv.reader(text, ','), columns = Map<Text, Int>()
+  reader.max_cells = max_columns
+  if not reader.next() { fail BadList.because("the file has no header") }
+  for at, heading in reader.row {
+    name = column_name(heading)
+    if not required_columns.has(name) and not optional_columns.has(name) { continue }
+    if columns.has(name) {
+      fail BadList.because("there are two {name} columns", reader.line)
+    }
+
+    columns[name] = at
   }
 
-  var list = Map<PersonId, Listing>(), problems = List<Problem>()
-  while problems.size < max_problems and reader.next() {
-    // A spreadsheet writes an empty row as a line of commas.
-    if reader.row.all(text_of_cell => text_of_cell.is_blank()) { continue }
+  for name in required_columns {
+    if not columns.has(name) {
+      fail BadList.because("there's no {name} column", reader.line)
+    }
+  }
 
-    (id, listing) = read_row(reader) catch e {
+  Sheet { width: reader.row.size, reader, columns }
+}
+
+fn column_name(heading: Str) -> Text { unicode.trim(heading).lower_ascii() }
+
+// An optional column that the file doesn't have is blank.
+fn Sheet.cell(self, column: Str) -> Text {
+  unicode.trim(@reader.row[@columns.get(column) else return ""])
+}
+
+fn Sheet.bad_row(self, reason: Str) -> BadList { BadList.because(reason, @reader.line) }
+
+fn read_rows(text: Str) -> StaffList {
+  var sheet = Sheet(text), list = Map<PersonId, Listing>(), problems = List<Problem>()
+  while problems.size < max_problems and sheet.reader.next() {
+    if sheet.reader.row.size != sheet.width {
+      fail sheet.bad_row("a row has a different number of cells than the header")
+    }
+
+    // A spreadsheet writes an empty row as a line of commas.
+    if sheet.reader.row.all(cell => cell.is_blank()) { continue }
+
+    (id, listing) = read_row(sheet) catch e {
       problems.append(e.problems)
       continue
     }
 
     if list.has(id) {
-      problems.push(Problem { line: reader.line, reason: "{id} is listed more than once" })
+      problems.push(Problem { line: sheet.reader.line, reason: "{id} is listed more than once" })
     } else if list.size == max_people {
-      fail BadList.because("the file lists more than {max_people} people", reader.line)
+      fail sheet.bad_row("the file lists more than {max_people} people")
     } else {
       list[id] = listing
     }
@@ -69,30 +104,27 @@ fn read_rows(text: Str) -> StaffList {
   list
 }
 
-fn read_row(row: csv.Reader) -> (PersonId, Listing) {
-  id = PersonId.of(cell(row, "id")) else fail bad_size(row, "id", "1 to 64")
+fn read_row(sheet: Sheet) -> (PersonId, Listing) {
+  id = PersonId.of(sheet.cell("id")) else fail bad_size(sheet, "id", "1 to 64")
   listing = Listing {
-    name: Name.of(cell(row, "name")) else fail bad_size(row, "name", "1 to 200"),
-    department: Department.of(cell(row, "department"))
-      else fail bad_size(row, "department", "1 to 200"),
-    title: Detail.of(cell(row, "title")) else fail bad_size(row, "title", "at most 254"),
-    email: Detail.of(cell(row, "email")) else fail bad_size(row, "email", "at most 254"),
-    manager: read_manager(row),
+    name: Name.of(sheet.cell("name")) else fail bad_size(sheet, "name", "1 to 200"),
+    department: Department.of(sheet.cell("department"))
+      else fail bad_size(sheet, "department", "1 to 200"),
+    title: Detail.of(sheet.cell("title")) else fail bad_size(sheet, "title", "at most 254"),
+    email: Detail.of(sheet.cell("email")) else fail bad_size(sheet, "email", "at most 254"),
+    manager: read_manager(sheet),
   }
 
   (id, listing)
 }
 
-fn read_manager(row: csv.Reader) -> PersonId? {
-  text = cell(row, "manager_id")
+fn read_manager(sheet: Sheet) -> PersonId? {
+  text = sheet.cell("manager_id")
   if text.is_empty() { return none }
-  manager = PersonId.of(text) else fail bad_size(row, "manager_id", "at most 64")
+  manager = PersonId.of(text) else fail bad_size(sheet, "manager_id", "at most 64")
   manager
 }
 
-// An optional column that the file doesn't have is blank.
-fn cell(row: csv.Reader, column: Str) -> Text { unicode.trim(row.get(column) else "") }
-
-fn bad_size(row: csv.Reader, column: Str, sizes: Str) -> BadList {
-  BadList.because("{column} must have {sizes} bytes", row.line)
+fn bad_size(sheet: Sheet, column: Str, sizes: Str) -> BadList {
+  sheet.bad_row("{column} must have {sizes} bytes")
 }
