@@ -83,6 +83,14 @@ test "each bad row is reported with its line" {
   expect problems_in(header + ",Bo,Sales,\n".repeat(500)).size == 100
 }
 
+test "a short row doesn't hide the other bad rows" {
+  expect problems_in(header + "a,Al,Sales,\n,Bo,Sales,a\nc,Cy\nd,Di,,a\n") == [
+    "3: id must have 1 to 64 bytes",
+    "4: a row has a different number of cells than the header",
+    "5: department must have 1 to 200 bytes",
+  ]
+}
+
 test "a title or an email has at most 254 bytes" {
   column = each("title", "email")
   start = "id,name,department,manager_id,{column}\na,Al,Sales,,"
