@@ -91,6 +91,26 @@ test "a short row doesn't hide the other bad rows" {
   ]
 }
 
+// What follows a row's id.
+table Row     | rest: Str {
+  good        | ",Al,Sales,"
+  nameless    | ",,Sales,"
+  short       | ",Al"
+  long        | ",Ng, Al,Sales,"
+  stray_quote | ",Al \"Jo\" Ng,Sales,"
+}
+
+test "every bad row is reported, up to a quote that makes the rest unreadable" (rows: List<Row>) {
+  var file = header + "top,Al,Sales,\n", expected = List<Int?>(), is_readable = true
+  for i, row in rows {
+    file.add("p{i}{row.rest}\n")
+    if is_readable and row is not :good and expected.size < 100 { expected.push(i + 3) }
+    if row is :stray_quote { is_readable = false }
+  }
+
+  expect problems_in(file).map(problem => problem.cut(':').0.to_int()) == expected
+}
+
 test "a title or an email has at most 254 bytes" {
   column = each("title", "email")
   start = "id,name,department,manager_id,{column}\na,Al,Sales,,"
