@@ -29,7 +29,8 @@
   exactly. Only a column that's ignored may be repeated.
 - An id has at most 64 bytes, a name or a department 200, and a title or an email 254.
 - A file with no title or email column clears those for everyone, which shows as updates.
-- One bad row, a repeated id or a loop of managers refuses the whole file. Up to 100 rows are reported.
+- One bad row, a repeated id or a loop of managers refuses the whole file. Up to 100 rows are reported,
+  but none after a row that isn't valid CSV, such as one with a stray quote.
 - A file that's cut exactly between two rows is only noticed by the departures that it causes.
 - If several people have a blank manager, the current top stays there and the rest are repaired. If the
   current top isn't one of them, or nobody has a blank manager, the file is refused.

@@ -15,6 +15,10 @@ pub type StaffList = Map<PersonId, Listing>
 // Something that the personnel office has to correct. `line` is none if it isn't about one line.
 pub data Problem is Json { line: Int? = none, reason: Text }
 
+fn Problem.new(e: csv.ParseError) -> Problem {
+  Problem { line: e.line, reason: "{e.kind.message()}" }
+}
+
 // The whole file is refused, since a row that was skipped would look like a departure.
 pub data BadList { problems: List<Problem> }
 
@@ -29,10 +33,7 @@ pub fn parse(file: [u8]) -> StaffList {
   }
 
   text = file.utf8() else fail BadList.because("the file isn't UTF-8 text")
-  list = read_rows(text) catch csv.ParseError(e) {
-    fail BadList.because("{e.kind.message()}", e.line)
-  }
-
+  list = read_rows(text)
   if list.is_empty() {
     fail BadList.because("the file looks truncated, since it lists nobody")
   }
@@ -74,13 +75,23 @@ fn Sheet.cell(self, column: Str) -> Text {
   unicode.trim(@reader.row[@columns.get(column) else return ""])
 }
 
-fn Sheet.bad_row(self, reason: Str) -> BadList { BadList.because(reason, @reader.line) }
+fn Sheet.problem(self, reason: Str) -> Problem { Problem { line: @reader.line, reason } }
+fn Sheet.bad_row(self, reason: Str) -> BadList { BadList { problems: [@problem(reason)] } }
 
 fn read_rows(text: Str) -> StaffList {
-  var sheet = Sheet(text), list = Map<PersonId, Listing>(), problems = List<Problem>()
-  while problems.size < max_problems and sheet.reader.next() {
+  var sheet = Sheet(text) catch csv.ParseError(e) { fail BadList { problems: [Problem(e)] } }
+  var list = Map<PersonId, Listing>(), problems = List<Problem>()
+  while problems.size < max_problems {
+    // After a misplaced quote, it's unclear where the next row begins.
+    has_row = sheet.reader.next() catch e {
+      problems.push(Problem(e))
+      break
+    }
+
+    if not has_row { break }
     if sheet.reader.row.size != sheet.width {
-      fail sheet.bad_row("a row has a different number of cells than the header")
+      problems.push(sheet.problem("a row has a different number of cells than the header"))
+      continue
     }
 
     // A spreadsheet writes an empty row as a line of commas.
@@ -92,7 +103,7 @@ fn read_rows(text: Str) -> StaffList {
     }
 
     if list.has(id) {
-      problems.push(Problem { line: sheet.reader.line, reason: "{id} is listed more than once" })
+      problems.push(sheet.problem("{id} is listed more than once"))
     } else if list.size == max_people {
       fail sheet.bad_row("the file lists more than {max_people} people")
     } else {
