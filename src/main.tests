@@ -226,6 +226,14 @@ test "a threshold needs a real department and a percentage" {
   })
 }
 
+test "a department that no route could name is refused" {
+  with_server(() => {
+    expect client("ann").get("/thresholds/Field%0ASales").status() == 400
+    file = file_of("ceo") + "a,Al,\"Field\nSales\",ceo\n"
+    expect client("ann").post("/snapshots", file, :text).status() == 422
+  })
+}
+
 test "a request for a raise ends when its administrator is removed" {
   with_server(() => {
     _ = committed(company)
