@@ -234,6 +234,34 @@ test "a department that no route could name is refused" {
   })
 }
 
+test "an id or a department is accepted just if the routes can name it" {
+  set_time_limit(120s)
+  pieces = ["", "a", ".", "..", "/", "\\", ";", "%2e", "?#", "é", "a b", "a\tb", "\u{0}", "\u{7f}"]
+  first = pieces[each(1..pieces.size)]
+  with_server(() => {
+    ann = client("ann")
+    var file = file_of("ceo"), accepted = Set<Text>()
+    for text in pieces.flat_map(second => pieces.map(third => "{first}{second}{third}")) {
+      if ann.get("/people/{text.percent_encode()}").status() == 404 {
+        accepted.add(text)
+        continue
+      }
+
+      for row in ["{text},Al,Sales,ceo\n", "al,Al,{text},ceo\n"] {
+        expect ann.post("/snapshots", file + row, :text).status() == 422
+      }
+    }
+
+    for text in accepted { file.add("{text},Al,{text},ceo\n") }
+    path = "/snapshots/{ann.post("/snapshots", file, :text).text_at("id")}"
+    expect act("ann", path, "commit").status() == 200
+    for text in accepted {
+      expect ann.get("/people/{text.percent_encode()}").text_at("id") == text
+      expect ann.get("/thresholds/{text.percent_encode()}").text_at("department") == text
+    }
+  })
+}
+
 test "a request for a raise ends when its administrator is removed" {
   with_server(() => {
     _ = committed(company)
