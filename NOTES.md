@@ -28,6 +28,8 @@
 - Cells and column names are trimmed. Column names ignore case, but ids and departments are compared
   exactly. Only a column that's ignored may be repeated.
 - An id has at most 64 bytes, a name or a department 200, and a title or an email 254.
+- An id or a department has to fit in a route's path. So it has no control character, such as a tab or a
+  line break, and no part that's just `.` or `..` when it's split at `/`, `\` and `;`.
 - A file with no title or email column clears those for everyone, which shows as updates.
 - One bad row, a repeated id or a loop of managers refuses the whole file. Up to 100 rows are reported,
   but none after a row that isn't valid CSV, such as one with a stray quote.

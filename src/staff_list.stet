@@ -7,6 +7,7 @@ import ./person { Department, Detail, Listing, Name, PersonId }
 pub const max_people = 50_000
 const max_columns = 1_000
 const max_problems = 100
+const path_separators = ascii_set("/\\;")
 const required_columns: List<Text> = ["id", "name", "department", "manager_id"]
 const optional_columns: List<Text> = ["title", "email"]
 
@@ -126,7 +127,20 @@ fn read_row(sheet: Sheet) -> (PersonId, Listing) {
     manager: read_manager(sheet),
   }
 
+  for (column, text) in [("id", id[..]), ("department", listing.department[..])] {
+    if not fits_in_a_path(text) {
+      fail sheet.bad_row("{column} can't have a control character, or a part that's just . or ..")
+    }
+  }
+
   (id, listing)
+}
+
+// Whether the server lets a route's path have this text, even percent-encoded. This isn't a rule of
+// PersonId or Department, since people who were saved without it still have to be read.
+fn fits_in_a_path(text: Str) -> Bool {
+  text.bytes.all(byte => byte >= ' ' and byte != 0x7f)
+    and text.split_in(path_separators).all(part => part is not ("." | ".."))
 }
 
 fn read_manager(sheet: Sheet) -> PersonId? {
