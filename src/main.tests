@@ -384,6 +384,19 @@ test "whatever fails, a commit is whole or absent, and a retry applies it once" 
   })
 }
 
+fn with_key(name: Str, key: Str) -> TestClient { client(name).with_header("idempotency-key", key) }
+
+test "a repeated upload gets its first reply, even if its list would now be refused" {
+  with_server(() => {
+    _ = committed("ceo a>ceo b>ceo")
+    ann = with_key("ann", "week-2")
+    first = ann.post("/snapshots", file_of("ceo a>ceo b"), :text)
+    _ = committed("a ceo>a b>ceo")
+    expect ann.post("/snapshots", file_of("ceo a>ceo b"), :text).body == first.body
+    expect error_of(upload("ann", "ceo a>ceo b")) == "422 bad_staff_list"
+  })
+}
+
 test "a held snapshot and its approval outlast a power loss" {
   with_server(() => {
     _ = committed(company)
