@@ -397,6 +397,41 @@ test "a repeated upload gets its first reply, even if its list would now be refu
   })
 }
 
+// Sends every kind of write, each under its own key, and returns the replies to those that succeed.
+fn keyed_writes(weeks: [SampleList]) -> Map<Text, Text> {
+  var replies = Map<Text, Text>()
+  for week, list in weeks {
+    // With a second blank manager, whether the list is accepted depends on the directory.
+    file = file_of(list.text() + if week == 1 { " blank" } else { "" })
+    reply = with_key("ann", "{week}").post("/snapshots", file, :text)
+    if reply.status() != 201 { continue }
+    replies["{week}"] = reply.body
+    for step in ["approve", if week == 3 { "discard" } else { "commit" }, "threshold"] {
+      bo = with_key("bo", "{week}-{step}")
+      next = if step == "threshold" {
+        bo.put("/thresholds/Staff", json.object().put("percent", 15 * week).finish())
+      } else {
+        bo.post("/snapshots/{reply.text_at("id")}/{step}", "")
+      }
+
+      expect next.status() is 200 | 202
+      replies["{week}-{step}"] = next.body
+    }
+  }
+
+  replies
+}
+
+test "every write that succeeded gets its first reply, whatever came after it" (
+  weeks: [SampleList; 4],
+) {
+  with_server(() => {
+    first = keyed_writes(weeks)
+    again = keyed_writes(weeks)
+    for key, body in first { expect again.get(key) == body }
+  })
+}
+
 test "a held snapshot and its approval outlast a power loss" {
   with_server(() => {
     _ = committed(company)
