@@ -75,7 +75,9 @@ fn upload(caller: Staff<Text>, request: Request, file: http.Body) -> Response {
     Frozen.of(Plan(staff_list.parse(file.bytes), state.directory(), state.version))
   }) catch BadList(bad) {
     refusal = Refusal { message: bad.problems[0].reason, problems: bad.problems }
-    return http.json(422, json.encode(refusal))
+
+    // This saves nothing. It's a write so that a repeat of an accepted upload gets its first reply.
+    return database.write(request, caller, (_, _) => http.json(422, json.encode(refusal)))
   }
 
   database.write(request, caller, (state, tx) => {
