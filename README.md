@@ -90,7 +90,8 @@ another version saved.
 - A commit that empties a department, or whose departures are above a department's threshold, needs
   an earlier approval from a current administrator other than the uploader.
 - A threshold only rises to what another current administrator has asked for.
-- Nobody uploads, approves or asks for a raise in another's name.
+- Nobody uploads, approves, commits, discards or asks for a raise in another's name, and no approval is
+  ever erased.
 
 **Proved of the functions that today's routes call:**
 - A snapshot's chart has just the people who were read from the file, with their details.

@@ -177,11 +177,17 @@ pub spec fn commits_only_if_allowed(before: State, after: State, administrators:
     or (after.latest_snapshot is some(id) and may_commit(before, id, administrators))
 }
 
-// An upload or an approval is only recorded in the name of `user`, who is making the change.
+// Each step is only recorded in the name of `user`, who is making the change, and no approval is
+// ever erased.
 pub spec fn forges_nothing(before: State, after: State, id: Text, user: Text) -> Bool {
   now = after.snapshots.row(id) else return true
   was = before.snapshots.row(id) else return now.uploaded.by == user and now.approvals.size == 0
   every approval in now.approvals { approval.by == user or was.approvals.has(approval) }
+    and every approval in was.approvals { now.approvals.has(approval) }
+    and match now.status {
+      :committed(act) | :discarded(act) => now.status == was.status or act.by == user
+      :pending | :superseded => true
+    }
 }
 
 // A threshold only rises to what another administrator has asked for, in their own name.
