@@ -80,8 +80,8 @@ another version saved.
   apart from the top person, are marked as provisional. Each has the nearest remaining manager above
   them who isn't now below them, or else the top person. NOTES.md says where that search starts.
 - A snapshot's saved report is true of its chart and of the directory. It has every hire, rehire,
-  departure, update and provisional line, and no others. Its counts are the sizes of those lists and
-  of the list of moves, and each department's saved headcount and departures are right.
+  departure, update and provisional line once, and no others. Its counts are the sizes of those lists
+  and of the list of moves, and each department's saved headcount and departures are right.
 - In that report, everyone who stays and has a new manager or department is in exactly one move.
   Those who go from the same manager to the same new one share a move with the teams that still
   report to them. So a team that moves intact is one move.

@@ -210,7 +210,15 @@ spec fn has_updates_of(report: [Update], id: Text, was: Person, now: Person) -> 
   }
 }
 
-// Every update is true, and none is missing for those who are `wanted`.
+spec fn has_no_update_twice(report: [Update]) -> Bool {
+  every j in 0..report.size {
+    every i in 0..j {
+      report[i].id != report[j].id or report[i].field != report[j].field
+    }
+  }
+}
+
+// Whether `report` has just the updates of those who are `wanted`, each once.
 spec fn are_updates_of(
   report: [Update],
   before: Map<PersonId, Person>,
@@ -218,8 +226,12 @@ spec fn are_updates_of(
   wanted: fn(PersonId) -> Bool,
 ) -> Bool {
   every it in report {
-    before.get(it.id) is some(was) and after.people.get(it.id) is some(now) and it.shows(was, now)
+    before.get(it.id) is some(was)
+      and wanted(it.id)
+      and after.people.get(it.id) is some(now)
+      and it.shows(was, now)
   }
+    and has_no_update_twice(report)
     and every id, now in after.people {
       if wanted(id) and before.get(id) is some(was) { has_updates_of(report, id, was, now) }
     }
@@ -353,7 +365,7 @@ fn TeamMove.new(move: Move) -> TeamMove {
 
 fn updates(id: Str, before: Person, after: Person) -> List<Update> {
   claim every it in result { it.id == id and it.shows(before, after) }
-  claim has_updates_of(result, id, before, after)
+  claim has_updates_of(result, id, before, after) and has_no_update_twice(result)
 
   var found = List<Update>()
   compare = [
