@@ -5,8 +5,16 @@
   active people, and is 20 until it's set. So in a department of four or fewer, any departure waits.
 - **Do departures add up over several snapshots?** Here each snapshot is judged by itself. That stops
   a damaged file, but not an administrator who sets out to remove a few people with each upload.
+  Alone, one can take 100 people down to 4 in 17 uploads, or remove all 100 in two, by first adding
+  400 made-up hires. The alternative is to count departures over a period, against the department as
+  it was when that began. The owner would have to choose the period.
 - **Has a renamed department vanished?** Here it has, even if nobody leaves, so the snapshot waits.
 - **Can there be several people at the top?** Here there's exactly one.
+- **Should a new top wait for a second administrator?** Here it doesn't, and shows as a move or a hire.
+  A file that has lost the top person's row, and has one stray blank manager, can look just like a
+  succession. It's only refused in the case under "The file" below.
+- **Does a team move intact if its people end up in different departments, or one is already in the new
+  one?** Here the first is one move. The second is two, if that person has reports who change too.
 
 ## Rules that must always hold
 1. After every commit, each active person has exactly one chain of managers, which leads to the top.
@@ -51,8 +59,8 @@
 **Moves**
 - Everyone who goes from the same manager to the same new one is in one move, along with all those
   below them who keep their manager, even if their departments change too.
-- A change of department alone is a move whose two managers are the same. Those below who also change
-  department are part of it.
+- A change of department alone is a move whose two managers are the same. Their reports who also change
+  department, to any other, are part of it, and so on down.
 - A repair that changes someone's manager is a move too. Hires and rehires are never in one.
 
 **Holds and approvals**

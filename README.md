@@ -12,7 +12,7 @@ its threshold allows, the commit waits for a second administrator.
 
 | Setting | Meaning |
 |-|-|
-| `ADMIN_TOKENS` | The administrators, as `name:token` pairs. Give each person one name, and a random token of 16 bytes or more |
+| `ADMIN_TOKENS` | The administrators, as `name:token` pairs. Give each person a random token of 16 bytes or more, and one name that never changes: under a new name they could approve their own upload |
 | `READER_TOKENS` | Optional, in the same form: those who may only read the directory |
 | `HOST`, `PORT`, `DATA` | Where it listens, and the folder for its data: 127.0.0.1, 8080 and data/ by default |
 
@@ -62,7 +62,8 @@ taken to be truncated. A bad file gets 422, with a list of `problems`.
 
 A list's reply has `items` and `next`. Pass `next` as `from` to get the following page, and set its
 size with `limit`. An error has an `error` code and a `message`. A write that's sent again with the
-same `Idempotency-Key` header gets its first reply. `GET /healthz` needs no token.
+same `Idempotency-Key` header within a day isn't done twice. It gets its first reply, or 409
+`already_done` if that was too large to keep, as with thousands of holds. `GET /healthz` needs no token.
 
 ## What's proved and what's tested
 
@@ -106,12 +107,19 @@ another version saved.
 
 **Only tested:**
 - Reading the file, and that a good one is accepted.
-- Who is at the top if several managers are blank, and who goes first if two repairs would make a
-  loop. These and the other repairs are compared with a slow model.
-- That transfers to different departments are separate moves.
+- Who is at the top, when a list is refused for having no clear top, and who goes first if two repairs
+  would make a loop. These and the other repairs are compared with a slow model.
+- That a file which only loses rows never puts anyone under a person who was below them.
+- That colleagues who keep the same manager and go to different departments are separate moves, unless
+  they come along in that manager's move.
 - What the routes pass in and send back: the JSON, the `status` and `holds` that are shown, and that
   the run-time checks let a fair change through. The server is compared with a plain model.
 - Who counts as an administrator, who may call each route, and that a reader learns nothing of a
   snapshot before it's committed.
-- Races, crashes, disk failures and the largest lists. At 50,000 people who all change, an upload
-  takes about 2 seconds and a commit about 3, during which other writes wait.
+- Races, repeated writes, crashes, disk failures, the speed of repairs and the largest lists. At 50,000
+  people who all change, an upload takes about 2 seconds and a commit about 3, during which other
+  writes wait.
+
+**Measured by hand:** each upload reads everyone who has ever left, which adds over a second for each
+million of them. With long ids and names, a full list no longer fits in a request's memory once about
+1.4 million have left.
