@@ -61,6 +61,11 @@ test "each column is found among any others, and only its own repeat is refused"
   }
 }
 
+test "a second header isn't hired as a person" {
+  expect problems_in("{header}a,Al,Sales,\n{header}b,Bo,Sales,a\n")
+    == ["3: this row is another header"]
+}
+
 test "a file that's cut anywhere but between two people is refused" {
   first = header + "e12,\"Zoë\nNg\",Board,\n"
   file = first + "e2,Bo,Sales,e12\n"
