@@ -66,6 +66,14 @@ test "a second header isn't hired as a person" {
     == ["3: this row is another header"]
 }
 
+test "whatever would be read as a header is refused as a row" (seed: u64) {
+  var rng = random.new(seed), names = copy all_columns
+  rng.shuffle(edit names)
+  second = "{each("", "\u{feff}")}{names.map(name => typed(name, edit rng)).join(",")}\n"
+  expect problems_in("{second}b,b,b,b,b,b\n") == []
+  expect problems_in("{all_columns.join(",")}\na,Al,Sales,,,\n{second}").size == 1
+}
+
 test "a file that's cut anywhere but between two people is refused" {
   first = header + "e12,\"Zoë\nNg\",Board,\n"
   file = first + "e2,Bo,Sales,e12\n"
