@@ -39,8 +39,8 @@
 - An id or a department has to fit in a route's path. So it has no control character, such as a tab or a
   line break, and no part that's just `.` or `..` when it's split at `/`, `\` and `;`.
 - A file with no title or email column clears those for everyone, which shows as updates.
-- One bad row, a repeated id or a loop of managers refuses the whole file. Up to 100 rows are reported,
-  but none after a row that isn't valid CSV, such as one with a stray quote.
+- One bad row, a second header, a repeated id or a loop of managers refuses the whole file. Up to 100
+  rows are reported, but none after a row that isn't valid CSV, such as one with a stray quote.
 - A file that's cut exactly between two rows is only noticed by the departures that it causes.
 - If several people have a blank manager, the current top stays there and the rest are repaired. If the
   current top isn't one of them, or nobody has a blank manager, the file is refused.

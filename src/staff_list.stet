@@ -69,7 +69,12 @@ fn Sheet.new(text: Str) -> Sheet {
   Sheet { width: reader.row.size, reader, columns }
 }
 
-fn column_name(heading: Str) -> Text { unicode.trim(heading).lower_ascii() }
+// Where two exports are joined, the second header may have a byte-order mark of its own.
+fn column_name(heading: Str) -> Text { unicode.trim(heading.trim_prefix("\u{feff}")).lower_ascii() }
+
+fn is_header(row: [Text]) -> Bool {
+  required_columns.all(name => row.any(cell => column_name(cell) == name))
+}
 
 // An optional column that the file doesn't have is blank.
 fn Sheet.cell(self, column: Str) -> Text {
@@ -117,6 +122,8 @@ fn read_rows(text: Str) -> StaffList {
 }
 
 fn read_row(sheet: Sheet) -> (PersonId, Listing) {
+  if is_header(sheet.reader.row) { fail sheet.bad_row("this row is another header") }
+
   id = PersonId.of(sheet.cell("id")) else fail bad_size(sheet, "id", "1 to 64")
   listing = Listing {
     name: Name.of(sheet.cell("name")) else fail bad_size(sheet, "name", "1 to 200"),
