@@ -1,20 +1,8 @@
 # Notes
 
 ## Open questions
-- **What is a threshold?** The spec gives no unit or value. Here it's a percentage of a department's
-  active people, and is 20 until it's set. So in a department of four or fewer, any departure waits.
-- **Do departures add up over several snapshots?** Here each snapshot is judged by itself. That stops
-  a damaged file, but not an administrator who sets out to remove a few people with each upload.
-  Alone, one can take 100 people down to 4 in 17 uploads, or remove all 100 in two, by first adding
-  400 made-up hires. The alternative is to count departures over a period, against the department as
-  it was when that began. The owner would have to choose the period.
-- **Has a renamed department vanished?** Here it has, even if nobody leaves, so the snapshot waits.
-- **Can there be several people at the top?** Here there's exactly one.
-- **Should a new top wait for a second administrator?** Here it doesn't, and shows as a move or a hire.
-  A file that has lost the top person's row, and has one stray blank manager, can look just like a
-  succession. It's only refused in the case under "The file" below.
-- **Does a team move intact if its people end up in different departments, or one is already in the new
-  one?** Here the first is one move. The second is two, if that person has reports who change too.
+- **Should an update ever wait for a second administrator?** Here it doesn't, since a person is their
+  id. So one administrator can put another name on any id, even the top person's. It shows as an update.
 
 ## Rules that must always hold
 1. After every commit, each active person has exactly one chain of managers, which leads to the top.
@@ -30,6 +18,10 @@
 7. Whoever leaves is kept as they last were, and nobody is both active and former. Following a former
    employee's managers always ends.
 8. A reader learns nothing of a snapshot until it's committed.
+9. However uploads are split, padded or shuffled, commits without a second approval never take a
+   department's baseline people down by more than its threshold.
+10. Once the directory has a top person, that person is never replaced on the uploader's approval alone.
+11. A pending snapshot shows as `held` exactly when its commit would be refused as held.
 
 ## Other rules
 **The file**
@@ -42,8 +34,9 @@
 - One bad row, a second header, a repeated id or a loop of managers refuses the whole file. Up to 100
   rows are reported, but none after a row that isn't valid CSV, such as one with a stray quote.
 - A file that's cut exactly between two rows is only noticed by the departures that it causes.
-- If several people have a blank manager, the current top stays there and the rest are repaired. If the
-  current top isn't one of them, or nobody has a blank manager, the file is refused.
+- There is one top person. If several people have a blank manager, the current top stays there and the
+  rest are repaired. If the current top isn't one of them, or nobody has a blank manager, the file is
+  refused.
 - It's also refused if its only blank is an orphan's that was blank last time too, and one of the
   managers above them remains and isn't listed below them. The top person's row has probably been lost.
 
@@ -58,12 +51,33 @@
 
 **Moves**
 - Everyone who goes from the same manager to the same new one is in one move, along with all those
-  below them who keep their manager, even if their departments change too.
+  below them who keep their manager, even if they end up in different departments.
 - A change of department alone is a move whose two managers are the same. Their reports who also change
-  department, to any other, are part of it, and so on down.
+  department, to any other, are part of it, and so on down. So a manager in the middle of the team who
+  was already in the new department makes it two moves.
 - A repair that changes someone's manager is a move too. Hires and rehires are never in one.
 
+**The baseline**
+- It's who was active, and in which department, just after the latest commit that had a second approval,
+  whether or not it was held. That approval has to count at the time of the commit.
+- Until there is such a commit, the first commit sets it. Nothing else changes it, and it never expires.
+- For data from before there were baselines, it's the directory as it stood at the upgrade. Snapshots
+  that were pending then follow today's rules.
+
 **Holds and approvals**
+- A threshold is a percentage, and is 20 until it's set. Exactly at the threshold isn't above it. So in a
+  department of four or fewer, any departure waits.
+- `top_changed`: the snapshot's top person isn't the directory's, whether the old one leaves or stays.
+  This hold comes first. An upload to an empty directory doesn't get it.
+- `department_vanished`: a department that has people would have none. A renamed one has vanished, even
+  if nobody leaves.
+- `departures_above_threshold`: those who'd leave a department are above its threshold, as a share of
+  its active people.
+- `departures_add_up`: a department's baseline people who aren't in the list are above its threshold, as
+  a share of its baseline headcount, and at least one of them is active now. They count wherever they've
+  been transferred since, but not if they left and are back on the list. The hold shows those two numbers.
+- A department shows one hold at most, which is the first of those three that applies. One second
+  approval clears all of a snapshot's holds.
 - A transfer to another department isn't a departure, and hires don't offset departures.
 - Holds follow the thresholds as they are at the commit, and are only shown while a snapshot is pending.
 - An approval is for one upload. It, or a request for a raise, doesn't count while whoever made it is
