@@ -60,7 +60,7 @@ fn show_directory(_: SignedIn<Text>, request: Request) -> DirectoryView {
     version: state.version,
     people: state.people.size(),
     provisional: state.people.all_by(it => it.provisional).count(),
-    top_id: state.people.all_with_key(it => it.manager, "").keys().first(),
+    top_id: state.top(),
   })
 }
 

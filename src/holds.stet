@@ -11,14 +11,17 @@ pub const default_threshold: Percent = 20
 // What a snapshot does to a department. Those who transfer out of it aren't among its `departures`.
 pub data Impact { headcount: Size, departures: Size, has_vanished: Bool }
 
-pub type Reason = department_vanished | departures_above_threshold
+pub type Reason = top_changed | department_vanished | departures_above_threshold
 
+// A change of top has just the two ids, and a department's hold has all the other fields.
 pub data Hold is Json {
-  department: Text,
+  department: Text? = none,
   reason: Reason,
-  headcount: Int,
-  departures: Int,
-  threshold_percent: Percent,
+  headcount: Int? = none,
+  departures: Int? = none,
+  threshold_percent: Percent? = none,
+  from_id: Text? = none,
+  to_id: Text? = none,
 }
 
 spec fn headcount_of(people: Map<PersonId, Person>, department: Text) -> Int {
@@ -123,6 +126,12 @@ fn departments_in(chart: Chart) -> Set<Text> {
   claim every department: Text { result.has(department) == has_anyone_in(chart, department) }
 
   Set.of(chart.people.map((_, person) => Text(person.listing.department)))
+}
+
+// `top` is the directory's top person. An empty one has none.
+pub fn for_top(top: PersonId?, after: Chart) -> Hold? {
+  from_id = try top
+  if from_id == after.top { none } else { Hold { reason: :top_changed, from_id, to_id: after.top } }
 }
 
 // `thresholds` has the departments whose threshold has been set.

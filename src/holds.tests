@@ -5,7 +5,11 @@ fn holds_of(before: Str, after: Str, thresholds: [(Text, Percent)] = []) -> List
   directory = directory_after([before])
   chart = repair.chart_for(list_of(after), directory)
   find(impacts(directory.active, chart), Map.of_pairs(thresholds))
-    .map(hold => "{hold.department} {hold.reason.name} {hold.departures}/{hold.headcount}")
+    .map(hold => summary(hold) else panic("a department's hold has its numbers"))
+}
+
+fn summary(hold: Hold) -> Text? {
+  "{try hold.department} {hold.reason.name} {try hold.departures}/{try hold.headcount}"
 }
 
 // The top person, and the first `size` people of Sales.

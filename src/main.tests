@@ -86,8 +86,26 @@ fn act(name: Str, path: Str, step: Str) -> Reply { client(name).post("{path}/{st
 
 // Uploads and commits a list that needs no second approval, and returns its snapshot's path.
 fn committed(people: Str) -> Text {
-  path = uploaded(people)
+  reply = upload("ann", people)
+  expect reply.text_at("status") == "ready" and reply.json_at("holds") == "[]"
+  path = "/snapshots/{reply.text_at("id")}"
   expect act("ann", path, "commit").text_at("status") == "committed"
+  path
+}
+
+// The same for a list that Bo approves first.
+fn seconded(people: Str) {
+  path = uploaded(people)
+  expect act("bo", path, "approve").text_at("status") == "ready"
+  expect act("ann", path, "commit").text_at("status") == "committed"
+}
+
+// Uploads a list that has to wait, with just these holds, and returns its snapshot's path.
+fn held(people: Str, holds: [Str]) -> Text {
+  reply = upload("ann", people)
+  expect reply.text_at("status") == "held" and reply.json_at("holds") == "[{holds.join(",")}]"
+  path = "/snapshots/{reply.text_at("id")}"
+  expect error_of(act("ann", path, "commit")) == "409 held"
   path
 }
 
@@ -156,6 +174,52 @@ test "a list that has lost the top person's row doesn't put an orphan in their p
     _ = committed("{staff} intern")
     expect client("rae").get("/people/intern").text_at("manager_id") == "a"
     expect upload("ann", "{staff.trim_prefix("ceo ")} intern").status() == 422
+  })
+}
+
+fn top_id() -> Text { client("rae").get("/directory").text_at("top_id") }
+
+test "a lost top row and a stray blank manager wait for a second administrator" {
+  with_server(() => {
+    _ = committed("1@Ops 2>1@Ops 3>1@Ops 4>2@Ops 5>2@Ops 6>3@Ops")
+    path = held("2>1@Ops 3>1@Ops 4@Ops 5>2@Ops 6>3@Ops", [
+      `{"reason":"top_changed","from_id":"1","to_id":"4"}`,
+    ])
+
+    expect top_id() == "1"
+    expect act("bo", path, "approve").text_at("status") == "ready"
+    expect act("ann", path, "commit").json_at("holds") == "[]"
+    expect top_id() == "4"
+  })
+}
+
+// The people from `prefix` and `first` to `prefix` and `last`, who all report to T.
+fn team(prefix: Str, first: Int, last: Int, department: Str) -> Text {
+  List.filled_by(last - first + 1, i => " {prefix}{first + i}>T@{department}").join("")
+}
+
+// T, and s1 to s`size` in Sales.
+fn sales(size: Int) -> Text { "T@Board" + team("s", 1, size, "Sales") }
+
+test "a new top waits even if nobody leaves" {
+  with_server(() => {
+    _ = committed(sales(10))
+    _ = held("s1@Sales T>s1@Board" + team("s", 2, 10, "Sales"), [
+      `{"reason":"top_changed","from_id":"T","to_id":"s1"}`,
+    ])
+  })
+}
+
+test "a new top is the first hold, and one approval clears them all" {
+  with_server(() => {
+    _ = committed(sales(10))
+    path = held("new@Sales" + team("s", 1, 10, "Sales"), [
+      `{"reason":"top_changed","from_id":"T","to_id":"new"}`,
+      `{"department":"Board","reason":"department_vanished","headcount":1,"departures":1,"threshold_percent":20}`,
+    ])
+
+    expect act("bo", path, "approve").text_at("status") == "ready"
+    expect act("ann", path, "commit").status() == 200
   })
 }
 
@@ -391,7 +455,7 @@ test "a repeated upload gets its first reply, even if its list would now be refu
     _ = committed("ceo a>ceo b>ceo")
     ann = with_key("ann", "week-2")
     first = ann.post("/snapshots", file_of("ceo a>ceo b"), :text)
-    _ = committed("a ceo>a b>ceo")
+    seconded("a ceo>a b>ceo")
     expect ann.post("/snapshots", file_of("ceo a>ceo b"), :text).body == first.body
     expect error_of(upload("ann", "ceo a>ceo b")) == "422 bad_staff_list"
   })
@@ -496,6 +560,7 @@ type Actions = List<Action> where it.size <= 24
 data Upload {
   path: Text,
   by: Text,
+  top: Text,
   departments: Map<Text, Text>,  // By person.
   changes: Text,                 // As they were first shown.
   approvers: Set<Text> = Set(),
@@ -503,6 +568,7 @@ data Upload {
 }
 
 data Office {
+  top: Text? = none,
   departments: Map<Text, Text> = Map(),
   ever_active: Set<Text> = Set(),
   uploads: List<Upload> = [],
@@ -522,7 +588,8 @@ fn Office.status(self, snapshot: Upload) -> Text {
       or not snapshot.departments.values().has(department)
   })
 
-  if is_risky and not snapshot.approvers.any(name => @is_administrator(name)) {
+  has_new_top = @top is some(top) and top != snapshot.top
+  if (is_risky or has_new_top) and not snapshot.approvers.any(name => @is_administrator(name)) {
     "held"
   } else {
     "ready"
@@ -545,7 +612,7 @@ fn Office.upload(edit self, name: Str, people: Str) {
 
   path = "/snapshots/{reply.text_at("id")}"
   changes = client(name).get("{path}/changes").body
-  @uploads.push(Upload { path, by: name, departments, changes })
+  @uploads.push(Upload { path, by: name, top: people.cut(' ').0, departments, changes })
 }
 
 fn Office.act_on(edit self, name: Str, step: Str, is_newest: Bool) {
@@ -572,6 +639,7 @@ fn Office.act_on(edit self, name: Str, step: Str, is_newest: Bool) {
     "approve" => _ = @uploads[at].approvers.add(name)
     "discard" => @uploads[at].ending = "discarded"
     else => {
+      @top = snapshot.top
       @departments = snapshot.departments
       @ever_active.extend(@departments.keys())
       @uploads[at].ending = "committed"

@@ -31,9 +31,14 @@ pub fn guard(before: State, after: State, administrators: [Text], edit tx: Tx) {
   } else {
     tx.guard_rule("everyone has one chain of managers to the top", is_one_tree(people))
     tx.guard_rule("a commit applies one current snapshot", applies_snapshot(before, after))
+    has_approval = is_seconded(before, after, administrators)
     tx.guard_rule(
       "large departures need a second administrator",
-      is_seconded(before, after, administrators) or losses_are_small(before, people),
+      has_approval or losses_are_small(before, people),
+    )
+    tx.guard_rule(
+      "a new top needs a second administrator",
+      has_approval or keeps_top(before.people, people),
     )
   }
 
@@ -154,6 +159,13 @@ fn losses_are_small(before: State, after: People) -> Bool {
   keeps_departments and departures.all((department, count) => {
     percent = before.thresholds.get(department)?.percent else holds.default_threshold
     count * 100 <= percent * before.people.count_by(it => it.department, department)
+  })
+}
+
+fn keeps_top(before: People, after: People) -> Bool {
+  after.all_changes(before, (_, was, now) => {
+    person = was else return true
+    person.manager is not none or (now is some(stays) and stays.manager is none)
   })
 }
 

@@ -111,6 +111,14 @@ test "a commit can't pass a threshold or empty a department without an earlier a
   expect broken_by(state, it => force_commit(edit it)) == ""
 }
 
+test "a commit can't replace the top person without an earlier approval" {
+  // The old top stays, or leaves.
+  var state = with_pending(company.replace("ceo a>ceo", each("a ceo>a", "a")))
+  expect broken_by(state, it => force_commit(edit it)) == "a new top needs a second administrator"
+  workflow.approve(edit state, "next", by("bo"))
+  expect broken_by(state, it => force_commit(edit it)) == ""
+}
+
 test "an approval doesn't count if it's the uploader's, or from a former administrator" {
   var state = with_pending("ceo")
   name = each("ann", "cy")

@@ -44,9 +44,20 @@ data SnapshotView {
 
 SnapshotView is Json { writes_null = true }
 
+// Only a pending snapshot has a chart and impacts, so no other has holds.
+fn holds_of(state: State, id: Str) -> List<Hold> {
+  var found =
+    state.impacts.read(id, impacts => holds.find(impacts, state.threshold_percents())) else []
+  if state.charts.read(id, chart => holds.for_top(state.top(), chart)) is some(some(hold)) {
+    found.insert(0, hold)
+  }
+
+  found
+}
+
 fn view(state: State, id: Str, administrators: [Text]) -> SnapshotView {
   snapshot = error.found(state.snapshots.get(id))
-  found = state.impacts.read(id, impacts => holds.find(impacts, state.threshold_percents())) else []
+  found = holds_of(state, id)
   may_commit = found.is_empty() or snapshot.has_second_approval(administrators)
   (status, closed): (Stage, Act?) = match snapshot.status {
     :pending => (if may_commit { :ready } else { :held }, none)

@@ -59,6 +59,8 @@ pub fn State.active(self) -> Map<PersonId, Person> {
   @people.all().to_map()
 }
 
+pub fn State.top(self) -> PersonId? { @people.all_with_key(it => it.manager, "").keys().first() }
+
 pub spec fn State.has_directory(self, directory: Directory) -> Bool {
   @has_active(directory.active)
     and every id: PersonId { directory.former.get(id) == @former.row(id)?.person }

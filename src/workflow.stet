@@ -66,7 +66,8 @@ pub fn commit(edit state: State, id: Str, act: Act, administrators: [Text]) {
 
   // This looks at the people who would really be removed, and not at the impacts saved for display.
   before = state.active()
-  is_held = holds.needs_second_approval(before, chart, state.threshold_percents())
+  is_held = holds.for_top(state.top(), chart) is not none
+    or holds.needs_second_approval(before, chart, state.threshold_percents())
   proof promises.one_map_decides_risk(state, id, before)
   if is_held and not snapshot.has_second_approval(administrators) {
     fail error.conflict("it's waiting for a second administrator's approval", code: "held")
