@@ -15,6 +15,7 @@ pub fn guard(before: State, after: State, administrators: [Text], edit tx: Tx) {
     latest_snapshot,
     people,
     former,
+    baseline,
     thresholds,
     snapshots,
     charts: _,
@@ -28,6 +29,10 @@ pub fn guard(before: State, after: State, administrators: [Text], edit tx: Tx) {
       people.all_changes(before.people, (_, _, _) => false)
         and former.all_changes(before.former, (_, _, _) => false),
     )
+    tx.guard_rule(
+      "the baseline changes only in a commit",
+      baseline.all_changes(before.baseline, (_, _, _) => false),
+    )
   } else {
     tx.guard_rule("everyone has one chain of managers to the top", is_one_tree(people))
     tx.guard_rule("a commit applies one current snapshot", applies_snapshot(before, after))
@@ -39,6 +44,10 @@ pub fn guard(before: State, after: State, administrators: [Text], edit tx: Tx) {
     tx.guard_rule(
       "a new top needs a second administrator",
       has_approval or keeps_top(before.people, people),
+    )
+    tx.guard_rule(
+      "just a second approval moves the baseline",
+      has_right_baseline(before, after, has_approval),
     )
   }
 
@@ -167,6 +176,20 @@ fn keeps_top(before: People, after: People) -> Bool {
     person = was else return true
     person.manager is not none or (now is some(stays) and stays.manager is none)
   })
+}
+
+fn has_right_baseline(before: State, after: State, has_approval: Bool) -> Bool {
+  if has_approval or before.people.size() == 0 { return is_baseline_of(after, after.people) }
+  if before.baseline.size() == 0 { return is_baseline_of(after, before.people) }
+  after.baseline.all_changes(before.baseline, (_, _, _) => false)
+}
+
+fn is_baseline_of(state: State, people: People) -> Bool {
+  for row in people.all() {
+    if state.baseline.get(row.key()) != row.value().listing.department { return false }
+  }
+
+  state.baseline.size() == people.size()
 }
 
 fn is_honest_edit(before: Snapshot?, after: Snapshot?, user_id: Str) -> Bool {

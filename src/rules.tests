@@ -119,6 +119,49 @@ test "a commit can't replace the top person without an earlier approval" {
   expect broken_by(state, it => force_commit(edit it)) == ""
 }
 
+// The ids in the baseline once "next" has been committed, which the rules have to allow.
+fn baseline_after_commit(state: State, administrators: [Text]) -> Text {
+  expect broken_by(state, it => workflow.commit(edit it, "next", by("ann"), administrators)) == ""
+  var after = copy state
+  workflow.commit(edit after, "next", by("ann"), administrators)
+  after.baseline.all().keys().join(" ")
+}
+
+test "the first commit sets the baseline, and then only one that has a second approval" {
+  var state = State {}
+  submit(edit state, "next", "ceo a>ceo")
+  expect baseline_after_commit(state, ["ann"]) == "a ceo"
+
+  state = with_pending(company.replace(" d>a", " e>a"))
+  expect baseline_after_commit(state, ["ann", "bo"]) == "a b c ceo d s"
+  workflow.approve(edit state, "next", by("cy"))  // Cy is no longer an administrator.
+  expect baseline_after_commit(state, ["ann", "bo"]) == "a b c ceo d s"
+  workflow.approve(edit state, "next", by("bo"))
+  expect baseline_after_commit(state, ["ann", "bo"]) == "a b c ceo e s"
+}
+
+test "data that has no baseline gets the directory as it was before its next commit" {
+  var state = with_pending(company.replace(" d>a", " e>a"))
+  state.baseline.clear()
+  expect baseline_after_commit(state, ["ann"]) == "a b c ceo d s"
+}
+
+test "the baseline can't be edited, with or without a commit" {
+  var state = with_pending(company)
+  expect broken_by(state, it => it.baseline.remove("d")) == "the baseline changes only in a commit"
+
+  if each(true, false) { workflow.approve(edit state, "next", by("bo")) }
+  if each(true, false) { state.baseline.clear() }
+  expect broken_by(state, it => {
+    workflow.commit(edit it, "next", by("ann"), ["ann", "bo"])
+    match each(0..3) {
+      0 => it.baseline.remove("d")
+      1 => it.baseline.put("d", "Sales")
+      else => it.baseline.put("ghost", "Sales")
+    }
+  }) == "just a second approval moves the baseline"
+}
+
 test "an approval doesn't count if it's the uploader's, or from a former administrator" {
   var state = with_pending("ceo")
   name = each("ann", "cy")

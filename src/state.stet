@@ -6,7 +6,7 @@ import ./changes { Changes }
 import ./chart { Chart }
 import ./directory { Directory }
 import ./holds { Impact, Percent }
-import ./person { Person, PersonId }
+import ./person { Department, Person, PersonId }
 import ./promises
 import ./rules
 import ./snapshot { Snapshot }
@@ -35,6 +35,13 @@ pub type State {
   pub latest_snapshot: Text? = none,   // The id of the one that was last committed.
   pub people: People = store.Table(),  // Those who are active, by id.
   pub former: store.Table<PersonId, Former> = store.Table(),
+
+  // Who was active, and in which department, just after the latest commit that had a second
+  // approval, or else the first commit. Data from before there were baselines has no rows here
+  // until its next commit. Its baseline is the active people until then, so nothing can have added
+  // up.
+  pub baseline: store.Table<PersonId, Department> = store.Table(),
+
   pub thresholds: store.Table<Text, Threshold> = store.Table(),  // By department.
   pub snapshots: store.Table<Text, Snapshot> = store.Table(),
 

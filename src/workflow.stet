@@ -69,8 +69,15 @@ pub fn commit(edit state: State, id: Str, act: Act, administrators: [Text]) {
   is_held = holds.for_top(state.top(), chart) is not none
     or holds.needs_second_approval(before, chart, state.threshold_percents())
   proof promises.one_map_decides_risk(state, id, before)
-  if is_held and not snapshot.has_second_approval(administrators) {
+  is_seconded = snapshot.has_second_approval(administrators)
+  if is_held and not is_seconded {
     fail error.conflict("it's waiting for a second administrator's approval", code: "held")
+  }
+
+  if is_seconded or before.is_empty() {
+    set_baseline(edit state, chart.people)
+  } else if state.baseline.size() == 0 {
+    set_baseline(edit state, before)  // The data is from before there were baselines.
   }
 
   replace_people(edit state, before, chart, act.at)
@@ -78,6 +85,17 @@ pub fn commit(edit state: State, id: Str, act: Act, administrators: [Text]) {
   state.latest_snapshot = id
   close(edit state, id, Snapshot { ..snapshot, status: :committed(act) })
   supersede_pending(edit state)
+}
+
+fn set_baseline(edit state: State, people: Map<PersonId, Person>) {
+  for id in state.baseline.all().keys() {
+    if not people.has(id) { state.baseline.remove(id) }
+  }
+
+  for id, person in people {
+    department = person.listing.department
+    if state.baseline.get(id) != department { state.baseline.put(id, department) }
+  }
 }
 
 // Writes only the rows that differ, which in a usual week is few of them.
