@@ -1,8 +1,15 @@
 // The directory as a plain value, which a new staff list is compared with.
-import ./person { Person, PersonId }
+import ./person { Department, Person, PersonId }
+
+// The people whom departures are counted against, with the department that each was in then.
+pub type Baseline = Map<PersonId, Department>
 
 // Someone who has left is kept as they last were, so their `manager` may have left since.
-pub data Directory { active: Map<PersonId, Person> = Map(), former: Map<PersonId, Person> = Map() }
+pub data Directory {
+  active: Map<PersonId, Person> = Map(),
+  former: Map<PersonId, Person> = Map(),
+  baseline: Baseline = Map(),
+}
 
 pub spec fn Directory.person(self, id: PersonId) -> Person? { @active.get(id) else @former.get(id) }
 

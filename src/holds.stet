@@ -1,17 +1,27 @@
 // Decides whether a snapshot has to wait for a second administrator.
 import json { Json }
 import ./chart { Chart }
+import ./directory { Baseline }
 import ./person { Person, PersonId }
 
-// The share of a department that may leave in one snapshot without a second approval.
+// The share of a department that may leave without a second approval.
 pub type Percent = Int where 0 <= it <= 100
 
 pub const default_threshold: Percent = 20
 
 // What a snapshot does to a department. Those who transfer out of it aren't among its `departures`.
-pub data Impact { headcount: Size, departures: Size, has_vanished: Bool }
+pub data Impact {
+  headcount: Size,
+  departures: Size,
+  has_vanished: Bool,
+  since_baseline: Loss = Loss {},
+}
 
-pub type Reason = top_changed | department_vanished | departures_above_threshold
+// How many people a department has in the baseline, and how many of them a snapshot lacks, wherever
+// they've been transferred since. `is_growing` is whether any of the latter is still active.
+pub data Loss { headcount: Size = 0, departures: Size = 0, is_growing: Bool = false }
+
+pub type Reason = top_changed | department_vanished | departures_above_threshold | departures_add_up
 
 // A change of top has just the two ids, and a department's hold has all the other fields.
 pub data Hold is Json {
@@ -65,6 +75,7 @@ pub proof fn order_is_ignored(
 
 pub fn needs_second_approval(
   before: Map<PersonId, Person>,
+  baseline: Baseline,
   after: Chart,
   thresholds: Map<Text, Percent>,
 ) -> Bool {
@@ -72,7 +83,7 @@ pub fn needs_second_approval(
     is_at_risk(before, after, department, thresholds.get(department) else 20)
   }
 
-  not find(impacts(before, after), thresholds).is_empty()
+  not find(impacts(before, baseline, after), thresholds).is_empty()
 }
 
 pub spec fn are_impacts(
@@ -92,8 +103,12 @@ pub spec fn are_impacts(
   }
 }
 
-// Returns the impact on each department that has people now.
-pub fn impacts(before: Map<PersonId, Person>, after: Chart) -> Map<Text, Impact> {
+// Returns the impact on each department that has people now, or in the baseline.
+pub fn impacts(
+  before: Map<PersonId, Person>,
+  baseline: Baseline,
+  after: Chart,
+) -> Map<Text, Impact> {
   claim are_impacts(result, before, after)
 
   remaining = departments_in(after)
@@ -117,6 +132,24 @@ pub fn impacts(before: Map<PersonId, Person>, after: Chart) -> Map<Text, Impact>
     edit impact = found.get_or_insert(department, empty)
     impact.headcount += 1
     if not after.people.has(id) { impact.departures += 1 }
+  }
+
+  for department, loss in losses(before, baseline, after) {
+    empty = Impact { headcount: 0, departures: 0, has_vanished: false }
+    found.get_or_insert(department, empty).since_baseline = loss
+  }
+
+  found
+}
+
+fn losses(before: Map<PersonId, Person>, baseline: Baseline, after: Chart) -> Map<Text, Loss> {
+  var found = Map<Text, Loss>()
+  for id, department in baseline {
+    edit loss = found.get_or_insert(department, Loss {})
+    loss.headcount += 1
+    if after.people.has(id) { continue }
+    loss.departures += 1
+    if before.has(id) { loss.is_growing = true }
   }
 
   found
@@ -144,7 +177,12 @@ pub fn find(departments: Map<Text, Impact>, thresholds: Map<Text, Percent>) -> L
   for department, impact in departments {
     threshold_percent = thresholds.get(department) else default_threshold
     reason = impact.reason_to_hold(threshold_percent) else continue
-    Impact { headcount, departures, .. } = impact
+    (headcount, departures) = if reason is :departures_add_up {
+      (impact.since_baseline.headcount, impact.since_baseline.departures)
+    } else {
+      (impact.headcount, impact.departures)
+    }
+
     holds.push(Hold { department, reason, headcount, departures, threshold_percent })
   }
 
@@ -153,5 +191,7 @@ pub fn find(departments: Map<Text, Impact>, thresholds: Map<Text, Percent>) -> L
 
 fn Impact.reason_to_hold(self, threshold: Percent) -> Reason? {
   if @has_vanished { return :department_vanished }
-  if @departures * 100 > @headcount * threshold { :departures_above_threshold } else { none }
+  if @departures * 100 > @headcount * threshold { return :departures_above_threshold }
+  Loss { headcount, departures, is_growing } = @since_baseline
+  if is_growing and departures * 100 > headcount * threshold { :departures_add_up } else { none }
 }

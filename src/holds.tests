@@ -4,7 +4,7 @@ import ./samples { directory_after, list_of }
 fn holds_of(before: Str, after: Str, thresholds: [(Text, Percent)] = []) -> List<Text> {
   directory = directory_after([before])
   chart = repair.chart_for(list_of(after), directory)
-  find(impacts(directory.active, chart), Map.of_pairs(thresholds))
+  find(impacts(directory.active, directory.baseline, chart), Map.of_pairs(thresholds))
     .map(hold => summary(hold) else panic("a department's hold has its numbers"))
 }
 

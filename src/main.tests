@@ -281,6 +281,111 @@ test "a lower threshold applies at once, even to a snapshot that was ready" {
   })
 }
 
+fn sales_hold(reason: Str, headcount: Int, departures: Int, percent: Int = 20) -> Text {
+  json.object()
+    .put("department", "Sales")
+    .put("reason", reason)
+    .put("headcount", headcount)
+    .put("departures", departures)
+    .put("threshold_percent", percent)
+    .finish()
+}
+
+test "departures add up until a second approval, even over a restart" {
+  with_server(() => {
+    _ = committed(sales(10))
+    _ = committed(sales(8))
+    kill()
+    start([])
+    path = held(sales(7), [
+      `{"department":"Sales","reason":"departures_add_up","headcount":10,"departures":3,"threshold_percent":20}`,
+    ])
+
+    expect act("bo", path, "approve").text_at("status") == "ready"
+    expect act("ann", path, "commit").status() == 200
+    _ = committed(sales(6))
+    _ = held(sales(5), [sales_hold("departures_add_up", 7, 2)])
+  })
+}
+
+test "made-up hires don't hide departures, and a discarded approval changes nothing" {
+  with_server(() => {
+    _ = committed(sales(10))
+    hires = team("x", 1, 40, "Sales")
+    _ = committed(sales(10) + hires)
+    path = held(sales(0) + hires, [sales_hold("departures_add_up", 10, 10)])
+    expect act("bo", path, "approve").status() == 200
+    expect act("ann", path, "discard").status() == 200
+    _ = held(sales(0) + hires, [sales_hold("departures_add_up", 10, 10)])
+  })
+}
+
+test "people who are transferred and then removed count against their first department" {
+  with_server(() => {
+    ops = team("o", 1, 50, "Ops")
+    _ = committed(sales(10) + ops)
+    _ = committed(sales(1) + team("s", 2, 10, "Ops") + ops)
+    _ = held(sales(1) + ops, [sales_hold("departures_add_up", 10, 9)])
+  })
+}
+
+test "someone who left and is back isn't counted" {
+  with_server(() => {
+    for size in [10, 8, 9] { _ = committed(sales(size)) }
+    _ = committed("T@Board" + team("s", 2, 9, "Sales"))
+  })
+}
+
+test "a department shows one hold, and none for those who have already left" {
+  with_server(() => {
+    for size in [10, 8] { _ = committed(sales(size)) }
+    _ = held(sales(5), [sales_hold("departures_above_threshold", 8, 3)])
+    _ = held(sales(0), [sales_hold("department_vanished", 8, 8)])
+    expect set_threshold("ann", 10).status() == 200
+
+    file = file_of(sales(8)).replace("\n", ",\n").replace("manager_id,", "manager_id,title")
+    reply = client("ann").post("/snapshots", file.replace("S1,Sales,T,", "S1,Sales,T,Lead"), :text)
+    expect reply.text_at("status") == "ready" and reply.int_at("counts.updates") == 1
+    expect act("ann", "/snapshots/{reply.text_at("id")}", "commit").status() == 200
+  })
+}
+
+test "a second approval moves the baseline even if it wasn't needed" {
+  with_server(() => {
+    _ = committed(sales(10))
+    path = uploaded(sales(8))
+    expect client("ann").get(path).text_at("status") == "ready"
+    expect act("bo", path, "approve").status() == 200
+    expect act("ann", path, "commit").status() == 200
+    _ = committed(sales(7))
+  })
+}
+
+test "an approval doesn't move the baseline if its administrator was removed before the commit" {
+  with_server(() => {
+    _ = committed(sales(10))
+    path = uploaded(sales(8))
+    expect act("bo", path, "approve").status() == 200
+    kill()
+    start(["ADMIN_TOKENS=ann:{token("ann")}"])
+    expect act("ann", path, "commit").status() == 200
+    _ = held(sales(7), [sales_hold("departures_add_up", 10, 3)])
+  })
+}
+
+test "departures add up against the threshold as it is at the commit" {
+  with_server(() => {
+    for size in [10, 8] { _ = committed(sales(size)) }
+    path = held(sales(7), [sales_hold("departures_add_up", 10, 3)])
+    for name in ["ann", "bo"] { _ = set_threshold(name, 30) }
+    expect client("ann").get(path).text_at("status") == "ready"
+
+    expect set_threshold("ann", 29).status() == 200
+    expect client("ann").get(path).json_at("holds.0") == sales_hold("departures_add_up", 10, 3, 29)
+    expect error_of(act("ann", path, "commit")) == "409 held"
+  })
+}
+
 test "a threshold needs a real department and a percentage" {
   with_server(() => {
     expect set_threshold("ann", 10).status() == 404
@@ -570,6 +675,7 @@ data Upload {
 data Office {
   top: Text? = none,
   departments: Map<Text, Text> = Map(),
+  baseline: Map<Text, Text>? = none,
   ever_active: Set<Text> = Set(),
   uploads: List<Upload> = [],
   sales_threshold: Int? = none,
@@ -579,21 +685,32 @@ data Office {
 
 fn Office.is_administrator(self, name: Str) -> Bool { name == "ann" or @has_bo }
 
+fn Office.is_seconded(self, snapshot: Upload) -> Bool {
+  snapshot.approvers.any(name => @is_administrator(name))
+}
+
+fn Office.threshold(self, department: Str) -> Int {
+  if department == "Sales" { @sales_threshold else 20 } else { 20 }
+}
+
 fn Office.status(self, snapshot: Upload) -> Text {
   if snapshot.ending is some(ending) { return ending }
   is_risky = @departments.any((_, department) => {
     staff = @departments.keys().filter(id => @departments[id] == department)
-    percent = if department == "Sales" { @sales_threshold else 20 } else { 20 }
-    staff.count(id => not snapshot.departments.has(id)) * 100 > staff.size * percent
+    staff.count(id => not snapshot.departments.has(id)) * 100 > staff.size * @threshold(department)
       or not snapshot.departments.values().has(department)
   })
 
+  baseline = @baseline else Map()
+  adds_up = baseline.any((_, department) => {
+    staff = baseline.keys().filter(id => baseline[id] == department)
+    missing = staff.filter(id => not snapshot.departments.has(id))
+    missing.size * 100 > staff.size * @threshold(department)
+      and missing.any(id => @departments.has(id))
+  })
+
   has_new_top = @top is some(top) and top != snapshot.top
-  if (is_risky or has_new_top) and not snapshot.approvers.any(name => @is_administrator(name)) {
-    "held"
-  } else {
-    "ready"
-  }
+  if (is_risky or adds_up or has_new_top) and not @is_seconded(snapshot) { "held" } else { "ready" }
 }
 
 fn Office.upload(edit self, name: Str, people: Str) {
@@ -639,6 +756,7 @@ fn Office.act_on(edit self, name: Str, step: Str, is_newest: Bool) {
     "approve" => _ = @uploads[at].approvers.add(name)
     "discard" => @uploads[at].ending = "discarded"
     else => {
+      if @baseline is none or @is_seconded(snapshot) { @baseline = snapshot.departments }
       @top = snapshot.top
       @departments = snapshot.departments
       @ever_active.extend(@departments.keys())

@@ -42,6 +42,10 @@ pub fn guard(before: State, after: State, administrators: [Text], edit tx: Tx) {
       has_approval or losses_are_small(before, people),
     )
     tx.guard_rule(
+      "departures that add up need a second administrator",
+      has_approval or total_losses_are_small(before, people),
+    )
+    tx.guard_rule(
       "a new top needs a second administrator",
       has_approval or keeps_top(before.people, people),
     )
@@ -168,6 +172,23 @@ fn losses_are_small(before: State, after: People) -> Bool {
   keeps_departments and departures.all((department, count) => {
     percent = before.thresholds.get(department)?.percent else holds.default_threshold
     count * 100 <= percent * before.people.count_by(it => it.department, department)
+  })
+}
+
+// Each department that loses one of its baseline people still has enough of the others.
+fn total_losses_are_small(before: State, after: People) -> Bool {
+  var sizes = Map<Text, Int>(), missing = Map<Text, Int>(), shrinking = Set<Text>()
+  for row in before.baseline.all() {
+    (id, department) = (row.key(), row.value())
+    sizes.increment(department)
+    if after.has(id) { continue }
+    missing.increment(department)
+    if before.people.has(id) { shrinking.add(department) }
+  }
+
+  shrinking.all(department => {
+    percent = before.thresholds.get(department)?.percent else holds.default_threshold
+    missing[department] * 100 <= percent * sizes[department]
   })
 }
 

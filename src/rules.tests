@@ -52,9 +52,9 @@ fn broken_by(before: State, make_edit: fn(edit State)) -> Text {
 fn commit_next(edit state: State) { workflow.commit(edit state, "next", by("ann"), ["ann"]) }
 
 // Commits as if Bo had approved, whether or not he had before this change.
-fn force_commit(edit state: State) {
-  workflow.approve(edit state, "next", by("bo"))
-  workflow.commit(edit state, "next", by("ann"), ["ann", "bo"])
+fn force_commit(edit state: State, id: Str = "next") {
+  workflow.approve(edit state, id, by("bo"))
+  workflow.commit(edit state, id, by("ann"), ["ann", "bo"])
 }
 
 test "people change only in a commit, to what its snapshot says" {
@@ -109,6 +109,18 @@ test "a commit can't pass a threshold or empty a department without an earlier a
     == "large departures need a second administrator"
   workflow.approve(edit state, "next", by("bo"))
   expect broken_by(state, it => force_commit(edit it)) == ""
+}
+
+test "departures can't add up past a threshold without an earlier approval" {
+  // Hires make Staff so large that today's departure is within its threshold, as the first was.
+  hires = " e>a f>a g>a"
+  var state = with_pending(company.replace(" d>a", hires))
+  commit_next(edit state)
+  submit(edit state, "more", company.replace(" c>a d>a", hires))
+  expect broken_by(state, it => force_commit(edit it, "more"))
+    == "departures that add up need a second administrator"
+  workflow.approve(edit state, "more", by("bo"))
+  expect broken_by(state, it => force_commit(edit it, "more")) == ""
 }
 
 test "a commit can't replace the top person without an earlier approval" {

@@ -63,7 +63,7 @@ pub fn Plan.new(list: StaffList, take directory: Directory, base_version: Int) -
   Plan {
     base_version,
     changes: changes.between(directory, chart),
-    impacts: holds.impacts(directory.active, chart),
+    impacts: holds.impacts(directory.active, directory.baseline, chart),
     chart,
     directory,
   }

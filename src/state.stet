@@ -76,7 +76,7 @@ pub spec fn State.has_directory(self, directory: Directory) -> Bool {
 pub fn State.directory(self) -> Directory {
   claim @has_directory(result)
 
-  var directory = Directory { active: @active() }
+  var directory = Directory { active: @active(), baseline: @baseline.all().to_map() }
   for row in @former.all() {
     invariant every id: PersonId {
       directory.former.get(id)

@@ -66,8 +66,9 @@ pub fn commit(edit state: State, id: Str, act: Act, administrators: [Text]) {
 
   // This looks at the people who would really be removed, and not at the impacts saved for display.
   before = state.active()
+  baseline = state.baseline.all().to_map()
   is_held = holds.for_top(state.top(), chart) is not none
-    or holds.needs_second_approval(before, chart, state.threshold_percents())
+    or holds.needs_second_approval(before, baseline, chart, state.threshold_percents())
   proof promises.one_map_decides_risk(state, id, before)
   is_seconded = snapshot.has_second_approval(administrators)
   if is_held and not is_seconded {
@@ -76,7 +77,7 @@ pub fn commit(edit state: State, id: Str, act: Act, administrators: [Text]) {
 
   if is_seconded or before.is_empty() {
     set_baseline(edit state, chart.people)
-  } else if state.baseline.size() == 0 {
+  } else if baseline.is_empty() {
     set_baseline(edit state, before)  // The data is from before there were baselines.
   }
 
