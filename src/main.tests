@@ -9,9 +9,11 @@ import ./samples { SampleList, file_of }
 with scenarios
 
 // Ann and Bo are administrators, and Rae is a reader.
-fn with_server(scene: fn()) {
+fn with_server(scene: fn()) { with_files([], scene) }
+
+fn with_files(files: [(Str, [u8])], scene: fn()) {
   admins = "ADMIN_TOKENS=ann:{token("ann")},bo:{token("bo")}"
-  scenarios.run(main, settings: [admins, "READER_TOKENS=rae:{token("rae")}"], scene)
+  scenarios.run(main, settings: [admins, "READER_TOKENS=rae:{token("rae")}"], files: files, scene)
 }
 
 fn token(name: Str) -> Text { "{name}-0123456789abcdef" }
@@ -383,6 +385,34 @@ test "departures add up against the threshold as it is at the commit" {
     expect set_threshold("ann", 29).status() == 200
     expect client("ann").get(path).json_at("holds.0") == sales_hold("departures_add_up", 10, 3, 29)
     expect error_of(act("ann", path, "commit")) == "409 held"
+  })
+}
+
+// The last build without baselines saved these. Ann had committed sales(12) and then sales(10), and
+// had left three lists pending: sales(8), sales(7), and sales(10) with s1 at the top.
+const old_data = embed "../test/before_baselines/"
+
+test "old data's baseline is its directory, and its pending snapshots follow the new rules" {
+  with_files(old_data, () => {
+    newest_first = client("ann").get("/snapshots")
+    paths = List.filled_by(3, i => "/snapshots/{newest_first.text_at("items.{i}.id")}")
+    expect newest_first.json_at("items.0.holds")
+      == `[{"reason":"top_changed","from_id":"T","to_id":"s1"}]`
+    expect newest_first.json_at("items.1.holds")
+      == "[{sales_hold("departures_above_threshold", 10, 3)}]"
+    for i in 0..2 {
+      expect newest_first.text_at("items.{i}.status") == "held"
+      expect error_of(act("ann", paths[i], "commit")) == "409 held"
+    }
+
+    // The first commit after the upgrade doesn't move the baseline, whenever it was uploaded.
+    expect newest_first.text_at("items.2.status") == "ready"
+    expect act("ann", if each(true, false) { paths[2] } else { uploaded(sales(8)) }, "commit")
+        .status()
+      == 200
+    kill()
+    start([])
+    _ = held(sales(7), [sales_hold("departures_add_up", 10, 3)])
   })
 }
 

@@ -1,0 +1,2 @@
+
+2883466462 8315 11 2 2841
