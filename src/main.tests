@@ -723,24 +723,59 @@ fn Office.threshold(self, department: Str) -> Int {
   if department == "Sales" { @sales_threshold else 20 } else { 20 }
 }
 
+fn people_in(departments: Map<Text, Text>, department: Str) -> List<Text> {
+  departments.keys().filter(id => departments[id] == department)
+}
+
+// A department's hold, as its reason, departures and headcount.
+fn Office.hold(self, snapshot: Upload, department: Str) -> Text? {
+  staff = people_in(@departments, department)
+  leavers = staff.count(id => not snapshot.departments.has(id))
+  if staff.size > 0 and not snapshot.departments.values().has(department) {
+    return "department_vanished {leavers}/{staff.size}"
+  }
+
+  if leavers * 100 > staff.size * @threshold(department) {
+    return "departures_above_threshold {leavers}/{staff.size}"
+  }
+
+  first_staff = people_in(try @baseline, department)
+  missing = first_staff.filter(id => not snapshot.departments.has(id))
+  if missing.size * 100 > first_staff.size * @threshold(department)
+      and missing.any(id => @departments.has(id)) {
+    return "departures_add_up {missing.size}/{first_staff.size}"
+  }
+
+  none
+}
+
+fn Office.holds(self, snapshot: Upload) -> Set<Text> {
+  var found = Set<Text>()
+  if snapshot.ending is not none { return found }
+  if @top is some(top) and top != snapshot.top { found.add("{top} to {snapshot.top}") }
+  for department in ["Sales", "Staff"] {
+    if @hold(snapshot, department) is some(hold) { found.add("{department} {hold}") }
+  }
+
+  found
+}
+
+// The holds in a reply, written as the model's are.
+fn holds_in(reply: Reply) -> List<Text> {
+  List.filled_by(reply.int_at("holds.size"), i => {
+    reason = reply.text_at("holds.{i}.reason")
+    if reason == "top_changed" {
+      return "{reply.text_at("holds.{i}.from_id")} to {reply.text_at("holds.{i}.to_id")}"
+    }
+
+    share = "{reply.int_at("holds.{i}.departures")}/{reply.int_at("holds.{i}.headcount")}"
+    "{reply.text_at("holds.{i}.department")} {reason} {share}"
+  })
+}
+
 fn Office.status(self, snapshot: Upload) -> Text {
   if snapshot.ending is some(ending) { return ending }
-  is_risky = @departments.any((_, department) => {
-    staff = @departments.keys().filter(id => @departments[id] == department)
-    staff.count(id => not snapshot.departments.has(id)) * 100 > staff.size * @threshold(department)
-      or not snapshot.departments.values().has(department)
-  })
-
-  baseline = @baseline else Map()
-  adds_up = baseline.any((_, department) => {
-    staff = baseline.keys().filter(id => baseline[id] == department)
-    missing = staff.filter(id => not snapshot.departments.has(id))
-    missing.size * 100 > staff.size * @threshold(department)
-      and missing.any(id => @departments.has(id))
-  })
-
-  has_new_top = @top is some(top) and top != snapshot.top
-  if (is_risky or adds_up or has_new_top) and not @is_seconded(snapshot) { "held" } else { "ready" }
+  if @holds(snapshot).is_empty() or @is_seconded(snapshot) { "ready" } else { "held" }
 }
 
 fn Office.upload(edit self, name: Str, people: Str) {
@@ -751,7 +786,11 @@ fn Office.upload(edit self, name: Str, people: Str) {
   }
 
   var departments = Map<Text, Text>()
-  for word in people.words() { departments[word.cut('>').0] = word.cut('@').1 else "Staff" }
+  for word in people.words() {
+    (line, department) = word.cut('@')
+    departments[line.cut('>').0] = department else "Staff"
+  }
+
   arrivals = departments.keys().filter(id => not @departments.has(id))
   expect reply.int_at("counts.hires") == arrivals.count(id => not @ever_active.has(id))
   expect reply.int_at("counts.rehires") == arrivals.count(id => @ever_active.has(id))
@@ -759,7 +798,7 @@ fn Office.upload(edit self, name: Str, people: Str) {
 
   path = "/snapshots/{reply.text_at("id")}"
   changes = client(name).get("{path}/changes").body
-  @uploads.push(Upload { path, by: name, top: people.cut(' ').0, departments, changes })
+  @uploads.push(Upload { path, by: name, top: departments.keys()[0], departments, changes })
 }
 
 fn Office.act_on(edit self, name: Str, step: Str, is_newest: Bool) {
@@ -833,6 +872,12 @@ fn Office.take_action(edit self, action: Action) {
   }
 }
 
+fn Office.compare_holds(self, snapshot: Upload) {
+  reply = client("ann").get(snapshot.path)
+  expect reply.text_at("status") == @status(snapshot)
+  expect holds_in(reply).sorted() == @holds(snapshot).keys().sorted()
+}
+
 fn Office.compare_with_server(self) {
   expect ids_at("/people") == @departments.keys().sorted().join(" ")
   for id in @ever_active {
@@ -842,7 +887,7 @@ fn Office.compare_with_server(self) {
 
   for snapshot in @uploads.last_items(3) {
     status = @status(snapshot)
-    expect client("ann").get(snapshot.path).text_at("status") == status
+    @compare_holds(snapshot)
     changes = client("ann").get("{snapshot.path}/changes")
     if status is "discarded" | "superseded" {
       expect changes.status() == 410
@@ -871,6 +916,66 @@ test "the server agrees with a plain model of the office" (actions: Actions) {
     for action in actions {
       office.take_action(action)
       office.compare_with_server()
+    }
+  })
+}
+
+// ## Runs of small changes, which is how departures add up
+
+type Number = Int where 1 <= it <= 20
+
+// `place` is a transfer, a rehire or no change. `pad` adds five made-up hires to Sales.
+type Edit = remove(Number) | place(Number, is_in_sales: Bool) | pad | promote(Number)
+type Edits = List<Edit> where it.size <= 4
+
+// One week in five has a second approval.
+data Week { edits: Edits, approval: Number }
+
+// The directory as a list, with these edits and one more departure from Sales.
+fn Office.edited(self, edits: [Edit]) -> Text {
+  var departments = copy @departments, top = @top else panic("there has been a commit")
+  if people_in(departments, "Sales").first() is some(id) { _ = departments.swap_remove(id) }
+  for change in edits {
+    match change {
+      :remove(number) => _ = departments.swap_remove("p{number}")
+      :place(number, is_in_sales) => departments["p{number}"] = if is_in_sales {
+        "Sales"
+      } else {
+        "Staff"
+      }
+      :pad => for i in 0..5 { departments["x{@uploads.size}-{i}"] = "Sales" }
+      :promote(number) => if number <= 5 { top = "p{number}" }
+    }
+  }
+
+  top_department = departments.swap_remove(top) else "Staff"
+  "{top}@{top_department} " + departments.map((id, name) => "{id}>{top}@{name}").join(" ")
+}
+
+test "no run of uploads lets one administrator shrink a department or replace the top" (
+  weeks: [Week; 8],
+) {
+  set_time_limit(120s)
+  with_server(() => {
+    var office = Office {}
+    office.upload("ann", with_sales(10) + List.filled_by(10, i => " p{i + 11}>p0").join(""))
+    office.act_on("ann", "commit", true)
+    var agreed = copy office.departments, agreed_top = top_id()
+    for week in weeks {
+      office.upload("ann", office.edited(week.edits))
+      office.compare_holds(office.uploads[office.uploads.size - 1])
+      is_approved = week.approval > 16
+      if is_approved { office.act_on("bo", "approve", true) }
+      office.act_on("ann", "commit", true)
+      if is_approved { (agreed, agreed_top) = (office.departments, top_id()) }
+
+      // This is the harm itself, and doesn't rest on the model's holds.
+      active = ids_at("/people?limit=1000")
+      expect top_id() == agreed_top
+      for department in ["Sales", "Staff"] {
+        staff = people_in(agreed, department)
+        expect staff.count(id => active.words().has(id)) * 100 >= staff.size * 80
+      }
     }
   })
 }
