@@ -62,6 +62,29 @@ fn sync(file: Str, counts: [(Str, Int)]) {
   )
 }
 
+// A file of departments that each have the first `staff` of ten people.
+fn file_of_departments(staff: Int) -> Text {
+  var file = "id,name,department,manager_id\n"
+  for row in 0..size {
+    if row % 10 >= staff { continue }
+    department = (row / 10).zero_pad(190)
+    file.add("{id_of(row)},N,{department},{if row == 0 { "" } else { id_of(0) }}\n")
+  }
+
+  file
+}
+
+// Ann alone can take a fifth of every department, and no more.
+fn shrink_departments() {
+  ann = client(ann_token)
+  sync(file_of_departments(10), [("people", size)])
+  id = ann.post("/snapshots", :bytes("text/csv", file_of_departments(8))).json().at("id").text()
+  _ = ann.post("/snapshots/{id}/commit", :empty)
+  reply = ann.post("/snapshots", :bytes("text/csv", file_of_departments(7))).json()
+  reasons = reply.at("holds").items().map(hold => hold.at("reason").text())
+  if reasons != List.filled(size / 10, Text("departures_add_up")) { panic("the holds are wrong") }
+}
+
 fn chain_size(number: Int) -> Int {
   reply =
     client(ann_token).request("/people/{id_of(number)}/chain", web.Request { max_body: 256 << 20 })
@@ -95,5 +118,6 @@ fn main() {
   sync(file_for(5, i => (i + 1, if i + 1 == last { none } else { 0 })), [("provisional", last)])
   if chain_size(1) != last - 1 { panic("the repaired chain is wrong") }
 
+  shrink_departments()
   if exec.stop(server, :term, 30s) is not :exited(0) { panic("the server didn't stop cleanly") }
 }
