@@ -46,31 +46,64 @@ spec fn has_anyone_in(chart: Chart, department: Text) -> Bool {
   any _, person in chart.people { person.listing.department == department }
 }
 
-// Whether a department that has people would vanish, or lose more of them than `percent` allows.
+pub spec fn baseline_headcount(baseline: Baseline, department: Text) -> Int {
+  baseline.count((_, it) => it == department)
+}
+
+pub spec fn missing_from(baseline: Baseline, after: Chart, department: Text) -> Int {
+  baseline.count((id, it) => it == department and not after.people.has(id))
+}
+
+// Whether one of a department's baseline people is active now, and would leave.
+pub spec fn loses_another(
+  before: Map<PersonId, Person>,
+  baseline: Baseline,
+  after: Chart,
+  department: Text,
+) -> Bool {
+  any id, it in baseline {
+    it == department and before.has(id) and not after.people.has(id)
+  }
+}
+
+// Whether a department that has people would vanish, or lose more of them than `percent` allows,
+// either at once or since the baseline.
 pub spec fn is_at_risk(
   before: Map<PersonId, Person>,
+  baseline: Baseline,
   after: Chart,
   department: Text,
   percent: Int,
 ) -> Bool {
   size = headcount_of(before, department)
-  size > 0
+  is_sudden = size > 0
     and (not has_anyone_in(after, department)
       or departures_from(before, after, department) * 100 > size * percent)
+  adds_up = loses_another(before, baseline, after, department)
+    and missing_from(baseline, after, department) * 100
+      > baseline_headcount(baseline, department) * percent
+  is_sudden or adds_up
 }
 
 pub proof fn order_is_ignored(
   a: Map<PersonId, Person>,
+  a_baseline: Baseline,
   b: Map<PersonId, Person>,
+  b_baseline: Baseline,
   after: Chart,
   department: Text,
 ) {
-  require every id: PersonId { a.get(id) == b.get(id) }
+  require every id: PersonId {
+    a.get(id) == b.get(id) and a_baseline.get(id) == b_baseline.get(id)
+  }
+
   claim every percent: Int {
-    is_at_risk(a, after, department, percent) == is_at_risk(b, after, department, percent)
+    is_at_risk(a, a_baseline, after, department, percent)
+      == is_at_risk(b, b_baseline, after, department, percent)
   }
 
   permutation_of_equal_maps(a, b)
+  permutation_of_equal_maps(a_baseline, b_baseline)
 }
 
 pub fn needs_second_approval(
@@ -80,25 +113,48 @@ pub fn needs_second_approval(
   thresholds: Map<Text, Percent>,
 ) -> Bool {
   claim result == any department: Text {
-    is_at_risk(before, after, department, thresholds.get(department) else 20)
+    is_at_risk(before, baseline, after, department, thresholds.get(department) else 20)
   }
 
   not find(impacts(before, baseline, after), thresholds).is_empty()
 }
 
+spec fn is_sudden_impact(
+  impact: Impact,
+  before: Map<PersonId, Person>,
+  after: Chart,
+  department: Text,
+) -> Bool {
+  impact.headcount == headcount_of(before, department)
+    and impact.departures == departures_from(before, after, department)
+    and impact.has_vanished == (impact.headcount > 0 and not has_anyone_in(after, department))
+}
+
+spec fn is_loss(
+  loss: Loss,
+  before: Map<PersonId, Person>,
+  baseline: Baseline,
+  after: Chart,
+  department: Text,
+) -> Bool {
+  loss.headcount == baseline_headcount(baseline, department)
+    and loss.departures == missing_from(baseline, after, department)
+    and loss.is_growing == loses_another(before, baseline, after, department)
+}
+
 pub spec fn are_impacts(
   found: Map<Text, Impact>,
   before: Map<PersonId, Person>,
+  baseline: Baseline,
   after: Chart,
 ) -> Bool {
   every department: Text {
     if found.get(department) is some(impact) {
-      impact.headcount == headcount_of(before, department)
-        and impact.headcount > 0
-        and impact.departures == departures_from(before, after, department)
-        and impact.has_vanished == not has_anyone_in(after, department)
+      is_sudden_impact(impact, before, after, department)
+        and (impact.headcount > 0 or impact.since_baseline.headcount > 0)
+        and is_loss(impact.since_baseline, before, baseline, after, department)
     } else {
-      headcount_of(before, department) == 0
+      headcount_of(before, department) == 0 and baseline_headcount(baseline, department) == 0
     }
   }
 }
@@ -109,7 +165,7 @@ pub fn impacts(
   baseline: Baseline,
   after: Chart,
 ) -> Map<Text, Impact> {
-  claim are_impacts(result, before, after)
+  claim are_impacts(result, before, baseline, after)
 
   remaining = departments_in(after)
   var found = Map<Text, Impact>()
@@ -124,7 +180,9 @@ pub fn impacts(
     }
 
     invariant every name, it in found {
-      it.headcount > 0 and it.has_vanished == not remaining.has(name)
+      it.headcount > 0
+        and it.has_vanished == not remaining.has(name)
+        and it.since_baseline == Loss {}
     }
 
     department = person.listing.department
@@ -134,7 +192,22 @@ pub fn impacts(
     if not after.people.has(id) { impact.departures += 1 }
   }
 
-  for department, loss in losses(before, baseline, after) {
+  since_baseline = losses(before, baseline, after)
+  for department, loss in since_baseline {
+    invariant every name: Text {
+      is_done = since_baseline.has(name) and not _rest.has(name)
+      if found.get(name) is some(it) {
+        is_sudden_impact(it, before, after, name)
+          and if is_done {
+            since_baseline.get(name) == it.since_baseline
+          } else {
+            it.headcount > 0 and it.since_baseline == Loss {}
+          }
+      } else {
+        headcount_of(before, name) == 0 and not is_done
+      }
+    }
+
     empty = Impact { headcount: 0, departures: 0, has_vanished: false }
     found.get_or_insert(department, empty).since_baseline = loss
   }
@@ -143,8 +216,28 @@ pub fn impacts(
 }
 
 fn losses(before: Map<PersonId, Person>, baseline: Baseline, after: Chart) -> Map<Text, Loss> {
+  claim every name: Text {
+    is_loss(result.get(name) else Loss {}, before, baseline, after, name)
+  }
+
+  claim every _, loss in result { loss.headcount > 0 }
+
   var found = Map<Text, Loss>()
   for id, department in baseline {
+    invariant every name: Text {
+      (found.get(name)?.headcount else 0) + _rest.entry_list().count(it => it.value == name)
+          == baseline_headcount(baseline, name)
+        and (found.get(name)?.departures else 0)
+            + _rest.entry_list().count(it => it.value == name and not after.people.has(it.key))
+          == missing_from(baseline, after, name)
+    }
+
+    invariant every name: Text {
+      (found.get(name)?.is_growing else false) == any other, it in baseline {
+        not _rest.has(other) and it == name and before.has(other) and not after.people.has(other)
+      }
+    }
+
     edit loss = found.get_or_insert(department, Loss {})
     loss.headcount += 1
     if after.people.has(id) { continue }

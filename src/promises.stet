@@ -2,7 +2,7 @@
 // None of this runs: rules.stet has the checks that do.
 part proofs/promises
 
-import ./directory { Directory, Steps }
+import ./directory { Baseline, Directory, Steps }
 import ./holds
 import ./person { Person, PersonId }
 import ./repair
@@ -96,7 +96,7 @@ pub spec fn adds_true_snapshot(before: State, after: State, id: Text) -> Bool {
       after.has_directory(directory)
         and repair.has_right_managers(chart, directory)
         and changes.describe(directory, chart)
-        and holds.are_impacts(impacts, directory.active, chart)
+        and holds.are_impacts(impacts, directory.active, directory.baseline, chart)
     }
 }
 
@@ -148,7 +148,8 @@ pub spec fn keeps_snapshot(before: State, after: State, id: Text) -> Bool {
 // Whether a snapshot needs no second approval, or has one from someone who's still an
 // administrator.
 pub spec fn may_commit(state: State, id: Text, administrators: [Text]) -> Bool {
-  is_seconded(state, id, administrators) or risks_no_department(state, id)
+  is_seconded(state, id, administrators)
+    or (keeps_top(state, id) and risks_no_department(state, id))
 }
 
 spec fn is_seconded(state: State, id: Text, administrators: [Text]) -> Bool {
@@ -158,11 +159,18 @@ spec fn is_seconded(state: State, id: Text, administrators: [Text]) -> Bool {
   }
 }
 
+spec fn keeps_top(state: State, id: Text) -> Bool {
+  chart = state.charts.row(id) else return false
+  state.is_top(chart.top) or every person: PersonId { not state.is_top(person) }
+}
+
 spec fn risks_no_department(state: State, id: Text) -> Bool {
   chart = state.charts.row(id) else return false
   any people: Map<PersonId, Person> {
-    state.has_active(people) and every department: Text {
-      not holds.is_at_risk(people, chart, department, threshold_of(state, department))
+    any baseline: Baseline {
+      state.has_active(people) and state.has_baseline(baseline) and every department: Text {
+        not holds.is_at_risk(people, baseline, chart, department, threshold_of(state, department))
+      }
     }
   }
 }
@@ -175,6 +183,35 @@ spec fn threshold_of(state: State, department: Text) -> Int {
 pub spec fn commits_only_if_allowed(before: State, after: State, administrators: [Text]) -> Bool {
   leaves_directory_alone(before, after)
     or (after.latest_snapshot is some(id) and may_commit(before, id, administrators))
+}
+
+// Whether this change commits a snapshot that already had a second approval.
+spec fn is_seconded_commit(before: State, after: State, administrators: [Text]) -> Bool {
+  after.version != before.version
+    and after.latest_snapshot is some(id)
+    and is_seconded(before, id, administrators)
+}
+
+spec fn is_baseline_of(state: State, people: People) -> Bool {
+  every id: PersonId { state.baseline.row(id) == people.row(id)?.listing.department }
+}
+
+// The first commit sets the baseline, and so does each that has a second approval. Any other leaves
+// it alone, or writes it out if the data is from before there were baselines.
+pub spec fn moves_baseline_only_if_seconded(
+  before: State,
+  after: State,
+  administrators: [Text],
+) -> Bool {
+  is_commit = after.version != before.version
+  is_first = is_commit and every id: PersonId { before.people.row(id) is none }
+  if is_first or is_seconded_commit(before, after, administrators) {
+    is_baseline_of(after, after.people)
+  } else if is_commit and every id: PersonId { before.baseline.row(id) is none } {
+    is_baseline_of(after, before.people)
+  } else {
+    every id: PersonId { after.baseline.row(id) == before.baseline.row(id) }
+  }
 }
 
 // Each step is only recorded in the name of `user`, who is making the change, and no approval is

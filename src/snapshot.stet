@@ -52,7 +52,7 @@ pub type Plan {
 }
   claim repair.has_right_managers(@chart, @directory)
   claim @changes.describe(@directory, @chart)
-  claim holds.are_impacts(@impacts, @directory.active, @chart)
+  claim holds.are_impacts(@impacts, @directory.active, @directory.baseline, @chart)
 
 pub fn Plan.new(list: StaffList, take directory: Directory, base_version: Int) -> Plan {
   claim if succeeds {

@@ -4,7 +4,7 @@ import server/store
 import ./access
 import ./changes { Changes }
 import ./chart { Chart }
-import ./directory { Directory }
+import ./directory { Baseline, Directory }
 import ./holds { Impact, Percent }
 import ./person { Department, Person, PersonId }
 import ./promises
@@ -66,10 +66,26 @@ pub fn State.active(self) -> Map<PersonId, Person> {
   @people.all().to_map()
 }
 
-pub fn State.top(self) -> PersonId? { @people.all_with_key(it => it.manager, "").keys().first() }
+pub spec fn State.is_top(self, id: PersonId) -> Bool {
+  @people.row(id) is some(person) and person.manager is none
+}
+
+pub fn State.top(self) -> PersonId? {
+  claim match result {
+    some(id) => @is_top(id)
+    none => every id: PersonId { not @is_top(id) }
+  }
+
+  @people.all_with_key(it => it.manager, "").keys().first()
+}
+
+pub spec fn State.has_baseline(self, baseline: Baseline) -> Bool {
+  every id: PersonId { baseline.get(id) == @baseline.row(id) }
+}
 
 pub spec fn State.has_directory(self, directory: Directory) -> Bool {
   @has_active(directory.active)
+    and @has_baseline(directory.baseline)
     and every id: PersonId { directory.former.get(id) == @former.row(id)?.person }
 }
 
@@ -121,6 +137,7 @@ pub State is saved_state.Stored {
 
       proved require every id: Text { promises.adds_true_snapshot(before, after, id) }
       proved require promises.commits_only_if_allowed(before, after, administrators)
+      proved require promises.moves_baseline_only_if_seconded(before, after, administrators)
       proved require every id: Text { promises.forges_nothing(before, after, id, tx.user_id) }
       proved require every department: Text {
         promises.raises_only_if_seconded(

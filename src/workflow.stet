@@ -58,8 +58,12 @@ pub fn commit(edit state: State, id: Str, act: Act, administrators: [Text]) {
   }
 
   // It's refused only if it isn't pending, or is waiting for a second administrator.
-  claim succeeds
-    == (is_pending(old state, id) and promises.may_commit(old state, id, administrators))
+  spec is_allowed = is_pending(old state, id) and promises.may_commit(old state, id, administrators)
+  claim if succeeds { is_allowed }
+  claim if is_allowed and promises.has_single_chains((old state).people) { succeeds }
+  claim if succeeds {
+    promises.moves_baseline_only_if_seconded(old state, state, administrators)
+  }
 
   snapshot = pending(state, id)
   chart = state.charts.get(id) else panic("a pending snapshot has a chart")
@@ -69,12 +73,14 @@ pub fn commit(edit state: State, id: Str, act: Act, administrators: [Text]) {
   baseline = state.baseline.all().to_map()
   is_held = holds.for_top(state.top(), chart) is not none
     or holds.needs_second_approval(before, baseline, chart, state.threshold_percents())
-  proof promises.one_map_decides_risk(state, id, before)
+  proof promises.one_map_decides_risk(state, id, before, baseline)
   is_seconded = snapshot.has_second_approval(administrators)
   if is_held and not is_seconded {
     fail error.conflict("it's waiting for a second administrator's approval", code: "held")
   }
 
+  prove before.is_empty() == every person: PersonId { state.people.row(person) is none }
+  prove baseline.is_empty() == every person: PersonId { state.baseline.row(person) is none }
   if is_seconded or before.is_empty() {
     set_baseline(edit state, chart.people)
   } else if baseline.is_empty() {
@@ -89,6 +95,8 @@ pub fn commit(edit state: State, id: Str, act: Act, administrators: [Text]) {
 }
 
 fn set_baseline(edit state: State, people: Map<PersonId, Person>) {
+  claim every id: PersonId { state.baseline.row(id) == people.get(id)?.listing.department }
+
   for id in state.baseline.all().keys() {
     if not people.has(id) { state.baseline.remove(id) }
   }

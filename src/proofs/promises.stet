@@ -1,25 +1,44 @@
 // The lemmas that the promises need.
 part of promises
 
-// Any map of the active people gives the same answer, whatever order it's in.
-pub proof fn one_map_decides_risk(state: State, id: Text, people: Map<PersonId, Person>) {
-  require state.has_active(people)
+// Any maps of the active people and the baseline give the same answer, whatever order they're in.
+pub proof fn one_map_decides_risk(
+  state: State,
+  id: Text,
+  people: Map<PersonId, Person>,
+  baseline: Baseline,
+) {
+  require state.has_active(people), state.has_baseline(baseline)
   claim if risks_no_department(state, id) and state.charts.row(id) is some(chart) {
     every department: Text {
-      not holds.is_at_risk(people, chart, department, threshold_of(state, department))
+      not holds.is_at_risk(people, baseline, chart, department, threshold_of(state, department))
     }
   }
 
   if state.charts.row(id) is some(chart) {
     prove every other: Map<PersonId, Person> {
-      every department: Text {
-        if state.has_active(other) {
-          holds.is_at_risk(other, chart, department, threshold_of(state, department))
-            == holds.is_at_risk(people, chart, department, threshold_of(state, department))
+      every other_baseline: Baseline {
+        every department: Text {
+          if state.has_active(other) and state.has_baseline(other_baseline) {
+            holds.is_at_risk(
+              other,
+              other_baseline,
+              chart,
+              department,
+              threshold_of(state, department),
+            )
+              == holds.is_at_risk(
+                people,
+                baseline,
+                chart,
+                department,
+                threshold_of(state, department),
+              )
+          }
         }
       }
     } by {
-      holds.order_is_ignored(other, people, chart, department)
+      holds.order_is_ignored(other, other_baseline, people, baseline, chart, department)
     }
   }
 }
