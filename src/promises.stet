@@ -214,6 +214,32 @@ pub spec fn moves_baseline_only_if_seconded(
   }
 }
 
+// The harms that the holds are there to prevent, said only of who is active before and after.
+pub spec fn does_no_harm_alone(before: State, after: State, administrators: [Text]) -> Bool {
+  is_seconded_commit(before, after, administrators)
+    or (every id: PersonId {
+      if before.is_top(id) { after.is_top(id) }
+    }
+      and every baseline: Baseline {
+        every department: Text {
+          if before.has_baseline(baseline) { keeps_enough(before, after, baseline, department) }
+        }
+      })
+}
+
+// A department may already be down by more than its threshold, if that has been lowered since. It
+// then goes no lower.
+spec fn keeps_enough(before: State, after: State, baseline: Baseline, department: Text) -> Bool {
+  left = still_active(after, baseline, department)
+  left >= still_active(before, baseline, department)
+    or left * 100
+      >= holds.baseline_headcount(baseline, department) * (100 - threshold_of(before, department))
+}
+
+spec fn still_active(state: State, baseline: Baseline, department: Text) -> Int {
+  baseline.count((id, it) => it == department and state.people.row(id) is not none)
+}
+
 // Each step is only recorded in the name of `user`, who is making the change, and no approval is
 // ever erased.
 pub spec fn forges_nothing(before: State, after: State, id: Text, user: Text) -> Bool {

@@ -138,6 +138,8 @@ pub State is saved_state.Stored {
       proved require every id: Text { promises.adds_true_snapshot(before, after, id) }
       proved require promises.commits_only_if_allowed(before, after, administrators)
       proved require promises.moves_baseline_only_if_seconded(before, after, administrators)
+      proof promises.holds_prevent_harm(before, after, administrators)
+      proved require if was_valid { promises.does_no_harm_alone(before, after, administrators) }
       proved require every id: Text { promises.forges_nothing(before, after, id, tx.user_id) }
       proved require every department: Text {
         promises.raises_only_if_seconded(

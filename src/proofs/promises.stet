@@ -43,6 +43,56 @@ pub proof fn one_map_decides_risk(
   }
 }
 
+pub proof fn holds_prevent_harm(before: State, after: State, administrators: [Text]) {
+  spec follows_rules = has_single_chains(before.people)
+    and changes_directory_only_by_commit(before, after)
+    and commits_only_if_allowed(before, after, administrators)
+  claim if follows_rules { does_no_harm_alone(before, after, administrators) }
+
+  if follows_rules and not is_seconded_commit(before, after, administrators) {
+    prove every baseline: Baseline {
+      every department: Text {
+        if before.has_baseline(baseline) { keeps_enough(before, after, baseline, department) }
+      }
+    } by {
+      if not leaves_directory_alone(before, after) and after.latest_snapshot is some(id) {
+        safe_commit_keeps_enough(before, after, id, baseline, department)
+      }
+    }
+  }
+}
+
+proof fn safe_commit_keeps_enough(
+  before: State,
+  after: State,
+  id: Text,
+  baseline: Baseline,
+  department: Text,
+) {
+  require commits(before, after, id), risks_no_department(before, id)
+  claim if before.has_baseline(baseline) { keeps_enough(before, after, baseline, department) }
+
+  if before.has_baseline(baseline) and before.charts.row(id) is some(chart) {
+    prove still_active(after, baseline, department)
+        + holds.missing_from(baseline, chart, department)
+      == holds.baseline_headcount(baseline, department)
+    prove every people: Map<PersonId, Person> {
+      if before.has_active(people) { keeps_enough(before, after, baseline, department) }
+    } by {
+      if before.has_active(people) {
+        one_map_decides_risk(before, id, people, baseline)
+        prove not holds.is_at_risk(
+          people,
+          baseline,
+          chart,
+          department,
+          threshold_of(before, department),
+        )
+      }
+    }
+  }
+}
+
 // A former person's chain is the same as before a change until it meets someone who's active, and
 // from there it follows the tree.
 pub proof fn chains_still_end(before: State, after: State) {
