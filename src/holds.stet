@@ -266,6 +266,18 @@ pub fn find(departments: Map<Text, Impact>, thresholds: Map<Text, Percent>) -> L
     impact.reason_to_hold(thresholds.get(department) else default_threshold) is none
   }
 
+  claim every before: Map<PersonId, Person> {
+    every baseline: Baseline {
+      every after: Chart {
+        if are_impacts(departments, before, baseline, after) {
+          result.is_empty() == every department: Text {
+            not is_at_risk(before, baseline, after, department, thresholds.get(department) else 20)
+          }
+        }
+      }
+    }
+  }
+
   var holds = List<Hold>()
   for department, impact in departments {
     threshold_percent = thresholds.get(department) else default_threshold

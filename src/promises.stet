@@ -15,6 +15,7 @@ pub spec fn is_valid(state: State) -> Bool {
     and nobody_is_both(state)
     and all_chains_end(state)
     and pending_are_current(state)
+    and impacts_are_current(state)
 }
 
 pub proof fn new_state_is_valid() { claim is_valid(State {}) }
@@ -78,6 +79,18 @@ pub spec fn pending_are_current(state: State) -> Bool {
       state.charts.row(id) is not none and snapshot.base_version == state.version
     } else {
       state.charts.row(id) is none
+    }
+  }
+}
+
+// The impacts that were saved with a pending snapshot are still true.
+pub spec fn impacts_are_current(state: State) -> Bool {
+  every id: Text {
+    if state.charts.row(id) is some(chart) {
+      state.impacts.row(id) is some(impacts) and any directory: Directory {
+        state.has_directory(directory)
+          and holds.are_impacts(impacts, directory.active, directory.baseline, chart)
+      }
     }
   }
 }
@@ -148,8 +161,11 @@ pub spec fn keeps_snapshot(before: State, after: State, id: Text) -> Bool {
 // Whether a snapshot needs no second approval, or has one from someone who's still an
 // administrator.
 pub spec fn may_commit(state: State, id: Text, administrators: [Text]) -> Bool {
-  is_seconded(state, id, administrators)
-    or (keeps_top(state, id) and risks_no_department(state, id))
+  is_seconded(state, id, administrators) or has_no_hold(state, id)
+}
+
+pub spec fn has_no_hold(state: State, id: Text) -> Bool {
+  keeps_top(state, id) and risks_no_department(state, id)
 }
 
 spec fn is_seconded(state: State, id: Text, administrators: [Text]) -> Bool {

@@ -6,6 +6,7 @@ import server/verbs { Verbs }
 import ./access
 import ./holds { Hold }
 import ./paging { Page }
+import ./promises
 import ./snapshot { Act, Counts, Plan }
 import ./staff_list { BadList, Problem }
 import ./state { database, State }
@@ -46,6 +47,11 @@ SnapshotView is Json { writes_null = true }
 
 // Only a pending snapshot has a chart and impacts, so no other has holds.
 fn holds_of(state: State, id: Str) -> List<Hold> {
+  claim if promises.is_valid(state) and workflow.is_pending(state, id) {
+    result.is_empty() == promises.has_no_hold(state, id)
+  }
+
+  proof promises.impacts_decide_risk(state, id)
   var found =
     state.impacts.read(id, impacts => holds.find(impacts, state.threshold_percents())) else []
   if state.charts.read(id, chart => holds.for_top(state.top(), chart)) is some(some(hold)) {
@@ -56,6 +62,13 @@ fn holds_of(state: State, id: Str) -> List<Hold> {
 }
 
 fn view(state: State, id: Str, administrators: [Text]) -> SnapshotView {
+  // `workflow.commit` claims that this is just when it refuses a pending snapshot.
+  claim if promises.is_valid(state) and workflow.is_pending(state, id) {
+    succeeds
+      and result.status
+        == if promises.may_commit(state, id, administrators) { :ready } else { :held }
+  }
+
   snapshot = error.found(state.snapshots.get(id))
   found = holds_of(state, id)
   may_commit = found.is_empty() or snapshot.has_second_approval(administrators)

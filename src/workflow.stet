@@ -1,6 +1,7 @@
 // The steps that a snapshot goes through. Each runs inside one change to the store.
 import error
 import ./chart { Chart }
+import ./directory { Directory }
 import ./holds
 import ./person { Person, PersonId }
 import ./promises
@@ -11,6 +12,10 @@ import ./state { Former, State }
 const max_pending = 10
 
 pub fn submit(edit state: State, id: Str, plan: Plan, uploaded: Act) {
+  claim if succeeds and promises.impacts_are_current(old state) {
+    promises.impacts_are_current(state)
+  }
+
   // The plan was made outside this change. Its version is only its maker's word, so the people
   // are compared too.
   if plan.base_version != state.version or plan.directory != state.directory() {
@@ -29,9 +34,13 @@ pub fn submit(edit state: State, id: Str, plan: Plan, uploaded: Act) {
   state.charts.insert(id, plan.chart)
   state.impacts.insert(id, plan.impacts)
   state.changes.insert(id, plan.changes)
+  prove state.has_directory(plan.directory)
+  prove every directory: Directory {
+    if (old state).has_directory(directory) { state.has_directory(directory) }
+  }
 }
 
-spec fn is_pending(state: State, id: Text) -> Bool {
+pub spec fn is_pending(state: State, id: Text) -> Bool {
   state.snapshots.row(id)?.status is some(:pending)
 }
 

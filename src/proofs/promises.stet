@@ -43,6 +43,26 @@ pub proof fn one_map_decides_risk(
   }
 }
 
+pub proof fn impacts_decide_risk(state: State, id: Text) {
+  claim every directory: Directory {
+    if state.has_directory(directory) and state.charts.row(id) is some(chart) {
+      risks_no_department(state, id) == every department: Text {
+        not holds.is_at_risk(
+          directory.active,
+          directory.baseline,
+          chart,
+          department,
+          threshold_of(state, department),
+        )
+      }
+    }
+  } by {
+    if state.has_directory(directory) {
+      one_map_decides_risk(state, id, directory.active, directory.baseline)
+    }
+  }
+}
+
 pub proof fn holds_prevent_harm(before: State, after: State, administrators: [Text]) {
   spec follows_rules = has_single_chains(before.people)
     and changes_directory_only_by_commit(before, after)
