@@ -136,6 +136,7 @@ fn replace_people(edit state: State, before: Map<PersonId, Person>, chart: Chart
   }
 
   for id, person in chart.people {
+    // Those who are done have their row from the chart, and the rest still have their old one.
     invariant every other: PersonId {
       state.people.row(other)
         == if _rest.has(other) { before.get(other) } else { chart.people.get(other) }

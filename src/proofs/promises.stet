@@ -99,16 +99,7 @@ proof fn safe_commit_keeps_enough(
     prove every people: Map<PersonId, Person> {
       if before.has_active(people) { keeps_enough(before, after, baseline, department) }
     } by {
-      if before.has_active(people) {
-        one_map_decides_risk(before, id, people, baseline)
-        prove not holds.is_at_risk(
-          people,
-          baseline,
-          chart,
-          department,
-          threshold_of(before, department),
-        )
-      }
+      if before.has_active(people) { one_map_decides_risk(before, id, people, baseline) }
     }
   }
 }
