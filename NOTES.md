@@ -62,7 +62,7 @@
   whether or not it was held. That approval has to count at the time of the commit.
 - Until there is such a commit, the first commit sets it. Nothing else changes it, and it never expires.
 - For data from before there were baselines, it's the directory as it stood at the upgrade. Snapshots
-  that were pending then follow today's rules.
+  that were pending then get the same holds as any other.
 
 **Holds and approvals**
 - A threshold is a percentage, and is 20 until it's set. Exactly at the threshold isn't above it. So in a

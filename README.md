@@ -2,8 +2,8 @@
 
 An HTTP service that keeps a company directory up to date from full staff lists. An administrator
 uploads a list, reviews it as hires, rehires, departures and team moves, and commits it. People
-who've lost their manager get a provisional one. If a department vanishes, or loses more people than
-its threshold allows, the commit waits for a second administrator.
+who've lost their manager get a provisional one. If the top person changes, or a department vanishes or
+loses more people than its threshold allows, the commit waits for a second administrator.
 
 ## Running it
 
@@ -39,6 +39,26 @@ A list is CSV in UTF-8, with up to 50,000 people and 16 MiB. Its header names th
 `name`, `department` and `manager_id`, and may add `title` and `email`. Other columns are ignored.
 The top person's `manager_id` is blank. The last line has to end with a line break, or the file is
 taken to be truncated. A bad file gets 422, with a list of `problems`.
+
+## Holds
+
+| `reason` | The snapshot | Other fields |
+|-|-|-|
+| `top_changed` | Has a different top person. This hold comes first | `from_id`, `to_id` |
+| `department_vanished` | Leaves a department with nobody | `department`, `headcount`, `departures`, `threshold_percent` |
+| `departures_above_threshold` | Removes more of a department's active people than its threshold | The same |
+| `departures_add_up` | Removes one of a department's baseline people, and lacks more of them in all than its threshold | The same, counted from the baseline |
+
+The *baseline* is who was active, and in which department, just after the latest commit that had a
+second approval, or else the first commit. So ordinary turnover is held sooner or later, and approving
+that snapshot starts the count again. So does approving one that isn't held, if it's then committed.
+
+**People who joined after the baseline are protected only by the rules for a single snapshot.** One
+administrator can remove them a few at a time, or after padding their department with made-up hires,
+until a commit with a second approval puts them in the baseline.
+
+Data from before there were baselines opens as it is, and its directory is its baseline. Once this
+version has saved an upload or a commit, an earlier one may refuse the data, so take a backup first.
 
 ## Routes
 
@@ -82,14 +102,19 @@ another version saved.
   them who isn't now below them, or else the top person. NOTES.md says where that search starts.
 - A snapshot's saved report is true of its chart and of the directory. It has every hire, rehire,
   departure, update and provisional line once, and no others. Its counts are the sizes of those lists
-  and of the list of moves, and each department's saved headcount and departures are right.
+  and of the list of moves, and each department's saved headcount and departures are right, both now
+  and since the baseline.
 - In that report, everyone who stays and has a new manager or department is in exactly one move.
   Those who go from the same manager to the same new one share a move with the teams that still
   report to them. So a team that moves intact is one move.
 - A pending snapshot's chart, report and counts are never rewritten, before or after an approval.
   Nor is a committed one's report.
-- A commit that empties a department, or whose departures are above a department's threshold, needs
-  an earlier approval from a current administrator other than the uploader.
+- A commit that has any of the four holds needs a second approval: an earlier one, from a current
+  administrator other than the uploader.
+- The first commit sets the baseline, and so does each that has a second approval. Nothing else does.
+- Without a second approval, the top person stays at the top, and no change takes a department's baseline
+  people down by more than its threshold in all. If the threshold has been lowered past what they've
+  already lost, their number goes no lower.
 - A threshold only rises to what another current administrator has asked for.
 - Nobody uploads, approves, commits, discards or asks for a raise in another's name, and no approval is
   ever erased.
@@ -98,12 +123,13 @@ another version saved.
 - A snapshot's chart has just the people who were read from the file, with their details.
 - An approval is refused only if the snapshot isn't pending or is the approver's own, and a commit
   only if it isn't pending or is held. A lower threshold, or a seconded raise, applies at once.
+- A pending snapshot's `status` is `held` exactly when its commit would be refused, and otherwise `ready`.
 
 **Checked at run time,** so that a bug would fail the request and save nothing:
 - Nobody on the list was left out of the chart, and the directory that an upload was compared with is
   still the stored one. The proofs above rest on these two checks, which are made on every upload.
 - Separate code in src/rules.stet checks each change again for one chain of managers, keeping those
-  who leave, whole commits, rewritten snapshots, second approvals, raises and names.
+  who leave, whole commits, rewritten snapshots, second approvals, the baseline, raises and names.
 
 **Only tested:**
 - Reading the file, and that a good one is accepted.
@@ -112,8 +138,10 @@ another version saved.
 - That a file which only loses rows never puts anyone under a person who was below them.
 - That colleagues who keep the same manager and go to different departments are separate moves, unless
   they come along in that manager's move.
-- What the routes pass in and send back: the JSON, the `status` and `holds` that are shown, and that
-  the run-time checks let a fair change through. The server is compared with a plain model.
+- What the routes pass in and send back: the JSON, the reasons, numbers and order of the `holds` that
+  are shown, and that the run-time checks let a fair change through. The server is compared with a plain
+  model.
+- That data from before there were baselines opens, and follows the same rules.
 - Who counts as an administrator, who may call each route, and that a reader learns nothing of a
   snapshot before it's committed.
 - Races, repeated writes, crashes, disk failures, the speed of repairs and the largest lists. At 50,000
