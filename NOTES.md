@@ -1,14 +1,17 @@
 # Notes
 
 ## Open questions
-- **Should an update ever wait for a second administrator?** Here it doesn't, since a person is their
-  id. So one administrator can put another name on any id, even the top person's. It shows as an update.
+- **Should an assignment outlast a missing manager who's named again after a blank?** Here it doesn't.
+  If three files give A, a blank and A, the third ends it as `listing_changed`, since the last file
+  didn't name A. To keep it, we'd have to save the last manager whom any file named.
+- **Should approving a snapshot of assignments move the baseline?** Here it does, since that follows
+  every rule for an uploaded one. It's never held, so whoever approves it may not expect that.
 
 ## Rules that must always hold
 1. After every commit, each active person has exactly one chain of managers, which leads to the top.
-2. After a commit, the active people are exactly those in the file. Until then, nothing changes.
-3. Someone who's left without a manager is attached to the nearest remaining one above them, and is
-   marked as provisional.
+2. The active people are exactly those in the latest committed file. Until a commit, nothing changes.
+3. Someone whom a file leaves without a manager, and who has no assignment that lasts, is attached to the
+   nearest remaining one above them, and is marked as provisional.
 4. A team that moves intact is reported as one move, and nobody is in two moves.
 5. Departures above a department's threshold, or a department's vanishing, are never applied on the
    uploader's approval alone. Nor can one administrator raise a threshold to get around that.
@@ -22,6 +25,10 @@
    department's baseline people down by more than its threshold.
 10. Once the directory has a top person, that person is never replaced on the uploader's approval alone.
 11. A pending snapshot shows as `held` exactly when its commit would be refused as held.
+12. An assignment never overrides a manager whom the latest committed file names and includes.
+13. An assignment lasts until it's replaced, withdrawn or ended for one of the five reasons, and that
+    snapshot's report says so.
+14. A snapshot of assignments changes nothing about anyone, except the lines of those it names.
 
 ## Other rules
 **The file**
@@ -39,6 +46,8 @@
   refused.
 - It's also refused if its only blank is an orphan's that was blank last time too, and one of the
   managers above them remains and isn't listed below them. The top person's row has probably been lost.
+- Those two rules treat an assigned person as an orphan. The managers above them are those that they
+  have now, starting with the assigned one, and only the file's own lines put anyone below them.
 
 **Repairs**
 - The search goes up the tree as it was before the snapshot. It starts at the manager whom the file
@@ -47,7 +56,32 @@
 - A former superior who'd now be below the person is passed over. If two repairs would make a loop
   together, the person whose id sorts first gets their nearest manager.
 - If nobody is found, as for a new hire with an unknown manager, the person goes under the top.
-- A line stays provisional until a file names a manager who's in that file.
+- A line stays provisional until a file names a manager who's in that file, or one is assigned.
+
+**Assignments**
+- Someone who's provisional or already assigned may be assigned to any active person, even their present
+  manager. They then aren't provisional, and keep their listed manager. A withdrawal leaves them where
+  they are, provisional again.
+- A request makes a snapshot, which follows every rule for an uploaded one. Its entries are judged
+  together, whatever their order, and one bad entry refuses them all.
+- Each bad id gets the first of `repeated`, `not_active`, `not_provisional`, `not_assigned` and
+  `manager_not_active` that applies. So a withdrawal for someone who's neither provisional nor assigned
+  is `not_provisional`. The first 100 in order of id are reported.
+- If there are none of those, each entry whose person would be in a loop gets `loop`, even a withdrawal.
+  Someone who'd only be below a loop doesn't.
+- Ids are compared exactly, and aren't trimmed. One that's empty or too long is just not active.
+- A request with no entries or over 50,000, or an entry that lacks a field, gets 400. So a `manager_id`
+  that's left out never withdraws anything.
+- A committed file ends an assignment for the first of these reasons that applies:
+  1. `left`: the person isn't in it. A rehire doesn't bring the assignment back.
+  2. `listed`: it gives them a manager who's in it, or makes them the top.
+  3. `listing_changed`: it names a missing manager whom the last file didn't. A blank doesn't end it.
+  4. `manager_left`: the assigned manager isn't in it.
+  5. `loop`: the assigned manager would now be below them.
+- The file's own lines are placed first, then the assignments in order of id, and then the repairs. So a
+  repair gives way to an assignment, and never the reverse. After reasons 3 to 5, the person is repaired.
+- `assigned` reports each assignment that's new or has a new manager, and `unassigned` each that ends,
+  with the name and manager that it had before. Both are in order of id.
 
 **Moves**
 - Everyone who goes from the same manager to the same new one is in one move, along with all those
@@ -55,7 +89,8 @@
 - A change of department alone is a move whose two managers are the same. Their reports who also change
   department, to any other, are part of it, and so on down. So a manager in the middle of the team who
   was already in the new department makes it two moves.
-- A repair that changes someone's manager is a move too. Hires and rehires are never in one.
+- A repair or an assignment that changes someone's manager is a move too. Hires and rehires are never
+  in one.
 
 **The baseline**
 - It's who was active, and in which department, just after the latest commit that had a second approval,
@@ -79,6 +114,7 @@
 - A department shows one hold at most, which is the first of those three that applies. One second
   approval clears all of a snapshot's holds.
 - A transfer to another department isn't a departure, and hires don't offset departures.
+- An update never waits for a second administrator, even if it puts another name on the top person's id.
 - Holds follow the thresholds as they are at the commit, and are only shown while a snapshot is pending.
 - An approval is for one upload. It, or a request for a raise, doesn't count while whoever made it is
   no longer an administrator.
