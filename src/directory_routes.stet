@@ -87,6 +87,7 @@ fn show_chain(_: SignedIn<Text>, request: Request, id: http.WithSlashes) -> Chai
 data Filter is http.Query {
   department: Text? = none,
   manager_id: Text? = none,
+  listed_manager_id: Text? = none,
   provisional: Bool? = none,
   from: Text = "",
   limit: paging.PageSize = paging.default_size,
@@ -95,6 +96,7 @@ data Filter is http.Query {
 fn Filter.view_if_wanted(self, id: Str, person: Person) -> PersonView? {
   if @department is some(department) and person.listing.department != department { return none }
   if @manager_id is some(manager) and person.manager != manager { return none }
+  if @listed_manager_id is some(named) and person.listing.manager != named { return none }
   if @provisional is some(wanted) and person.is_provisional() != wanted { return none }
   PersonView(id, person)
 }

@@ -492,6 +492,10 @@ test "a reader can browse the tree" {
     expect ids_at("/people?manager_id=ceo&department=Sales") == "x/1"
     expect ids_at("/people?manager_id=ceo&provisional=false") == "vp"
     expect ids_at("/people?provisional=true") == "x/1"
+    expect ids_at("/people?listed_manager_id=gone") == "x/1"
+    expect ids_at("/people?listed_manager_id=ceo") == "vp"
+    expect ids_at("/people?listed_manager_id=gone&manager_id=ceo") == "x/1"
+    expect ids_at("/people?listed_manager_id=gone&department=Staff") == ""
     expect ids_at("/people?limit=5") == "a b c ceo d"
     expect ids_at("/people?from={rae.get("/people?limit=5").text_at("next")}") == "lead vp x/1"
 
