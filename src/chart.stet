@@ -39,24 +39,33 @@ pub spec fn Chart.is_at_or_below(self, id: PersonId, other: PersonId) -> Bool {
 // A chart of one person.
 pub fn Chart.new(top: PersonId, listing: Listing) -> Chart {
   var people = Map<PersonId, Person>()
-  people[top] = Person { listing, manager: none, level: 0 }
+  people[top] = Person { listing, manager: none, level: 0, is_assigned: false }
   Chart { top, people }
 }
 
 // Adds someone new, below someone who's already here.
-pub fn Chart.add(edit self, id: PersonId, listing: Listing, manager: PersonId) {
+pub fn Chart.add(
+  edit self,
+  id: PersonId,
+  listing: Listing,
+  manager: PersonId,
+  is_assigned: Bool = false,
+) {
   require not @people.has(id) and @people.has(manager)
 
-  @people[id] = Person { listing, manager, level: @people[manager].level + 1 }
+  @people[id] = Person { listing, manager, level: @people[manager].level + 1, is_assigned }
 }
 
 spec fn Chart.follows(
   self,
   listings: Map<PersonId, Listing>,
   managers: Map<PersonId, PersonId>,
+  assigned: Set<PersonId>,
 ) -> Bool {
   every id, person in @people {
-    listings.get(id) == person.listing and managers.get(id) == person.manager
+    listings.get(id) == person.listing
+      and managers.get(id) == person.manager
+      and person.is_assigned == (assigned.has(id) and managers.has(id))
   }
 }
 
@@ -66,9 +75,10 @@ pub fn Chart.from_top(
   top: PersonId,
   listings: Map<PersonId, Listing>,
   managers: Map<PersonId, PersonId>,
+  assigned: Set<PersonId> = Set(),
 ) -> Chart {
   require listings.has(top) and not managers.has(top)
-  claim result.follows(listings, managers)
+  claim result.follows(listings, managers, assigned)
 
   var reports = Map<PersonId, List<PersonId>>()
   for id, manager in managers { reports.get_or_insert(manager, []).push(id) }
@@ -76,13 +86,13 @@ pub fn Chart.from_top(
   var chart = Chart(top, listings[top]), waiting = Deque<PersonId>()
   waiting.push_back(top)
   while waiting.pop_front() is some(manager) {
-    invariant chart.follows(listings, managers)
+    invariant chart.follows(listings, managers, assigned)
 
     team = reports.get(manager) else continue
     for id in team.sorted() {
-      invariant chart.follows(listings, managers)
+      invariant chart.follows(listings, managers, assigned)
 
-      chart.add(id, listings[id], managers[id])
+      chart.add(id, listings[id], managers[id], assigned.has(id))
       waiting.push_back(id)
     }
   }

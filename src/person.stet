@@ -16,7 +16,9 @@ pub data Listing {
 }
 
 // A listing with its place in the reporting tree. `level` is the number of managers above them.
-pub data Person { listing: Listing, manager: PersonId?, level: Size }
+// `is_assigned` is whether an administrator chose their manager.
+pub data Person { listing: Listing, manager: PersonId?, level: Size, is_assigned: Bool = false }
 
-// Whether they report to a stand-in, since the list gave them no manager who's still here.
-pub fn Person.is_provisional(self) -> Bool { @manager != @listing.manager }
+// Whether they report to a stand-in, since the list gave them no manager who's still here, and
+// nobody has assigned them one.
+pub fn Person.is_provisional(self) -> Bool { not @is_assigned and @manager != @listing.manager }

@@ -1,4 +1,5 @@
 // Staff lists for tests.
+import ./assignments { Entry }
 import ./chart { Chart }
 import ./directory { Directory }
 import ./repair
@@ -35,6 +36,31 @@ pub fn directory_after(weeks: [Str]) -> Directory {
   }
 
   directory
+}
+
+// Reads entries such as "al>ceo bo", which assigns al to ceo and withdraws bo's assignment.
+pub fn entries_of(lines: Str) -> List<Entry> {
+  lines.words().map(word => {
+    (id, manager) = word.cut('>')
+    Entry { id, manager }
+  })
+}
+
+// The directory once these entries have been committed.
+pub fn assigned(directory: Directory, lines: Str) -> Directory {
+  applied(directory, assignments.chart_for(entries_of(lines), directory))
+}
+
+// The lines that aren't from the list: "al=ceo" is assigned, and "bo>ceo" is provisional.
+pub fn lines_of(directory: Directory) -> Text {
+  directory.active.keys()
+    .sorted()
+    .filter_map(id => {
+      person = directory.active[id]
+      if person.is_assigned { return "{id}={try person.manager}" }
+      if person.is_provisional() { "{id}>{try person.manager}" } else { none }
+    })
+    .join(" ")
 }
 
 type Few = Int where 0 <= it <= 7
