@@ -1,9 +1,11 @@
-// Turns a staff list into a chart, by finding a provisional manager for each orphan: someone other
-// than the top person whose manager is blank, or isn't on the list.
+// Turns a staff list into a chart, by finding a manager for each orphan: someone other than the top
+// person whose manager is blank, or isn't on the list. That's their assigned one if the assignment
+// lasts, and otherwise a provisional one.
 part proofs/repair
 
 import ./chart { Chart }
 import ./directory { Directory, Steps }
+import ./ending
 import ./person { Listing, PersonId }
 import ./staff_list { BadList, StaffList }
 
@@ -93,8 +95,9 @@ pub fn chart_for(list: StaffList, directory: Directory) -> Chart {
     )
   }
 
+  assigned = keep_assignments(edit forest, top, list, directory)
   attach_orphans(edit forest, top, list, directory)
-  chart = Chart.from_top(top, list, forest.managers)
+  chart = Chart.from_top(top, list, forest.managers, assigned)
   if not list.all((id, _) => chart.people.has(id)) { panic("everyone was attached") }
   prove is_outcome(chart, top, list, forest.managers)
   chart
@@ -118,6 +121,23 @@ fn listed_lines(list: StaffList) -> Forest {
   }
 
   forest
+}
+
+// Attaches those whose assignments last, and returns them.
+fn keep_assignments(
+  edit forest: Forest,
+  top: PersonId,
+  list: StaffList,
+  directory: Directory,
+) -> Set<PersonId> {
+  var kept = Set<PersonId>()
+  for id in directory.active.keys().filter(id => directory.active[id].is_assigned).sorted() {
+    was = directory.active[id]
+    if ending.by_file(was, list.get(id), id == top, it => list.has(it)) is not none { continue }
+    if was.manager is some(manager) and forest.attach(id, manager) { kept.add(id) }
+  }
+
+  kept
 }
 
 fn attach_orphans(edit forest: Forest, top: PersonId, list: StaffList, directory: Directory) {

@@ -1,6 +1,7 @@
 import random
 import tasks
-import ./samples { SampleList, applied, directory_after, list_of }
+import ./assignments { Entry }
+import ./samples { SampleList, applied, assigned, directory_after, lines_of, list_of }
 
 // The provisional lines that the last list gets, after the others have been committed.
 fn repairs(weeks: [Str]) -> Text {
@@ -73,6 +74,31 @@ test "a successor whose manager was blank already can still take over" {
     .starts_with("the top person seems to be missing")
 }
 
+fn after_list(directory: Directory, people: Str) -> Directory {
+  applied(directory, chart_for(list_of(people), directory))
+}
+
+test "an assignment lasts while the file names the same missing manager, or nobody" {
+  gap = "ceo vp>ceo head>vp dev>lead"
+  directory = assigned(directory_after([ladder, gap]), "dev>vp")
+  expect lines_of(after_list(directory, gap)) == "dev=vp"
+  expect lines_of(after_list(directory, ladder)) == ""
+  expect lines_of(after_list(directory, "ceo vp>ceo dev>head")) == "dev>vp"
+  expect lines_of(after_list(directory, "ceo head>ceo dev>lead")) == "dev>ceo"
+  expect lines_of(after_list(directory, "dev vp>dev")) == ""
+
+  blank = after_list(directory, "ceo vp>ceo head>vp dev")
+  expect lines_of(blank) == "dev=vp"
+  expect lines_of(after_list(blank, gap)) == "dev>head"  // The search starts at lead again.
+}
+
+test "of two assignments that would make a loop, the one whose id sorts first lasts" {
+  directory = assigned(directory_after(["ceo p>gone q>gone a>ceo b>ceo"]), "p>a q>b")
+  expect lines_of(
+    after_list(directory, each("ceo p>gone q>gone a>q b>p", "ceo q>gone p>gone a>q b>p"))
+  ) == "p=a q>ceo"
+}
+
 // A person and everyone above them, found the slow way.
 fn chain(manager_of: fn(Str) -> PersonId?, start: PersonId?) -> List<PersonId> {
   var ids = List<PersonId>(), at = start
@@ -139,8 +165,10 @@ test "losing rows never puts anyone under a person who was below them" (seed: u6
 
 // ## A slow model, written from NOTES.md. It shares no code with `chart_for`.
 
+data Outcome { managers: Map<PersonId, PersonId?>, assigned: Set<PersonId> }
+
 // Each person's manager once the list is repaired, or none if the list has to be refused.
-fn model(list: StaffList, directory: Directory) -> Map<PersonId, PersonId?>? {
+fn model(list: StaffList, directory: Directory) -> Outcome? {
   blank = list.keys().filter(id => list[id].manager is none)
   top = try blank.first_where(id => blank.size == 1 or directory.active.get(id)?.level == 0)
 
@@ -160,6 +188,17 @@ fn model(list: StaffList, directory: Directory) -> Map<PersonId, PersonId?>? {
     return none
   }
 
+  var lasting = Set<PersonId>()
+  for id in list.keys().sorted() {
+    was = directory.active.get(id) else continue
+    if not was.is_assigned or id == top or managers[id] is not none { continue }
+    if list[id].manager is not none and list[id].manager != was.listing.manager { continue }
+    if was.manager is some(it) and list.has(it) and not is_under(managers, it, id) {
+      managers[id] = it
+      lasting.add(id)
+    }
+  }
+
   for id in list.keys().sorted() {
     if id == top or managers[id] is not none { continue }
     managers[id] = superiors(id, list[id].manager, directory)
@@ -167,7 +206,7 @@ fn model(list: StaffList, directory: Directory) -> Map<PersonId, PersonId?>? {
       else top
   }
 
-  managers
+  Outcome { managers, assigned: lasting }
 }
 
 // Whether going up from `id` meets `other`. This allows for a loop.
@@ -202,14 +241,15 @@ fn checked_against_model(list: StaffList, directory: Directory) -> Directory {
     return directory
   }
 
-  var managers = Map<PersonId, PersonId?>()
+  var managers = Map<PersonId, PersonId?>(), lasting = Set<PersonId>()
   for id, person in chart.people {
     managers[id] = person.manager
+    if person.is_assigned { lasting.add(id) }
     is_named = list[id].manager is some(named) and list.has(named)
-    expect person.is_provisional() == (id != chart.top and not is_named)
+    expect person.is_provisional() == (id != chart.top and not is_named and not person.is_assigned)
   }
 
-  expect model(list, directory) == managers
+  expect model(list, directory) == Outcome { managers, assigned: lasting }
   applied(directory, chart)
 }
 
@@ -232,6 +272,16 @@ test "every list of up to four people is repaired as the model says" {
     )
   )
 
+  check_every_list(directory)
+}
+
+test "every list of up to four people keeps or ends assignments as the model says" {
+  set_time_limit(120s)
+  orphans = directory_after(["a x>a b>x c>x d>x", "a b>x c>x d"])
+  check_every_list(assigned(orphans, each("b>c", "b>a c>b d>c", "b>c c>d d>a", "b>d c>d", "d>b")))
+}
+
+fn check_every_list(directory: Directory) {
   // Each person is left out, or has one of these managers. Nobody has heard of "typo".
   ids: List<PersonId> = ["a", "b", "c", "d"]
   managers: List<PersonId?> = [none, "a", "b", "c", "d", "x", "typo"]
@@ -250,6 +300,7 @@ test "every list of up to four people is repaired as the model says" {
 test "a year of lists, with people coming and going, is repaired as the model says" (seed: u64) {
   var rng = random.new(seed), directory = Directory {}
   var order = List.filled_by(12, i => PersonId("p{i}"))
+  has_assignments = each(false, true)
   for _ in 0..52 {
     // A manager comes shortly before their report in `order`, so chains are long and have no loop.
     if rng.below(4) == 0 { order.swap(rng.below(order.size), rng.below(order.size)) }
@@ -266,6 +317,12 @@ test "a year of lists, with people coming and going, is repaired as the model sa
     }
 
     directory = checked_against_model(list, directory)
+    if not has_assignments { continue }
+    for _ in 0..6 {
+      entry = Entry { id: "p{rng.below(12)}", manager: "p{rng.below(12)}" }
+      chart = assignments.chart_for([entry], directory) catch _ { continue }
+      directory = applied(directory, chart)
+    }
   }
 }
 
