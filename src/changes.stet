@@ -4,8 +4,10 @@ part proofs/changes
 import json { Json }
 import ./chart { Chart }
 import ./directory { Directory }
+import ./ending { Ending }
 import ./moves { Move }
 import ./person { Person, PersonId }
+import ./snapshot { Kind }
 
 pub data Changes {
   hires: List<Position> = [],
@@ -14,6 +16,8 @@ pub data Changes {
   moves: List<TeamMove> = [],
   updates: List<Update> = [],
   provisional: List<ProvisionalLine> = [],  // All that there would be, and not just the new ones.
+  assigned: List<Assignment> = [],          // Just those that are new, or have a new manager.
+  unassigned: List<EndedAssignment> = [],
 }
 
 pub Changes is Json
@@ -31,6 +35,8 @@ pub data TeamMove {
 pub data Mover { id: Text, name: Text, from_department: Text, to_department: Text }
 pub data Update { id: Text, field: Text, from: Text, to: Text }
 pub data ProvisionalLine { id: Text, name: Text, listed_manager_id: Text?, manager_id: Text? }
+pub data Assignment { id: Text, name: Text, manager_id: Text }
+pub data EndedAssignment { id: Text, name: Text, manager_id: Text, reason: Ending }
 
 // The option only covers a record's own fields, so each one that may lack a manager needs it.
 pub Position is Json { writes_null = true }
@@ -127,10 +133,10 @@ pub spec fn are_the_moves(report: [TeamMove], before: Map<PersonId, Person>, aft
 // below them, the report has just one move, and that has just that team.
 pub proof fn intact_team_is_one_move(directory: Directory, chart: Chart, lead: PersonId) {
   require moves_intact(lead, directory.active, chart)
-  claim between(directory, chart).moves is [move]
+  claim between(directory, chart, :list).moves is [move]
     and every id, _ in chart.people { move.has(id) == chart.is_at_or_below(id, lead) }
 
-  one_move(between(directory, chart).moves, lead, directory.active, chart)
+  one_move(between(directory, chart, :list).moves, lead, directory.active, chart)
 }
 
 spec fn moves_intact(lead: PersonId, before: Map<PersonId, Person>, after: Chart) -> Bool {
@@ -246,7 +252,7 @@ pub spec fn Changes.describe(self, directory: Directory, chart: Chart) -> Bool {
     and are_lines_of(@provisional, chart.people, id => is_provisional(chart, id))
 }
 
-pub fn between(directory: Directory, chart: Chart) -> Changes {
+pub fn between(directory: Directory, chart: Chart, kind: Kind) -> Changes {
   claim result.describe(directory, chart)
 
   var changes = Changes { moves: team_moves(directory.active, chart) }
@@ -290,7 +296,43 @@ pub fn between(directory: Directory, chart: Chart) -> Changes {
     if not chart.people.has(id) { changes.departures.push(Position(id, person)) }
   }
 
+  changes.assigned = new_assignments(directory.active, chart)
+  changes.unassigned = ended_assignments(directory.active, chart, kind)
   changes
+}
+
+fn new_assignments(before: Map<PersonId, Person>, after: Chart) -> List<Assignment> {
+  var found = List<Assignment>()
+  for id, was in before {
+    now = after.people.get(id) else continue
+    if now.assigned_manager() is some(manager_id) and was.assigned_manager() != manager_id {
+      found.push(Assignment { id, name: now.listing.name, manager_id })
+    }
+  }
+
+  found
+}
+
+fn ended_assignments(
+  before: Map<PersonId, Person>,
+  after: Chart,
+  kind: Kind,
+) -> List<EndedAssignment> {
+  var found = List<EndedAssignment>()
+  for id, was in before {
+    manager_id = was.assigned_manager() else continue
+    now = after.people.get(id)
+    if now?.is_assigned == true { continue }
+    reason: Ending = match kind {
+      :list =>
+        ending.by_file(was, now?.listing, id == after.top, it => after.people.has(it)) else :loop
+      :assignments => :withdrawn
+    }
+
+    found.push(EndedAssignment { id, name: was.listing.name, manager_id, reason })
+  }
+
+  found
 }
 
 fn Position.new(id: Str, person: Person) -> Position {

@@ -1,9 +1,10 @@
+import ./assignments
 import ./repair
-import ./samples { SampleList, applied, directory_after, list_of }
+import ./samples { SampleList, applied, assigned, directory_after, entries_of, list_of }
 
 fn changes_of(weeks: [Str], people: Str) -> Changes {
   directory = directory_after(weeks)
-  between(directory, repair.chart_for(list_of(people), directory))
+  between(directory, repair.chart_for(list_of(people), directory), :list)
 }
 
 // Each move, as "FROM>TO: PEOPLE + TEAM".
@@ -76,9 +77,60 @@ test "a new name, title or email is an update" {
   list["ceo"].name = "Jo"
   list["ceo"].title = "Chief"
   list["ceo"].email = "jo@example.com"
-  changes = between(directory, repair.chart_for(list, directory))
+  changes = between(directory, repair.chart_for(list, directory), :list)
   expect changes.updates.map(it => "{it.field}:{it.from}>{it.to}")
     == ["name:CEO>Jo", "title:>Chief", "email:>jo@example.com"]
+}
+
+// The list names a missing manager for both a and b, and a is assigned to x.
+fn with_assignment() -> Directory {
+  assigned(directory_after(["ceo x>ceo y>ceo a>gone b>gone"]), "a>x")
+}
+
+fn changes_by(lines: Str) -> Changes {
+  directory = with_assignment()
+  between(directory, assignments.chart_for(entries_of(lines), directory), :assignments)
+}
+
+test "an assignment is reported if it's new, has a new manager or is withdrawn" {
+  expect changes_by("b>ceo a>x")
+    == Changes { assigned: [Assignment { id: "b", name: "B", manager_id: "ceo" }] }
+
+  replaced = changes_by("a>y")
+  expect replaced.assigned == [Assignment { id: "a", name: "A", manager_id: "y" }]
+  expect replaced.unassigned.is_empty() and replaced.moves.size == 1
+
+  withdrawn = changes_by("a")
+  expect withdrawn.unassigned
+    == [EndedAssignment { id: "a", name: "A", manager_id: "x", reason: :withdrawn }]
+  expect withdrawn.assigned.is_empty() and withdrawn.moves.is_empty()
+}
+
+test "a file reports the first reason that ends an assignment, with the fields that it had" {
+  (people, reason) = each<(Str, Ending?)>(
+    ("ceo x>ceo a>gone", none),
+    ("ceo x>ceo a", none),
+    ("ceo", :left),
+    ("ceo x>ceo a>x", :listed),
+    ("ceo a>ceo", :listed),
+    ("ceo gone>ceo x>ceo a>gone", :listed),
+    ("a x>a", :listed),
+    ("ceo a>typo", :listing_changed),
+    ("ceo x>a a>typo", :listing_changed),
+    ("ceo a>gone", :manager_left),
+    ("ceo a", :manager_left),
+    ("ceo x>a a>gone", :loop),
+  )
+
+  var list = list_of(people)
+  if edit list.get("a") is some(listing) { listing.name = "Renamed" }
+  directory = with_assignment()
+  changes = between(directory, repair.chart_for(list, directory), :list)
+  expect changes.assigned.is_empty()
+  expect changes.unassigned == match reason {
+    some(it) => [EndedAssignment { id: "a", name: "A", manager_id: "x", reason: it }]
+    none => []
+  }
 }
 
 // Each person's manager and department.
@@ -92,7 +144,7 @@ test "the changes are enough to rebuild the new tree from the old" (weeks: List<
   var directory = Directory {}
   for week in weeks {
     chart = repair.chart_for(list_of(week.text()), directory)
-    changes = between(directory, chart)
+    changes = between(directory, chart, :list)
     var rebuilt = places(directory.active), moved = Set<Text>()
     for gone in changes.departures { expect rebuilt.swap_remove(gone.id) is not none }
     for move in changes.moves {

@@ -47,6 +47,7 @@ test "an upload is described, and changes nobody" {
     reply = upload("ann", company)
     expect reply.status() == 201 and reply.text_at("status") == "ready"
     expect reply.int_at("counts.hires") == 7 and reply.text_at("uploaded.by") == "ann"
+    expect reply.text_at("kind") == "list"
 
     path = "/snapshots/{reply.text_at("id")}"
     expect client("bo").get(path).body == reply.body

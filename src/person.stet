@@ -22,3 +22,7 @@ pub data Person { listing: Listing, manager: PersonId?, level: Size, is_assigned
 // Whether they report to a stand-in, since the list gave them no manager who's still here, and
 // nobody has assigned them one.
 pub fn Person.is_provisional(self) -> Bool { not @is_assigned and @manager != @listing.manager }
+
+pub fn Person.assigned_manager(self) -> PersonId? {
+  if @is_assigned { @manager } else { none }
+}

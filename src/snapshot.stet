@@ -1,6 +1,8 @@
-// An uploaded staff list, from its comparison with the directory until it's committed or dropped.
+// An uploaded staff list or a request's assignments, from its comparison with the directory until
+// it's committed or dropped.
 import json { Json }
 import server/saved_state { Tx }
+import ./assignments { Entry }
 import ./changes { Changes }
 import ./chart { Chart }
 import ./directory { Directory }
@@ -18,7 +20,10 @@ pub fn Act.new(tx: Tx) -> Act { Act { by: tx.user_id, at: tx.now } }
 // directory that's now out of date.
 pub type Status = pending | committed(Act) | discarded(Act) | superseded
 
+pub type Kind = list | assignments
+
 pub data Snapshot {
+  kind: Kind = :list,
   uploaded: Act,
   base_version: Int,
   counts: Counts,
@@ -39,11 +44,14 @@ pub data Counts is Json {
   moves: Int,
   updates: Int,
   provisional: Int,
+  assigned: Int = 0,
+  unassigned: Int = 0,
 }
 
-// What a staff list would do to one version of the directory. Its parts can't be changed or mixed
+// What a snapshot would do to one version of the directory. Its parts can't be changed or mixed
 // with another plan's.
 pub type Plan {
+  pub readonly kind: Kind,
   pub readonly base_version: Int,
   pub readonly directory: Directory,
   pub readonly chart: Chart,
@@ -60,9 +68,24 @@ pub fn Plan.new(list: StaffList, take directory: Directory, base_version: Int) -
   }
 
   chart = repair.chart_for(list, directory)
+  Plan.of_chart(:list, chart, directory, base_version)
+}
+
+pub fn Plan.of_assignments(entries: [Entry], take directory: Directory, base_version: Int) -> Plan {
+  chart = assignments.chart_for(entries, directory)
+  Plan.of_chart(:assignments, chart, directory, base_version)
+}
+
+fn Plan.of_chart(
+  kind: Kind,
+  take chart: Chart,
+  take directory: Directory,
+  base_version: Int,
+) -> Plan {
   Plan {
+    kind,
     base_version,
-    changes: changes.between(directory, chart),
+    changes: changes.between(directory, chart, kind),
     impacts: holds.impacts(directory.active, directory.baseline, chart),
     chart,
     directory,
@@ -77,6 +100,8 @@ pub spec fn Counts.are_of(self, chart: Chart, changes: Changes) -> Bool {
     and @moves == changes.moves.size
     and @updates == changes.updates.size
     and @provisional == changes.provisional.size
+    and @assigned == changes.assigned.size
+    and @unassigned == changes.unassigned.size
 }
 
 pub fn Plan.counts(self) -> Counts {
@@ -90,5 +115,7 @@ pub fn Plan.counts(self) -> Counts {
     moves: @changes.moves.size,
     updates: @changes.updates.size,
     provisional: @changes.provisional.size,
+    assigned: @changes.assigned.size,
+    unassigned: @changes.unassigned.size,
   }
 }

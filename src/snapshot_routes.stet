@@ -7,7 +7,7 @@ import ./access
 import ./holds { Hold }
 import ./paging { Page }
 import ./promises
-import ./snapshot { Act, Counts, Plan }
+import ./snapshot { Act, Counts, Kind, Plan }
 import ./staff_list { BadList, Problem }
 import ./state { database, State }
 import ./workflow
@@ -34,6 +34,7 @@ type Stage = ready | held | committed | discarded | superseded
 
 data SnapshotView {
   id: Text,
+  kind: Kind,
   status: Stage,
   base_version: Int,
   counts: Counts,
@@ -81,6 +82,7 @@ fn view(state: State, id: Str, administrators: [Text]) -> SnapshotView {
 
   SnapshotView {
     id,
+    kind: snapshot.kind,
     status,
     base_version: snapshot.base_version,
     counts: snapshot.counts,

@@ -29,7 +29,13 @@ pub fn submit(edit state: State, id: Str, plan: Plan, uploaded: Act) {
     )
   }
 
-  snapshot = Snapshot { uploaded, base_version: plan.base_version, counts: plan.counts() }
+  snapshot = Snapshot {
+    kind: plan.kind,
+    uploaded,
+    base_version: plan.base_version,
+    counts: plan.counts(),
+  }
+
   state.snapshots.insert(id, snapshot)
   state.charts.insert(id, plan.chart)
   state.impacts.insert(id, plan.impacts)
