@@ -24,6 +24,7 @@ data PersonView {
   email: Text,
   manager_id: Text?,
   provisional: Bool,
+  assigned: Bool,
   listed_manager_id: Text?,
 }
 
@@ -38,6 +39,7 @@ fn PersonView.new(id: Str, person: Person) -> PersonView {
     email: person.listing.email,
     manager_id: person.manager,
     provisional: person.is_provisional(),
+    assigned: person.is_assigned,
     listed_manager_id: person.listing.manager,
   }
 }
@@ -89,6 +91,7 @@ data Filter is http.Query {
   manager_id: Text? = none,
   listed_manager_id: Text? = none,
   provisional: Bool? = none,
+  assigned: Bool? = none,
   from: Text = "",
   limit: paging.PageSize = paging.default_size,
 }
@@ -98,6 +101,7 @@ fn Filter.view_if_wanted(self, id: Str, person: Person) -> PersonView? {
   if @manager_id is some(manager) and person.manager != manager { return none }
   if @listed_manager_id is some(named) and person.listing.manager != named { return none }
   if @provisional is some(wanted) and person.is_provisional() != wanted { return none }
+  if @assigned is some(wanted) and person.is_assigned != wanted { return none }
   PersonView(id, person)
 }
 
@@ -110,6 +114,8 @@ fn list_people(_: SignedIn<Text>, request: Request, filter: Filter) -> Page<Pers
       people.all_with_key(it => it.manager, manager)
     } else if filter.provisional == true {
       people.all_by(it => it.provisional)
+    } else if filter.assigned == true {
+      people.all_by(it => it.assigned)
     } else if filter.department is some(department) {
       people.all_with_key(it => it.department, department)
     } else {

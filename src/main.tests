@@ -4,7 +4,7 @@ import tasks
 import server/access_test { Customer }
 import server/request_search
 import server/scenarios { Reply, TestClient, anonymous, as_user, kill, power_loss, start }
-import ./samples { SampleList, file_of }
+import ./samples { SampleList, entries_of, file_of }
 
 with scenarios
 
@@ -473,8 +473,9 @@ test "a request for a raise ends when its administrator is removed" {
 }
 
 // The ids in a list that Rae reads.
-fn ids_at(path: Str, list: Str = "items") -> Text {
-  reply = client("rae").get(path)
+fn ids_at(path: Str, list: Str = "items") -> Text { ids_in(client("rae").get(path), list) }
+
+fn ids_in(reply: Reply, list: Str) -> Text {
   List.filled_by(reply.int_at("{list}.size"), i => reply.text_at("{list}.{i}.id")).join(" ")
 }
 
@@ -648,6 +649,163 @@ test "a held snapshot and its approval outlast a power loss" {
   })
 }
 
+// ## Assignments
+
+// Writes the request for entries such as "al>ceo bo", in which bo's assignment is withdrawn.
+fn body_of(lines: Str) -> Text {
+  entries = entries_of(lines).map(entry => {
+    manager = entry.manager.map(id => json.quote(id)) else "null"
+    "\{\"id\":{json.quote(entry.id)},\"manager_id\":{manager}}"
+  })
+
+  "\{\"assignments\":[{entries.join(",")}]}"
+}
+
+fn send_assignments(lines: Str, name: Str = "ann") -> Reply {
+  client(name).post("/assignments", body_of(lines))
+}
+
+fn path_of(reply: Reply) -> Text { "/snapshots/{reply.text_at("id")}" }
+fn changes_of(reply: Reply) -> Reply { client("ann").get("{path_of(reply)}/changes") }
+
+// Commits a new snapshot, with Bo's approval if it's held, and returns its changes.
+fn settle(reply: Reply) -> Reply {
+  if reply.text_at("status") == "held" {
+    expect act("bo", path_of(reply), "approve").status() == 200
+  }
+
+  expect act("ann", path_of(reply), "commit").status() == 200
+  changes_of(reply)
+}
+
+fn upload_ops(people: Str) -> Reply {
+  upload("ann", people.words().map(word => "{word}@Ops").join(" "))
+}
+
+// A's row has gone from this list, so a1 and a2 are provisional under T.
+const the_list = "T B>T a1>A a2>A c>a1 b1>B"
+
+fn with_orphans(scene: fn()) {
+  with_server(() => {
+    for people in ["{the_list} A>T", the_list] { _ = settle(upload_ops(people)) }
+    scene()
+  })
+}
+
+// Someone's manager, and how they came by them.
+fn line_of(id: Str) -> Text {
+  person = client("rae").get("/people/{id}")
+  marks = ["provisional", "assigned"].filter(mark => person.json_at(mark) == "true")
+  "{person.text_at("manager_id")} {marks.join(" ")}".trim()
+}
+
+// The `id` and the `reason` of each item in a list.
+fn reasons_in(reply: Reply, list: Str) -> Text {
+  List
+    .filled_by(reply.int_at("{list}.size"), i => {
+      "{reply.text_at("{list}.{i}.id")} {reply.text_at("{list}.{i}.reason")}"
+    })
+    .join(", ")
+}
+
+test "a team is assigned in one move, and next week's file doesn't undo that" {
+  with_orphans(() => {
+    expect ids_at("/people?listed_manager_id=A") == "a1 a2"
+    reply = send_assignments("a1>B a2>B")
+    expect reply.status() == 201 and reply.text_at("kind") == "assignments"
+    expect reply.text_at("status") == "ready" and reply.int_at("counts.assigned") == 2
+
+    changes = changes_of(reply)
+    expect changes.int_at("moves.size") == 1 and changes.json_at("provisional") == "[]"
+    expect changes.text_at("moves.0.from_manager_id") == "T"
+    expect changes.text_at("moves.0.to_manager_id") == "B"
+    expect ids_in(changes, "moves.0.people") == "a1 a2" and ids_in(changes, "moves.0.team") == "c"
+    expect changes.json_at("assigned")
+      == `[{"id":"a1","name":"A1","manager_id":"B"},{"id":"a2","name":"A2","manager_id":"B"}]`
+    expect line_of("a1") == "T provisional"
+
+    _ = settle(reply)
+    rae = client("rae")
+    expect rae.get("/directory").body == `{"version":3,"people":6,"provisional":0,"top_id":"T"}`
+    expect rae.get("/people/a1").body
+      == `{"id":"a1","name":"A1","department":"Ops","title":"","email":"","manager_id":"B","provisional":false,"assigned":true,"listed_manager_id":"A"}`
+
+    kill()
+    start([])
+    again = upload_ops(the_list)
+    expect again.text_at("kind") == "list"
+    expect again.json_at("counts")
+      == `{"people":6,"hires":0,"rehires":0,"departures":0,"moves":0,"updates":0,"provisional":0,"assigned":0,"unassigned":0}`
+  })
+}
+
+test "an assignment can keep a manager, be replaced and be withdrawn" {
+  with_orphans(() => {
+    for (lines, moves) in [("a1>T", 0), ("a1>B", 1)] {
+      changes = settle(send_assignments(lines))
+      expect changes.int_at("moves.size") == moves and ids_in(changes, "assigned") == "a1"
+      expect changes.json_at("unassigned") == "[]"
+    }
+
+    reply = send_assignments("a1")
+    expect reply.int_at("counts.moves") == 0 and reply.int_at("counts.unassigned") == 1
+    expect settle(reply).json_at("unassigned")
+      == `[{"id":"a1","name":"A1","manager_id":"B","reason":"withdrawn"}]`
+    expect line_of("a1") == "B provisional" and ids_at("/people?assigned=true") == ""
+  })
+}
+
+test "one bad entry refuses them all, and they're judged together" {
+  with_orphans(() => {
+    for (lines, problems) in [
+      (
+        "b1>T A>B a1>A a2",
+        "A not_active, a1 manager_not_active, a2 not_assigned, b1 not_provisional",
+      ),
+      ("a1>c", "a1 loop"),
+      ("a1>a2 a2>a1", "a1 loop, a2 loop"),
+      ("a1>B a2>B a2>B", "a2 repeated"),
+    ] {
+      reply = send_assignments(lines)
+      expect error_of(reply) == "422 bad_assignments" and reasons_in(reply, "problems") == problems
+    }
+
+    expect client("ann").get("/snapshots").int_at("items.size") == 2
+    _ = settle(send_assignments("a2>a1"))
+    expect send_assignments("a1>a2 a2>B").status() == 201
+  })
+}
+
+test "a request needs an entry, and each entry needs both fields" {
+  with_orphans(() => {
+    _ = settle(send_assignments("a1>B"))
+    for entries in ["", `{"id":"a1"}`, `{"manager_id":"B"}`, `{"id":null,"manager_id":"B"}`] {
+      expect client("ann").post("/assignments", "\{\"assignments\":[{entries}]}").status() == 400
+    }
+
+    expect client("ann").post("/assignments", `{}`).status() == 400
+    expect send_assignments("a1>T", "rae").status() == 403
+  })
+}
+
+test "the filter for assigned people combines with the others" {
+  with_orphans(() => {
+    _ = settle(send_assignments("a1>B"))
+    for (query, ids) in [
+      ("assigned=true", "a1"),
+      ("assigned=false", "B T a2 b1 c"),
+      ("assigned=true&manager_id=B", "a1"),
+      ("assigned=false&manager_id=B", "b1"),
+      ("assigned=false&listed_manager_id=A", "a2"),
+      ("assigned=true&listed_manager_id=B", ""),
+      ("assigned=true&provisional=true", ""),
+      ("assigned=true&department=Sales", ""),
+    ] {
+      expect ids_at("/people?{query}") == ids
+    }
+  })
+}
+
 // Passes through each state of a snapshot, so that the two tests below find a request for every
 // route, including any that's added later.
 fn set_up_office(name: Str) -> Customer {
@@ -657,6 +815,8 @@ fn set_up_office(name: Str) -> Customer {
     _ = act("ann", path, "commit")
   }
 
+  _ = settle(send_assignments("{name}>lead"))
+  _ = send_assignments(name)
   _ = act("ann", uploaded("ceo"), "discard")
   _ = uploaded("ceo {name}>ceo")
   _ = set_threshold("ann", 30)

@@ -4,11 +4,12 @@ import json { Json }
 import server/http { Created, Reply, Request, Response, Staff }
 import server/verbs { Verbs }
 import ./access
+import ./assignments { BadAssignments, Entry }
 import ./holds { Hold }
 import ./paging { Page }
 import ./promises
 import ./snapshot { Act, Counts, Kind, Plan }
-import ./staff_list { BadList, Problem }
+import ./staff_list { BadList }
 import ./state { database, State }
 import ./workflow
 
@@ -17,10 +18,11 @@ const large = http.Options { cpu: 20s, memory: 1 << 30 }
 
 pub fn add_routes(edit router: http.Router<Text>) {
   router.with(large, group => {
-    group.with(
-      http.Options { max_body: 16 << 20 },
-      uploads => uploads.write("POST /snapshots", upload),
-    )
+    group.with(http.Options { max_body: 16 << 20 }, uploads => {
+      uploads.write("POST /snapshots", upload)
+      uploads.write("POST /assignments", assign)
+    })
+
     group.read("GET /snapshots", list)
     group.read("GET /snapshots/:id", show)
     group.read("GET /snapshots/:id/changes", show_changes)
@@ -93,19 +95,60 @@ fn view(state: State, id: Str, administrators: [Text]) -> SnapshotView {
   }
 }
 
-data Refusal is Json { error: Text = "bad_staff_list", message: Text, problems: List<Problem> }
+data Refusal<Problem> { error: Text, message: Text, problems: List<Problem> }
+Refusal<Problem: Json> is Json
 
 // The comparison comes before the write, so that other writers don't wait for it.
 fn upload(caller: Staff<Text>, request: Request, file: http.Body) -> Response {
   plan = database.read(request, state => {
     Frozen.of(Plan(staff_list.parse(file.bytes), state.directory(), state.version))
   }) catch BadList(bad) {
-    refusal = Refusal { message: bad.problems[0].reason, problems: bad.problems }
-
-    // This saves nothing. It's a write so that a repeat of an accepted upload gets its first reply.
-    return database.write(request, caller, (_, _) => http.json(422, json.encode(refusal)))
+    message = bad.problems[0].reason
+    return refuse(caller, request, Refusal {
+      error: "bad_staff_list",
+      message,
+      problems: bad.problems,
+    })
   }
 
+  submit(caller, request, plan)
+}
+
+// `manager_id` has to be sent, so that leaving it out can't withdraw an assignment.
+data SentEntry { id: Text, manager_id: Text?? }
+type SentEntries = List<SentEntry> where 1 <= it.size <= staff_list.max_people
+data NewAssignments is Json { assignments: SentEntries }
+
+fn assign(caller: Staff<Text>, request: Request, new: NewAssignments) -> Response {
+  entries = new.assignments.map(sent => Entry {
+    id: sent.id,
+    manager: error.check_field("manager_id", sent.manager_id, "is needed, even if it's null"),
+  })
+
+  plan = database.read(request, state => {
+    Frozen.of(Plan.of_assignments(entries, state.directory(), state.version))
+  }) catch BadAssignments(bad) {
+    message = "nobody was assigned, since some entries are bad"
+    return refuse(caller, request, Refusal {
+      error: "bad_assignments",
+      message,
+      problems: bad.problems,
+    })
+  }
+
+  submit(caller, request, plan)
+}
+
+// This saves nothing. It's a write so that a repeat of an accepted request gets its first reply.
+fn refuse<Problem: Json>(
+  caller: Staff<Text>,
+  request: Request,
+  refusal: Refusal<Problem>,
+) -> Response {
+  database.write(request, caller, (_, _) => http.json(422, json.encode(refusal)))
+}
+
+fn submit(caller: Staff<Text>, request: Request, plan: Frozen<Plan>) -> Response {
   database.write(request, caller, (state, tx) => {
     id = tx.new_id()
     workflow.submit(edit state, id, plan, Act(tx))

@@ -18,6 +18,7 @@ pub data PeopleIndexes {
   department: store.Index<Text>,
   manager: store.Index<Text>,          // The top person is under "".
   provisional: store.Index<PersonId>,  // Only those with a provisional manager, by their own id.
+  assigned: store.Index<PersonId>,     // The same for those with an assigned one.
 }
 
 pub PeopleIndexes is store.Indexes<PersonId, Person> {
@@ -25,6 +26,7 @@ pub PeopleIndexes is store.Indexes<PersonId, Person> {
     @department.add(person.listing.department)
     @manager.add(person.manager else "")
     if person.is_provisional() { @provisional.add(id) }
+    if person.is_assigned { @assigned.add(id) }
   }
 }
 

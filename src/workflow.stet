@@ -5,11 +5,16 @@ import ./directory { Directory }
 import ./holds
 import ./person { Person, PersonId }
 import ./promises
-import ./snapshot { Act, Plan, Snapshot }
+import ./snapshot { Act, Kind, Plan, Snapshot }
 import ./state { Former, State }
 
 // Each pending snapshot holds a whole chart in memory.
 const max_pending = 10
+
+table how_to_retry(kind: Kind) -> Literal {
+  :list        => "upload the file again"
+  :assignments => "send the assignments again"
+}
 
 pub fn submit(edit state: State, id: Str, plan: Plan, uploaded: Act) {
   claim if succeeds and promises.impacts_are_current(old state) {
@@ -19,7 +24,10 @@ pub fn submit(edit state: State, id: Str, plan: Plan, uploaded: Act) {
   // The plan was made outside this change. Its version is only its maker's word, so the people
   // are compared too.
   if plan.base_version != state.version or plan.directory != state.directory() {
-    fail error.conflict("the directory has just changed, so upload the file again", code: "stale")
+    fail error.conflict(
+      "the directory has just changed, so {how_to_retry(plan.kind)}",
+      code: "stale",
+    )
   }
 
   if state.charts.size() >= max_pending {
@@ -202,7 +210,7 @@ fn pending(state: State, id: Str) -> Snapshot {
     :committed(_) => fail error.conflict("it's already committed", code: "committed")
     :discarded(_) => fail error.conflict("it has been discarded", code: "discarded")
     :superseded => fail error.conflict(
-      "the directory has changed since, so upload the file again",
+      "the directory has changed since, so {how_to_retry(snapshot.kind)}",
       code: "superseded",
     )
   }
