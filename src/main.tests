@@ -806,6 +806,119 @@ test "the filter for assigned people combines with the others" {
   })
 }
 
+fn endings(changes: Reply) -> Text { reasons_in(changes, "unassigned") }
+
+test "a file's own manager wins, and so does a new missing one, once the file is committed" {
+  with_orphans(() => {
+    _ = settle(send_assignments("a1>B a2>B"))
+    file = "T B>T a1>b1 a2>zz c>a1 b1>B"
+    reply = upload_ops(file)
+    expect endings(changes_of(reply)) == "a1 listed, a2 listing_changed"
+    expect act("ann", path_of(reply), "discard").status() == 200
+    expect ids_at("/people?assigned=true") == "a1 a2"
+
+    _ = settle(upload_ops(file))
+    expect line_of("a1") == "b1" and line_of("a2") == "B provisional"
+  })
+}
+
+test "an assignment ends when either person leaves, and a rehire doesn't bring it back" {
+  with_orphans(() => {
+    _ = settle(send_assignments("a1>b1 a2>b1"))
+    expect endings(settle(upload_ops("T B>T a1>A c>a1"))) == "a1 manager_left, a2 left"
+    expect line_of("a1") == "B provisional"
+
+    expect ids_in(settle(upload_ops(the_list)), "rehires") == "a2 b1"
+    expect line_of("a1") == "B provisional" and line_of("a2") == "T provisional"
+    expect ids_at("/people?assigned=true") == ""
+  })
+}
+
+test "an assignment ends if the file puts its manager below the person" {
+  with_orphans(() => {
+    _ = settle(send_assignments("a1>B a2>B"))
+    expect endings(settle(upload_ops(the_list.replace("B>T", "B>c")))) == "a1 loop"
+    expect line_of("a1") == "T provisional" and line_of("a2") == "B assigned"
+    expect ids_at("/people/a2/chain", "managers") == "B c a1 T"
+  })
+}
+
+test "a repair gives way to an assignment" {
+  with_orphans(() => {
+    for lines in ["a1>B a2>a1", "a1"] { _ = settle(send_assignments(lines)) }
+    expect endings(settle(upload_ops(the_list.replace("B>T", "B>a2")))) == ""
+    expect line_of("a2") == "a1 assigned" and line_of("a1") == "T provisional"
+  })
+}
+
+test "an assignment outlasts a blank manager, and that blank doesn't become the top" {
+  with_orphans(() => {
+    pending = path_of(upload_ops(the_list))
+    _ = settle(send_assignments("a1>B"))
+    expect client("ann").get(pending).text_at("status") == "superseded"
+
+    file = the_list.replace("a1>A", "a1")
+    changes = settle(upload_ops(file))
+    expect changes.int_at("updates.size") == 1 and endings(changes) == ""
+    expect line_of("a1") == "B assigned"
+    expect error_of(upload_ops(file.trim_prefix("T "))) == "422 bad_staff_list"
+  })
+}
+
+test "assignments follow the rules for an uploaded snapshot" {
+  with_orphans(() => {
+    before = client("rae").get("/people").body
+    paths = List.filled_by(10, _ => path_of(send_assignments("a1>B")))
+    expect client("rae").get("/people").body == before and ids_at("/people?assigned=true") == ""
+    expect error_of(send_assignments("a1>B")) == "409 too_many_pending"
+    expect error_of(act("ann", paths[0], "approve")) == "403 own_upload"
+    expect act("bo", paths[0], "discard").text_at("kind") == "assignments"
+
+    _ = settle(upload_ops(the_list))
+    reply = act("ann", paths[1], "commit")
+    expect error_of(reply) == "409 superseded" and reply.contains("send the assignments again")
+  })
+}
+
+test "assignments move the baseline just if they have a second approval" {
+  with_server(() => {
+    for size in [10, 8] { _ = committed(sales(size) + " x>gone@Board") }
+    reply = send_assignments("x>s1")
+    is_approved = each(true, false)
+    if is_approved { expect act("bo", path_of(reply), "approve").status() == 200 }
+    _ = settle(reply)
+    expect upload("ann", sales(7) + " x>gone@Board").text_at("status")
+      == if is_approved { "ready" } else { "held" }
+  })
+}
+
+test "a repeated withdrawal gets its first reply, though it would now be refused" {
+  with_orphans(() => {
+    _ = settle(send_assignments("a1>B"))
+    ann = with_key("ann", "withdraw")
+    first = ann.post("/assignments", body_of("a1"))
+    _ = settle(first)
+    expect ann.post("/assignments", body_of("a1")).body == first.body
+    expect error_of(send_assignments("a1")) == "422 bad_assignments"
+  })
+}
+
+// Either assignment would be fine alone, but together they'd make a loop.
+test "of two administrators who assign and commit at once, just one succeeds" {
+  with_orphans(() => {
+    (names, lines) = (["ann", "bo"], ["a1>a2", "a2>a1"])
+    replies = simulate(only: [], () => tasks.map_index(2, i => {
+      reply = send_assignments(lines[i], names[i])
+      if reply.status() == 201 { act(names[i], path_of(reply), "commit") } else { reply }
+    }))
+
+    expect replies.count(reply => reply.status() == 200) == 1
+    winner = if replies[0].status() == 200 { 0 } else { 1 }
+    expect error_of(replies[1 - winner]) is "409 stale" | "409 superseded" | "422 bad_assignments"
+    expect ids_at("/people?assigned=true") == ["a1", "a2"][winner]
+  })
+}
+
 // Passes through each state of a snapshot, so that the two tests below find a request for every
 // route, including any that's added later.
 fn set_up_office(name: Str) -> Customer {
