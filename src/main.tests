@@ -919,6 +919,33 @@ test "of two administrators who assign and commit at once, just one succeeds" {
   })
 }
 
+// The last build without assignments saved these. Ann had made the commits of `with_orphans`, and
+// had left a list pending, which hires someone under A.
+const data_before_assignments = embed "../test/before_assignments/"
+
+test "old data has nobody assigned, and its snapshots are lists" {
+  with_files(data_before_assignments, () => {
+    expect ids_at("/people?provisional=true") == "a1 a2" and ids_at("/people?assigned=true") == ""
+    paths = List.filled_by(3, i => {
+      "/snapshots/{client("ann").get("/snapshots").text_at("items.{i}.id")}"
+    })
+
+    for path in paths {
+      (snapshot, changes) = (client("ann").get(path), client("ann").get("{path}/changes"))
+      expect snapshot.text_at("kind") == "list"
+      for list in ["assigned", "unassigned"] {
+        expect snapshot.int_at("counts.{list}") == 0 and changes.json_at(list) == "[]"
+      }
+    }
+
+    expect act("ann", paths[0], "commit").status() == 200
+    _ = settle(send_assignments("a1>B new>a1"))
+    kill()
+    start([])
+    expect ids_at("/people?assigned=true") == "a1 new" and line_of("a2") == "T provisional"
+  })
+}
+
 // Passes through each state of a snapshot, so that the two tests below find a request for every
 // route, including any that's added later.
 fn set_up_office(name: Str) -> Customer {
