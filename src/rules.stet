@@ -53,6 +53,9 @@ pub fn guard(before: State, after: State, administrators: [Text], edit tx: Tx) {
       "just a second approval moves the baseline",
       has_right_baseline(before, after, has_approval),
     )
+    tx.guard_rule("an assignment never overrides the file", assigns_only_orphans(people))
+    tx.guard_rule("assignments start and end only as reported", reports_assignments(before, after))
+    tx.guard_rule("assignments change nothing but lines", assigns_only_lines(before, after))
   }
 
   tx.guard_rule(
@@ -135,7 +138,10 @@ fn applies_snapshot(before: State, after: State) -> Bool {
 // A snapshot's parts are only written with it, and only dropped once they're no longer needed.
 fn keeps_parts(before: State, after: State) -> Bool {
   after.snapshots.all_changes(before.snapshots, (_, was, now) => {
-    was is none or (was?.counts == now?.counts and was?.base_version == now?.base_version)
+    was is none
+      or (was?.kind == now?.kind
+        and was?.counts == now?.counts
+        and was?.base_version == now?.base_version)
   })
     and after.charts.all_changes(before.charts, (id, _, now) => {
       if now is none { not is_pending(after, id) } else { not before.snapshots.has(id) }
@@ -211,6 +217,38 @@ fn is_baseline_of(state: State, people: People) -> Bool {
   }
 
   state.baseline.size() == people.size()
+}
+
+fn assigns_only_orphans(people: People) -> Bool {
+  people.all_by(it => it.assigned).values().all(person => {
+    person.manager is not none and not (person.listing.manager is some(named) and people.has(named))
+  })
+}
+
+// The manager of each person who's assigned.
+fn assignments_in(people: People) -> Map<Text, Text?> {
+  var found = Map<Text, Text?>()
+  for row in people.all_by(it => it.assigned) { found[row.key()] = row.value().manager }
+  found
+}
+
+fn reports_assignments(before: State, after: State) -> Bool {
+  var expected = assignments_in(before.people)
+  actual = assignments_in(after.people)
+  if expected == actual { return true }  // So a usual week doesn't have to read the report.
+
+  changes = before.changes.get(after.latest_snapshot else return false) else return false
+  for ended in changes.unassigned { _ = expected.swap_remove(ended.id) }
+  for new in changes.assigned { expected[new.id] = new.manager_id }
+  expected == actual
+}
+
+// Someone who isn't assigned afterwards may only have a new level, or have had theirs withdrawn.
+fn assigns_only_lines(before: State, after: State) -> Bool {
+  snapshot = before.snapshots.get(after.latest_snapshot else return false) else return false
+  snapshot.kind is :list or after.people.all_changes(before.people, (_, was, now) => {
+    was?.listing == now?.listing and (was?.manager == now?.manager or now?.is_assigned == true)
+  })
 }
 
 fn is_honest_edit(before: Snapshot?, after: Snapshot?, user_id: Str) -> Bool {

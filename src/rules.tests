@@ -4,8 +4,9 @@ import error
 import settings
 import system { FakeEnv }
 import ./access { Callers }
+import ./chart { Chart }
 import ./person { PersonId }
-import ./samples { list_of }
+import ./samples { entries_of, list_of }
 import ./snapshot { Act, Plan }
 import ./state { Former }
 import ./threshold { Raise, Threshold }
@@ -186,7 +187,7 @@ test "what was reviewed can't be rewritten or dropped, even after an approval" {
   var state = with_pending("ceo a>ceo")
   if each(true, false) { workflow.approve(edit state, "next", by("bo")) }
   other = Plan(list_of("ceo"), state.directory(), state.version)
-  expect broken_by(state, it => match each(0..10) {
+  expect broken_by(state, it => match each(0..11) {
     0 => it.charts.put("next", other.chart)
     1 => it.changes.put("next", other.changes)
     2 => it.impacts.put("next", other.impacts)
@@ -196,11 +197,75 @@ test "what was reviewed can't be rewritten or dropped, even after an approval" {
     6 => it.changes.remove("next")
     7 => it.impacts.remove("next")
     8 => it.changes.put("first", other.changes)  // This one has been committed.
+    9 => expect it.snapshots.update("next", snapshot => { snapshot.kind = :assignments })
     else => it.changes.remove("first")
   }) == "what was reviewed is never rewritten"
 
   expect broken_by(state, it => workflow.discard(edit it, "next", by("ann"))) == ""
   expect broken_by(state, it => submit(edit it, "third", company)) == ""
+}
+
+fn submit_assignments(edit state: State, id: Str, lines: Str) {
+  plan = Plan.of_assignments(entries_of(lines), state.directory(), state.version)
+  workflow.submit(edit state, id, plan, by("ann"))
+}
+
+const with_orphans = company + " x>gone y>gone"
+
+// A directory in which x is assigned to a, and y is provisional.
+fn with_assignment() -> State {
+  var state = with_pending(with_orphans)
+  commit_next(edit state)
+  submit_assignments(edit state, "assigned", "x>a")
+  workflow.commit(edit state, "assigned", by("ann"), ["ann"])
+  state
+}
+
+// The rule that refuses the commit of "last", once its chart has been swapped for one that has
+// these people, these other lines and just these assignments.
+fn broken_by_chart(
+  before: State,
+  people: Str,
+  lines: [(PersonId, PersonId)],
+  assigned: [PersonId],
+) -> Text {
+  list = list_of(people)
+  var managers = Map<PersonId, PersonId>()
+  for id, listing in list {
+    if listing.manager is some(named) { managers[id] = named }
+  }
+
+  for (id, manager) in lines { managers[id] = manager }
+  var state = copy before
+  state.charts.put("last", Chart.from_top("ceo", list, managers, Set.of(assigned)))
+  broken_by(state, it => workflow.commit(edit it, "last", by("ann"), ["ann"]))
+}
+
+test "an assignment can't override the file, or start, change or end unreported" {
+  var state = with_assignment()
+  submit(edit state, "last", with_orphans)
+  lines: List<(PersonId, PersonId)> = [("x", "a"), ("y", "ceo")]
+  expect broken_by_chart(state, with_orphans, lines, ["x"]) == ""
+  expect broken_by_chart(state, with_orphans.replace("x>gone", "x>b"), lines, ["x"])
+    == "an assignment never overrides the file"
+
+  rule = "assignments start and end only as reported"
+  expect broken_by_chart(state, with_orphans, lines, []) == rule
+  expect broken_by_chart(state, with_orphans, lines, ["x", "y"]) == rule
+  expect broken_by_chart(state, with_orphans, [("x", "b"), ("y", "ceo")], ["x"]) == rule
+}
+
+test "a snapshot of assignments can't change anything else" {
+  var state = with_assignment()
+  submit_assignments(edit state, "last", "x>b")
+  lines: List<(PersonId, PersonId)> = [("x", "b"), ("y", "ceo")]
+  expect broken_by_chart(state, with_orphans, lines, ["x"]) == ""
+
+  rule = "assignments change nothing but lines"
+  expect broken_by_chart(state, with_orphans, [("x", "b"), ("y", "b")], ["x"]) == rule
+  for (from, to) in [(" d>a", ""), (" d>a", " d>a e>a"), (" d>a", " d>a@Sales")] {
+    expect broken_by_chart(state, with_orphans.replace(from, to), lines, ["x"]) == rule
+  }
 }
 
 test "a plan is only saved beside the directory that it was compared with" {
