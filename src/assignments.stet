@@ -20,11 +20,60 @@ fn BadAssignments.new(reasons: Map<Text, Reason>) -> BadAssignments {
   }
 }
 
+spec fn has_same_line(was: Person, now: Person) -> Bool {
+  now.manager == was.manager and now.is_assigned == was.is_assigned
+}
+
+// The chart has the same people, with the same details. A line only changes for someone who was
+// provisional or assigned, and they're then assigned, or else stay where they were.
+pub spec fn changes_only_lines(chart: Chart, directory: Directory) -> Bool {
+  every id: PersonId {
+    chart.people.get(id)?.listing == directory.active.get(id)?.listing
+  }
+    and every id, now in chart.people {
+      directory.active.get(id) is some(was)
+        and (has_same_line(was, now)
+          or ((was.is_assigned or was.manager != was.listing.manager)
+            and if now.is_assigned { now.manager is not none } else { now.manager == was.manager }))
+    }
+}
+
+// Each entry has its way, and nobody else's line changes.
+pub spec fn follows_entries(chart: Chart, directory: Directory, entries: [Entry]) -> Bool {
+  every entry in entries {
+    directory.active.get(entry.id) is some(was)
+      and chart.people.get(entry.id) is some(now)
+      and match entry.manager {
+        some(manager) => now.is_assigned and now.manager == manager
+        none => not now.is_assigned and now.manager == was.manager
+      }
+  }
+    and every id, now in chart.people {
+      (directory.active.get(id) is some(was) and has_same_line(was, now))
+        or any entry in entries { entry.id == id }
+    }
+}
+
 pub fn chart_for(entries: [Entry], directory: Directory) -> Chart {
+  claim if succeeds { changes_only_lines(result, directory) }
+  claim if succeeds { follows_entries(result, directory, entries) }
+
   wanted = checked(entries, directory.active)
   var listings = Map<PersonId, Listing>(), managers = Map<PersonId, PersonId>()
   var assigned = Set<PersonId>()
   for id, person in directory.active {
+    invariant every other: PersonId {
+      if directory.active.get(other) is some(was) and not _rest.has(other) {
+        listings.get(other) == was.listing and match wanted.get(other) {
+          some(some(manager)) => managers.get(other) == manager and assigned.has(other)
+          some(none) => managers.get(other) == was.manager and not assigned.has(other)
+          none => managers.get(other) == was.manager and assigned.has(other) == was.is_assigned
+        }
+      } else {
+        not listings.has(other) and not managers.has(other) and not assigned.has(other)
+      }
+    }
+
     listings[id] = person.listing
     if wanted.get(id) is some(some(manager)) {
       managers[id] = manager
@@ -47,10 +96,29 @@ pub fn chart_for(entries: [Entry], directory: Directory) -> Chart {
   chart
 }
 
+spec fn are_wanted(
+  entries: [Entry],
+  wanted: Map<Text, PersonId?>,
+  people: Map<PersonId, Person>,
+) -> Bool {
+  every entry in entries {
+    wanted.get(entry.id) is some(manager) and manager == entry.manager
+  }
+    and every id, _ in wanted {
+      people.get(id) is some(was)
+        and (was.is_assigned or was.manager != was.listing.manager)
+        and any entry in entries { entry.id == id }
+    }
+}
+
 // Returns the manager that each entry asks for, by its person's id.
 fn checked(entries: [Entry], people: Map<PersonId, Person>) -> Map<Text, PersonId?> {
+  claim if succeeds { are_wanted(entries, result, people) }
+
   var wanted = Map<Text, PersonId?>(), reasons = Map<Text, Reason>()
-  for entry in entries {
+  for done, entry in entries {
+    invariant if reasons.is_empty() { are_wanted(entries[..done], wanted, people) }
+
     if wanted.has(entry.id) or reasons.has(entry.id) {
       reasons[entry.id] = :repeated
     } else if reason_to_refuse(entry, people) is some(reason) {

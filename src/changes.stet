@@ -181,7 +181,9 @@ spec fn are_lines_of(
 }
 
 spec fn is_provisional(chart: Chart, id: PersonId) -> Bool {
-  chart.people.get(id) is some(person) and person.manager != person.listing.manager
+  chart.people.get(id) is some(person)
+    and not person.is_assigned
+    and person.manager != person.listing.manager
 }
 
 spec fn has_left(directory: Directory, id: PersonId) -> Bool {
@@ -243,17 +245,76 @@ spec fn are_updates_of(
     }
 }
 
-pub spec fn Changes.describe(self, directory: Directory, chart: Chart) -> Bool {
+spec fn is_assigned_to(people: Map<PersonId, Person>, id: Text, manager: PersonId?) -> Bool {
+  people.get(id) is some(person)
+    and person.is_assigned
+    and manager is not none
+    and person.manager == manager
+}
+
+spec fn is_newly_assigned(before: Map<PersonId, Person>, after: Chart, id: PersonId) -> Bool {
+  manager = after.people.get(id)?.manager
+  before.has(id)
+    and is_assigned_to(after.people, id, manager)
+    and not is_assigned_to(before, id, manager)
+}
+
+// Whether `report` has just the new assignments of those who are `wanted`, each once.
+spec fn are_assignments_of(
+  report: [Assignment],
+  before: Map<PersonId, Person>,
+  after: Chart,
+  wanted: fn(PersonId) -> Bool,
+) -> Bool {
+  every id: PersonId {
+    report.count(it => it.id == id) == Int(wanted(id) and is_newly_assigned(before, after, id))
+  }
+    and every it in report {
+      after.people.get(it.id) is some(now)
+        and it.name == now.listing.name
+        and now.manager == it.manager_id
+    }
+}
+
+spec fn is_unassigned(before: Map<PersonId, Person>, after: Chart, id: PersonId) -> Bool {
+  is_assigned_to(before, id, before.get(id)?.manager) and after.people.get(id)?.is_assigned != true
+}
+
+// The same for those that end, each with its reason.
+spec fn are_endings_of(
+  report: [EndedAssignment],
+  before: Map<PersonId, Person>,
+  after: Chart,
+  kind: Kind,
+  wanted: fn(PersonId) -> Bool,
+) -> Bool {
+  every id: PersonId {
+    report.count(it => it.id == id) == Int(wanted(id) and is_unassigned(before, after, id))
+  }
+    and every it in report {
+      before.get(it.id) is some(was)
+        and it.name == was.listing.name
+        and was.manager == it.manager_id
+        and match kind {
+          :list => it.reason == (ending.first_reason(it.id, was, after) else :loop)
+          :assignments => it.reason is :withdrawn
+        }
+    }
+}
+
+pub spec fn Changes.describe(self, directory: Directory, chart: Chart, kind: Kind) -> Bool {
   are_positions_of(@hires, chart.people, id => directory.person(id) is none)
     and are_positions_of(@rehires, chart.people, id => has_left(directory, id))
     and are_positions_of(@departures, directory.active, id => not chart.people.has(id))
     and are_the_moves(@moves, directory.active, chart)
     and are_updates_of(@updates, directory.active, chart, _ => true)
     and are_lines_of(@provisional, chart.people, id => is_provisional(chart, id))
+    and are_assignments_of(@assigned, directory.active, chart, _ => true)
+    and are_endings_of(@unassigned, directory.active, chart, kind, _ => true)
 }
 
 pub fn between(directory: Directory, chart: Chart, kind: Kind) -> Changes {
-  claim result.describe(directory, chart)
+  claim result.describe(directory, chart, kind)
 
   var changes = Changes { moves: team_moves(directory.active, chart) }
   for id, person in chart.people {
@@ -302,8 +363,12 @@ pub fn between(directory: Directory, chart: Chart, kind: Kind) -> Changes {
 }
 
 fn new_assignments(before: Map<PersonId, Person>, after: Chart) -> List<Assignment> {
+  claim are_assignments_of(result, before, after, _ => true)
+
   var found = List<Assignment>()
   for id, was in before {
+    invariant are_assignments_of(found, before, after, it => not _rest.has(it))
+
     now = after.people.get(id) else continue
     if now.assigned_manager() is some(manager_id) and was.assigned_manager() != manager_id {
       found.push(Assignment { id, name: now.listing.name, manager_id })
@@ -318,8 +383,12 @@ fn ended_assignments(
   after: Chart,
   kind: Kind,
 ) -> List<EndedAssignment> {
+  claim are_endings_of(result, before, after, kind, _ => true)
+
   var found = List<EndedAssignment>()
   for id, was in before {
+    invariant are_endings_of(found, before, after, kind, it => not _rest.has(it))
+
     manager_id = was.assigned_manager() else continue
     now = after.people.get(id)
     if now?.is_assigned == true { continue }

@@ -65,7 +65,7 @@ spec fn Chart.follows(
   every id, person in @people {
     listings.get(id) == person.listing
       and managers.get(id) == person.manager
-      and person.is_assigned == (assigned.has(id) and managers.has(id))
+      and person.is_assigned == assigned.has(id)
   }
 }
 
@@ -77,7 +77,7 @@ pub fn Chart.from_top(
   managers: Map<PersonId, PersonId>,
   assigned: Set<PersonId> = Set(),
 ) -> Chart {
-  require listings.has(top) and not managers.has(top)
+  require listings.has(top) and not managers.has(top) and not assigned.has(top)
   claim result.follows(listings, managers, assigned)
 
   var reports = Map<PersonId, List<PersonId>>()

@@ -2,10 +2,10 @@
 // None of this runs: rules.stet has the checks that do.
 part proofs/promises
 
+import ./chart { Chart }
 import ./directory { Baseline, Directory, Steps }
 import ./holds
 import ./person { Person, PersonId }
-import ./repair
 import ./state { People, State }
 import ./threshold { Threshold }
 
@@ -96,7 +96,7 @@ pub spec fn impacts_are_current(state: State) -> Bool {
 }
 
 // A new snapshot's changes, counts and impacts are those of its own chart, compared with the
-// directory as it is, and that chart's managers are right.
+// directory as it is, and that chart's managers and assignments are right.
 pub spec fn adds_true_snapshot(before: State, after: State, id: Text) -> Bool {
   if before.snapshots.row(id) is not none { return true }
   snapshot = after.snapshots.row(id) else return true
@@ -107,8 +107,8 @@ pub spec fn adds_true_snapshot(before: State, after: State, id: Text) -> Bool {
     and snapshot.counts.are_of(chart, changes)
     and any directory: Directory {
       after.has_directory(directory)
-        and repair.has_right_managers(chart, directory)
-        and changes.describe(directory, chart)
+        and snapshot.kind.allows(chart, directory)
+        and changes.describe(directory, chart, snapshot.kind)
         and holds.are_impacts(impacts, directory.active, directory.baseline, chart)
     }
 }
@@ -136,7 +136,7 @@ pub spec fn changes_directory_only_by_commit(before: State, after: State) -> Boo
     or (after.latest_snapshot is some(id) and commits(before, after, id))
 }
 
-// A snapshot's chart, changes, counts and impacts stay as they were uploaded, and its changes
+// A snapshot's kind, chart, changes, counts and impacts stay as they were uploaded, and its changes
 // outlast its commit. Once it's closed it stays so, and so it's committed at most once.
 pub spec fn keeps_snapshot(before: State, after: State, id: Text) -> Bool {
   was = before.snapshots.row(id) else return true
@@ -144,7 +144,8 @@ pub spec fn keeps_snapshot(before: State, after: State, id: Text) -> Bool {
   keeps_changes = identical(after.changes.row(id), before.changes.row(id))
   if was.status is not :pending { return now == was and keeps_changes }
 
-  now.uploaded == was.uploaded
+  now.kind == was.kind
+    and now.uploaded == was.uploaded
     and now.base_version == was.base_version
     and now.counts == was.counts
     and match now.status {
@@ -155,6 +156,36 @@ pub spec fn keeps_snapshot(before: State, after: State, id: Text) -> Bool {
       :discarded(_) | :superseded => true
     }
 }
+
+// ## Assignments
+
+// Whoever's listed manager is active reports to them, and isn't assigned. Nor is the top person.
+spec fn has_listed_line(person: Person, is_active: fn(PersonId) -> Bool) -> Bool {
+  if person.listing.manager is some(named) and is_active(named) {
+    person.manager == named and not person.is_assigned
+  } else {
+    person.manager is not none or not person.is_assigned
+  }
+}
+
+// No assignment overrides the file, in the directory or in any pending chart. That's so in a new
+// store, and every change keeps it so.
+pub spec fn file_wins(state: State) -> Bool {
+  every id: PersonId {
+    if state.people.row(id) is some(person) {
+      has_listed_line(person, it => state.people.row(it) is not none)
+    }
+  }
+    and every id: Text {
+      if state.charts.row(id) is some(chart) { has_listed_lines(chart) }
+    }
+}
+
+spec fn has_listed_lines(chart: Chart) -> Bool {
+  every _, person in chart.people { has_listed_line(person, it => chart.people.has(it)) }
+}
+
+pub proof fn file_wins_at_first() { claim file_wins(State {}) }
 
 // ## Second approvals
 

@@ -65,16 +65,48 @@ spec fn is_nearest(
 }
 
 // Everyone whose listed manager is in the chart reports to them. Apart from the top person, the
-// others are orphans, and so have a provisional manager, who is the nearest remaining one.
+// others are orphans. Unless they're assigned, they have a provisional manager, who is the nearest
+// remaining one.
 pub spec fn has_right_managers(chart: Chart, directory: Directory) -> Bool {
   every id, person in chart.people {
     if person.listing.manager is some(named) and chart.people.has(named) {
-      person.manager == named
-    } else {
+      person.manager == named and not person.is_assigned
+    } else if not person.is_assigned {
       person.is_provisional() == (id != chart.top)
         and if person.manager is some(manager) {
           is_nearest(directory, chart, id, person.listing.manager, manager)
         }
+    }
+  }
+}
+
+// Whether the file's lines and the assignments put `low` below `high`, whatever the repairs are.
+spec fn is_firmly_below(chart: Chart, low: PersonId, high: PersonId) -> Bool {
+  every other: Chart {
+    if differs_only_in_repairs(other, chart) { other.is_at_or_below(low, high) }
+  }
+}
+
+spec fn differs_only_in_repairs(other: Chart, chart: Chart) -> Bool {
+  every id, person in chart.people {
+    person.is_provisional() or other.people.get(id)?.manager == person.manager
+  }
+}
+
+// A file makes no assignment, and keeps each one unless one of the five reasons applies.
+pub spec fn has_right_assignments(chart: Chart, directory: Directory) -> Bool {
+  every id, person in chart.people {
+    if directory.active.get(id) is some(was)
+        and was.is_assigned
+        and ending.first_reason(id, was, chart) is none
+        and was.manager is some(manager) {
+      if person.is_assigned {
+        person.manager == manager
+      } else {
+        is_firmly_below(chart, manager, id)
+      }
+    } else {
+      not person.is_assigned
     }
   }
 }
@@ -85,6 +117,7 @@ pub fn chart_for(list: StaffList, directory: Directory) -> Chart {
   }
 
   claim if succeeds { has_right_managers(result, directory) }
+  claim if succeeds { has_right_assignments(result, directory) }
 
   top = find_top(list, directory)
   var forest = listed_lines(list)
@@ -96,10 +129,21 @@ pub fn chart_for(list: StaffList, directory: Directory) -> Chart {
   }
 
   assigned = keep_assignments(edit forest, top, list, directory)
+  spec firm = forest.managers
   attach_orphans(edit forest, top, list, directory)
   chart = Chart.from_top(top, list, forest.managers, assigned)
   if not list.all((id, _) => chart.people.has(id)) { panic("everyone was attached") }
   prove is_outcome(chart, top, list, forest.managers)
+  prove every id, manager in firm {
+    chart.people.get(id) is some(person)
+      and person.manager == manager
+      and not person.is_provisional()
+  }
+
+  prove every other: Chart {
+    if differs_only_in_repairs(other, chart) { has_lines(other, firm) }
+  }
+
   chart
 }
 
@@ -130,11 +174,28 @@ fn keep_assignments(
   list: StaffList,
   directory: Directory,
 ) -> Set<PersonId> {
+  proved require every id: PersonId { forest.managers.get(id) == listed_manager(list, id) }
+  claim adds_assignments(forest.managers, result, top, list, directory)
+  claim every id: PersonId {
+    is_settled(id, forest.managers, result, top, list, directory)
+  }
+
   var kept = Set<PersonId>()
-  for id in directory.active.keys().filter(id => directory.active[id].is_assigned).sorted() {
+  ids = directory.active.keys().filter(id => directory.active[id].is_assigned).sorted()
+  for done, id in ids {
+    invariant adds_assignments(forest.managers, kept, top, list, directory)
+    invariant every other in ids[done..] { not kept.has(other) }
+    invariant every other in ids[..done] {
+      is_settled(other, forest.managers, kept, top, list, directory)
+    }
+
+    spec earlier = forest.managers
     was = directory.active[id]
     if ending.by_file(was, list.get(id), id == top, it => list.has(it)) is not none { continue }
     if was.manager is some(manager) and forest.attach(id, manager) { kept.add(id) }
+    prove every chart: Chart {
+      if has_lines(chart, forest.managers) { has_lines(chart, earlier) }
+    }
   }
 
   kept

@@ -22,6 +22,15 @@ pub type Status = pending | committed(Act) | discarded(Act) | superseded
 
 pub type Kind = list | assignments
 
+// Whether a snapshot of this kind may take the directory to this chart.
+pub spec fn Kind.allows(self, chart: Chart, directory: Directory) -> Bool {
+  match self {
+    :list =>
+      repair.has_right_managers(chart, directory) and repair.has_right_assignments(chart, directory)
+    :assignments => assignments.changes_only_lines(chart, directory)
+  }
+}
+
 pub data Snapshot {
   kind: Kind = :list,
   uploaded: Act,
@@ -58,8 +67,8 @@ pub type Plan {
   pub readonly changes: Changes,
   pub readonly impacts: Map<Text, Impact>,
 }
-  claim repair.has_right_managers(@chart, @directory)
-  claim @changes.describe(@directory, @chart)
+  claim @kind.allows(@chart, @directory)
+  claim @changes.describe(@directory, @chart, @kind)
   claim holds.are_impacts(@impacts, @directory.active, @directory.baseline, @chart)
 
 pub fn Plan.new(list: StaffList, take directory: Directory, base_version: Int) -> Plan {
@@ -72,6 +81,11 @@ pub fn Plan.new(list: StaffList, take directory: Directory, base_version: Int) -
 }
 
 pub fn Plan.of_assignments(entries: [Entry], take directory: Directory, base_version: Int) -> Plan {
+  claim if succeeds {
+    result.kind is :assignments
+      and assignments.follows_entries(result.chart, result.directory, entries)
+  }
+
   chart = assignments.chart_for(entries, directory)
   Plan.of_chart(:assignments, chart, directory, base_version)
 }
@@ -82,6 +96,8 @@ fn Plan.of_chart(
   take directory: Directory,
   base_version: Int,
 ) -> Plan {
+  proved require kind.allows(chart, directory)
+
   Plan {
     kind,
     base_version,

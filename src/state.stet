@@ -138,6 +138,8 @@ pub State is saved_state.Stored {
       }
 
       proved require every id: Text { promises.adds_true_snapshot(before, after, id) }
+      proof promises.file_still_wins(before, after)
+      proved require if was_valid and promises.file_wins(before) { promises.file_wins(after) }
       proved require promises.commits_only_if_allowed(before, after, administrators)
       proved require promises.moves_baseline_only_if_seconded(before, after, administrators)
       proof promises.holds_prevent_harm(before, after, administrators)

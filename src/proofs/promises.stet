@@ -104,6 +104,19 @@ proof fn safe_commit_keeps_enough(
   }
 }
 
+// A commit copies a pending chart. A new chart is either a file's, or differs from the directory
+// only for those whose listed manager isn't active.
+pub proof fn file_still_wins(before: State, after: State) {
+  claim if file_wins(before)
+      and pending_are_current(before)
+      and pending_are_current(after)
+      and changes_directory_only_by_commit(before, after)
+      and every id: Text { keeps_snapshot(before, after, id) }
+      and every id: Text { adds_true_snapshot(before, after, id) } {
+    file_wins(after)
+  }
+}
+
 // A former person's chain is the same as before a change until it meets someone who's active, and
 // from there it follows the tree.
 pub proof fn chains_still_end(before: State, after: State) {

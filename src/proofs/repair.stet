@@ -34,6 +34,56 @@ spec fn is_repaired(
   }
 }
 
+// ## Assignments
+
+// Someone's assigned manager, unless the list ends that for a reason other than a loop.
+spec fn lasting_manager(
+  id: PersonId,
+  top: PersonId,
+  list: StaffList,
+  directory: Directory,
+) -> PersonId? {
+  was = try directory.active.get(id)
+  row = try list.get(id)
+  manager = try was.manager
+  lasts = was.is_assigned
+    and id != top
+    and listed_manager(list, id) is none
+    and (row.manager is none or row.manager == was.listing.manager)
+    and list.has(manager)
+  if lasts { manager } else { none }
+}
+
+// Whether `managers` has just the list's own lines, and the assignments of those who are `kept`.
+spec fn adds_assignments(
+  managers: Map<PersonId, PersonId>,
+  kept: Set<PersonId>,
+  top: PersonId,
+  list: StaffList,
+  directory: Directory,
+) -> Bool {
+  every id: PersonId {
+    if kept.has(id) {
+      managers.has(id) and managers.get(id) == lasting_manager(id, top, list, directory)
+    } else {
+      managers.get(id) == listed_manager(list, id)
+    }
+  }
+}
+
+// An assignment that could last is kept, unless it would make a loop.
+spec fn is_settled(
+  id: PersonId,
+  managers: Map<PersonId, PersonId>,
+  kept: Set<PersonId>,
+  top: PersonId,
+  list: StaffList,
+  directory: Directory,
+) -> Bool {
+  manager = lasting_manager(id, top, list, directory) else return true
+  kept.has(id) or ends_up_below(managers, manager, id)
+}
+
 // ## The search for a loop
 
 spec fn ends_up_below(managers: Map<PersonId, PersonId>, id: PersonId, other: PersonId) -> Bool {
