@@ -86,8 +86,6 @@ pub fn Chart.from_top(
   var chart = Chart(top, listings[top]), waiting = Deque<PersonId>()
   waiting.push_back(top)
   while waiting.pop_front() is some(manager) {
-    invariant chart.follows(listings, managers, assigned)
-
     team = reports.get(manager) else continue
     for id in team.sorted() {
       invariant chart.follows(listings, managers, assigned)
