@@ -2,8 +2,9 @@
 
 An HTTP service that keeps a company directory up to date from full staff lists. An administrator
 uploads a list, reviews it as hires, rehires, departures and team moves, and commits it. People
-who've lost their manager get a provisional one. If the top person changes, or a department vanishes or
-loses more people than its threshold allows, the commit waits for a second administrator.
+who've lost their manager get a provisional one, until a list corrects that or an administrator assigns
+the right one. If the top person changes, or a department vanishes or loses more people than its
+threshold allows, the commit waits for a second administrator.
 
 ## Running it
 
@@ -33,12 +34,40 @@ In another shell:
     ann /snapshots/$id/commit -X POST
     ann /people/3                        # Eve reports provisionally to Cleo
 
+    # Ann records that Cleo really is Eve's manager.
+    id=$(ann /assignments -H 'Content-Type: application/json' \
+      -d '{"assignments":[{"id":"3","manager_id":"1"}]}' | cut -d '"' -f 4)
+    ann /snapshots/$id/commit -X POST
+
 ## The staff list
 
 A list is CSV in UTF-8, with up to 50,000 people and 16 MiB. Its header names the columns `id`,
 `name`, `department` and `manager_id`, and may add `title` and `email`. Other columns are ignored.
 The top person's `manager_id` is blank. The last line has to end with a line break, or the file is
 taken to be truncated. A bad file gets 422, with a list of `problems`.
+
+## Assignments
+
+`POST /assignments` takes 1 to 50,000 entries in up to 16 MiB, each with an `id` and a `manager_id`. The
+person has to be provisional or already assigned, and the manager active. A `manager_id` of `null`
+withdraws an assignment: the person stays where they are, provisional again. The reply is a pending
+snapshot, which is reviewed and committed like an uploaded one.
+
+One bad entry refuses them all, with 422 `bad_assignments`. Its `problems` are the first 100 bad ids,
+each with a `reason`: `repeated`, `not_active`, `not_provisional`, `not_assigned`, `manager_not_active`
+or, if there are none of those, `loop`.
+
+An assignment lasts through later lists until one ends it, which its snapshot reports in `unassigned`:
+
+| `reason` | The first that applies |
+|-|-|
+| `left` | The person isn't in the list. A rehire doesn't bring the assignment back |
+| `listed` | The list gives them a manager who's in it, or makes them the top |
+| `listing_changed` | The list names a missing manager whom the last one didn't. A blank doesn't end it |
+| `manager_left` | The assigned manager isn't in the list |
+| `loop` | The assigned manager would now be below them |
+
+After the last three, the person gets a provisional manager. A withdrawal's reason is `withdrawn`.
 
 ## Holds
 
@@ -51,22 +80,24 @@ taken to be truncated. A bad file gets 422, with a list of `problems`.
 
 The *baseline* is who was active, and in which department, just after the latest commit that had a
 second approval, or else the first commit. So ordinary turnover is held sooner or later, and approving
-that snapshot starts the count again. So does approving one that isn't held, if it's then committed.
+that snapshot starts the count again. So does approving one that isn't held, even a snapshot of
+assignments, if it's then committed.
 
 **People who joined after the baseline are protected only by the rules for a single snapshot.** One
 administrator can remove them a few at a time, or after padding their department with made-up hires,
 until a commit with a second approval puts them in the baseline.
 
-Data from before there were baselines opens as it is, and its directory is its baseline. Once this
-version has saved an upload or a commit, an earlier one may refuse the data, so take a backup first.
+Older data opens as it is, with nobody assigned. If it's from before there were baselines, its directory
+is its baseline. An earlier version may refuse data that this one has opened, so take a backup first.
 
 ## Routes
 
 | Administrators | |
 |-|-|
 | `POST /snapshots` | Uploads a list, and compares it with the directory. Nobody is changed yet |
-| `GET /snapshots`, `GET /snapshots/:id` | Its `counts`, `holds`, `approvals` and `status`: `ready`, `held`, `committed`, `discarded` or `superseded` |
-| `GET /snapshots/:id/changes` | Its `hires`, `rehires`, `departures`, `moves`, `updates` and `provisional` lines. In a move, `people` are those who lead it, and `team` are those below them who come along. A missing manager is `null`, except in an update, where a blank is `""` |
+| `POST /assignments` | Makes a snapshot of the directory with just those lines changed |
+| `GET /snapshots`, `GET /snapshots/:id` | Its `kind` (`list` or `assignments`), `counts`, `holds`, `approvals` and `status`: `ready`, `held`, `committed`, `discarded` or `superseded` |
+| `GET /snapshots/:id/changes` | Its `hires`, `rehires`, `departures`, `moves`, `updates` and `provisional` lines, and who is newly `assigned` or `unassigned`. In a move, `people` are those who lead it, and `team` are those below them who come along. A missing manager is `null`, except in an update, where a blank is `""` |
 | `POST /snapshots/:id/approve` | Gives the second approval. The uploader gets 403 |
 | `POST /snapshots/:id/commit` | Applies it. It gets 409 if it's held, or no longer pending |
 | `POST /snapshots/:id/discard` | Drops it |
@@ -76,7 +107,7 @@ version has saved an upload or a commit, an earlier one may refuse the data, so 
 | Readers too | |
 |-|-|
 | `GET /directory` | Its version, its size and who is at the top |
-| `GET /people` | The active people. Filter them by `department`, `manager_id` or `provisional` |
+| `GET /people` | The active people. Filter them by any of `department`, `manager_id`, `listed_manager_id`, `provisional` and `assigned` |
 | `GET /people/:id` | One person, or 410 if they've left |
 | `GET /people/:id/chain` | Their managers, up to the top |
 
@@ -97,17 +128,25 @@ another version saved.
   managers, even a former employee's, meets only known people and comes to an end.
 - The directory changes only by committing a pending snapshot to the version that it was compared
   with. The active people are then exactly those in its chart, and it's never committed again.
-- In a snapshot, everyone whose listed manager is on the list reports to that manager. The others,
-  apart from the top person, are marked as provisional. Each has the nearest remaining manager above
-  them who isn't now below them, or else the top person. NOTES.md says where that search starts.
+- In the directory and in every pending snapshot, everyone whose listed manager is there reports to that
+  manager, and isn't assigned. So an assignment never overrides the file.
+- In a list's snapshot, the others are provisional, unless they're assigned or the top person. Each has
+  the nearest remaining manager above them who isn't now below them, or else the top person. NOTES.md
+  says where that search starts.
+- A list makes no assignment and changes none. It keeps each one unless one of the five reasons applies,
+  and then it ends it. A loop only counts if the list's own lines and the assignments that are kept
+  make it, so a repair never ends one.
+- A snapshot of assignments has the same people as the directory, with the same details and listed
+  managers. It only changes the line of someone who was provisional or assigned.
 - A snapshot's saved report is true of its chart and of the directory. It has every hire, rehire,
-  departure, update and provisional line once, and no others. Its counts are the sizes of those lists
-  and of the list of moves, and each department's saved headcount and departures are right, both now
-  and since the baseline.
+  departure, update, provisional line, new or replaced assignment and ended assignment once, and no
+  others. Each that ends has the first reason that applies. Its counts are the sizes of those lists and
+  of the list of moves, and each department's saved headcount and departures are right, both now and
+  since the baseline.
 - In that report, everyone who stays and has a new manager or department is in exactly one move.
   Those who go from the same manager to the same new one share a move with the teams that still
   report to them. So a team that moves intact is one move.
-- A pending snapshot's chart, report and counts are never rewritten, before or after an approval.
+- A pending snapshot's kind, chart, report and counts are never rewritten, before or after an approval.
   Nor is a committed one's report.
 - A commit that has any of the four holds needs a second approval: an earlier one, from a current
   administrator other than the uploader.
@@ -120,34 +159,39 @@ another version saved.
   ever erased.
 
 **Proved of the functions that today's routes call:**
-- A snapshot's chart has just the people who were read from the file, with their details.
+- A list's chart has just the people who were read from the file, with their details.
+- If a request's assignments are accepted, each person that it names gets that manager, or stays where
+  they are with no assignment if it's a withdrawal. Nobody else's line changes.
 - An approval is refused only if the snapshot isn't pending or is the approver's own, and a commit
   only if it isn't pending or is held. A lower threshold, or a seconded raise, applies at once.
 - A pending snapshot's `status` is `held` exactly when its commit would be refused, and otherwise `ready`.
 
 **Checked at run time,** so that a bug would fail the request and save nothing:
-- Nobody on the list was left out of the chart, and the directory that an upload was compared with is
-  still the stored one. The proofs above rest on these two checks, which are made on every upload.
+- Nobody was left out of the chart, and the directory that it was compared with is still the stored
+  one. The proofs above rest on these two checks, which are made for every new snapshot.
 - Separate code in src/rules.stet checks each change again for one chain of managers, keeping those
   who leave, whole commits, rewritten snapshots, second approvals, the baseline, raises and names.
+  It also checks that assignments don't override the file, are reported and change only lines.
 
 **Only tested:**
 - Reading the file, and that a good one is accepted.
 - Who is at the top, when a list is refused for having no clear top, and who goes first if two repairs
-  would make a loop. These and the other repairs are compared with a slow model.
+  or two assignments would make a loop. These and the other repairs are compared with a slow model.
+- Which requests for assignments are refused, with what problems, and that the rest are accepted. That's
+  compared with a slow model too.
 - That a file which only loses rows never puts anyone under a person who was below them.
 - That colleagues who keep the same manager and go to different departments are separate moves, unless
   they come along in that manager's move.
 - What the routes pass in and send back: the JSON, the reasons, numbers and order of the `holds` that
-  are shown, and that the run-time checks let a fair change through. The server is compared with a plain
-  model.
-- That data from before there were baselines opens, and follows the same rules.
+  are shown, and that the run-time checks let a fair change through. The server's uploads, approvals and
+  thresholds are compared with a plain model.
+- That data from before there were baselines or assignments opens, and follows the same rules.
 - Who counts as an administrator, who may call each route, and that a reader learns nothing of a
   snapshot before it's committed.
-- Races, repeated writes, crashes, disk failures, the speed of repairs and the largest lists. At 50,000
-  people who all change, an upload takes about 2 seconds and a commit about 3, during which other
-  writes wait.
+- Races, repeated writes, crashes, disk failures, the speed of repairs and the largest requests. At 50,000
+  people who all change, an upload or a request for assignments takes about 2 seconds and a commit
+  about 3, during which other writes wait.
 
-**Measured by hand:** each upload reads everyone who has ever left, which adds over a second for each
-million of them. With long ids and names, a full list no longer fits in a request's memory once about
-1.4 million have left.
+**Measured by hand:** each new snapshot reads everyone who has ever left, which adds over a second for
+each million of them. With long ids and names, a full list no longer fits in a request's memory once
+about 1.4 million have left. `listed_manager_id` has no index, and searching 50,000 people takes 20 ms.
