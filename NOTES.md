@@ -1,11 +1,9 @@
 # Notes
 
 ## Open questions
-- **Should an assignment outlast a missing manager who's named again after a blank?** Here it doesn't.
-  If three files give A, a blank and A, the third ends it as `listing_changed`, since the last file
-  didn't name A. To keep it, we'd have to save the last manager whom any file named.
-- **Should approving a snapshot of assignments move the baseline?** Here it does, since that follows
-  every rule for an uploaded one. It's never held, so whoever approves it may not expect that.
+- **Should a reader see `pending` on a person's page?** Here it's always `[]` for a reader. The ticket
+  doesn't say who sees the entries, and readers may call that route, but an entry would break rule 8: it
+  would tell them of a departure before it's committed. So rules 15 and 16 are for administrators.
 
 ## Rules that must always hold
 1. After every commit, each active person has exactly one chain of managers, which leads to the top.
@@ -29,6 +27,8 @@
 13. An assignment lasts until it's replaced, withdrawn or ended for one of the five reasons, and that
     snapshot's report says so.
 14. A snapshot of assignments changes nothing about anyone, except the lines of those it names.
+15. An entry in a person's `pending` shows exactly what committing its snapshot would make of them.
+16. An administrator's `pending` leaves out no pending snapshot that would change the person.
 
 ## Other rules
 **The file**
@@ -75,7 +75,8 @@
 - A committed file ends an assignment for the first of these reasons that applies:
   1. `left`: the person isn't in it. A rehire doesn't bring the assignment back.
   2. `listed`: it gives them a manager who's in it, or makes them the top.
-  3. `listing_changed`: it names a missing manager whom the last file didn't. A blank doesn't end it.
+  3. `listing_changed`: it names a missing manager whom the last file didn't. A blank doesn't end it,
+     but naming the same missing manager again after a blank does.
   4. `manager_left`: the assigned manager isn't in it.
   5. `loop`: the assigned manager would now be below them.
 - The file's own lines are placed first, then the assignments in order of id, and then the repairs. So a
@@ -92,9 +93,15 @@
 - A repair or an assignment that changes someone's manager is a move too. Hires and rehires are never
   in one.
 
+**A person's page**
+- A pending snapshot, held or ready, has an entry in `pending` if the person would leave, or if any other
+  field of their page would differ. Coming along in a manager's move, in the same department, isn't that.
+- Someone who has left gets 410, and an unknown id 404, even if a pending snapshot would bring them in.
+
 **The baseline**
 - It's who was active, and in which department, just after the latest commit that had a second approval,
-  whether or not it was held. That approval has to count at the time of the commit.
+  whether or not it was held, and even if it was a snapshot of assignments. That approval has to count
+  at the time of the commit.
 - Until there is such a commit, the first commit sets it. Nothing else changes it, and it never expires.
 - For data from before there were baselines, it's the directory as it stood at the upgrade. Snapshots
   that were pending then get the same holds as any other.
