@@ -1,9 +1,11 @@
 // The routes that read the directory, which anyone who's signed in may call.
 import error
+import format { Flat }
 import json { Json }
-import server/http { Request, SignedIn }
+import server/http { MaybeStaff, Request, SignedIn }
 import server/verbs { Verbs }
 import ./person { Person, PersonId }
+import ./snapshot { Kind }
 import ./state { State, database }
 import ./paging { Page }
 
@@ -66,8 +68,40 @@ fn show_directory(_: SignedIn<Text>, request: Request) -> DirectoryView {
   })
 }
 
-fn show_person(_: SignedIn<Text>, request: Request, id: http.WithSlashes) -> PersonView {
-  database.read(request, state => PersonView(id.text, active_person(state, id.text)))
+// What committing a pending snapshot would make of someone. `person` is none if they'd leave.
+data Preview { snapshot_id: Text, kind: Kind, person: PersonView? }
+Preview is Json { writes_null = true }
+
+// A preview for each pending snapshot that would change this person's page, newest first. Just the
+// pending ones have a chart, and later ids sort after earlier ones.
+fn previews(state: State, id: Str, current: PersonView) -> List<Preview> {
+  var found = List<Preview>()
+  for snapshot_id in state.charts.all().reversed().keys() {
+    person = state.charts.read(
+      snapshot_id,
+      chart => chart.people.get(id).map(it => PersonView(id, it)),
+    ) else panic("this chart was just listed")
+    if person == current { continue }
+    snapshot = state.snapshots.get(snapshot_id) else panic("a chart belongs to a snapshot")
+    found.push(Preview { snapshot_id, kind: snapshot.kind, person })
+  }
+
+  found
+}
+
+data PersonPage { current: Flat<PersonView>, pending: List<Preview> }
+PersonPage is Json { writes_null = true }
+
+// A reader may learn nothing of a snapshot until it's committed, so their `pending` is always
+// empty.
+fn person_page(state: State, id: Str, is_administrator: Bool) -> PersonPage {
+  current = PersonView(id, active_person(state, id))
+  pending = if is_administrator { previews(state, id, current) } else { [] }
+  PersonPage { current: Flat(current), pending }
+}
+
+fn show_person(caller: MaybeStaff<Text>, request: Request, id: http.WithSlashes) -> PersonPage {
+  database.read(request, state => person_page(state, id.text, caller.staff is not none))
 }
 
 data Chain is Json { managers: List<PersonView> }

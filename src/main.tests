@@ -728,7 +728,7 @@ test "a team is assigned in one move, and next week's file doesn't undo that" {
     rae = client("rae")
     expect rae.get("/directory").body == `{"version":3,"people":6,"provisional":0,"top_id":"T"}`
     expect rae.get("/people/a1").body
-      == `{"id":"a1","name":"A1","department":"Ops","title":"","email":"","manager_id":"B","provisional":false,"assigned":true,"listed_manager_id":"A"}`
+      == `{"id":"a1","name":"A1","department":"Ops","title":"","email":"","manager_id":"B","provisional":false,"assigned":true,"listed_manager_id":"A","pending":[]}`
 
     kill()
     start([])
@@ -943,6 +943,111 @@ test "old data has nobody assigned, and its snapshots are lists" {
     kill()
     start([])
     expect ids_at("/people?assigned=true") == "a1 new" and line_of("a2") == "T provisional"
+  })
+}
+
+// ## What pending snapshots would do to a person
+
+fn page_of(id: Str) -> Reply { client("ann").get("/people/{id}") }
+
+fn has_no_entry(id: Str) -> Bool { page_of(id).json_at("pending") == "[]" }
+
+// The page of someone who has these fields, and these entries in `pending`.
+fn page_with(fields: Str, entries: [Text]) -> Text {
+  "{fields.trim_suffix("}")},\"pending\":[{entries.join(",")}]}"
+}
+
+fn entry_for(snapshot: Reply, kind: Str, person: Str) -> Text {
+  "\{\"snapshot_id\":{snapshot.json_at("id")},\"kind\":\"{kind}\",\"person\":{person}}"
+}
+
+const a1_as_orphan = `{"id":"a1","name":"A1","department":"Ops","title":"","email":"","manager_id":"T","provisional":true,"assigned":false,"listed_manager_id":"A"}`
+
+test "a page has no entry if nothing is pending, or the pending list changes nothing" {
+  with_orphans(() => {
+    expect page_of("a1").body == page_with(a1_as_orphan, [])
+    expect upload_ops(the_list).status() == 201
+    expect page_of("a1").body == page_with(a1_as_orphan, [])
+  })
+}
+
+test "a page shows a pending move, but not for those who only come along" {
+  with_orphans(() => {
+    reply = upload_ops(the_list.replace("a1>A", "a1>B"))
+    moved = `{"id":"a1","name":"A1","department":"Ops","title":"","email":"","manager_id":"B","provisional":false,"assigned":false,"listed_manager_id":"B"}`
+    expect page_of("a1").body == page_with(a1_as_orphan, [entry_for(reply, "list", moved)])
+    for id in ["c", "a2", "B"] { expect has_no_entry(id) }
+
+    _ = settle(reply)
+    expect page_of("a1").body == page_with(moved, [])
+  })
+}
+
+test "a held snapshot's departures and repairs show until it's discarded" {
+  with_orphans(() => {
+    reply = upload_ops("T a1>A c>a1 b1>B")
+    expect reply.text_at("status") == "held"
+    repaired = `{"id":"b1","name":"B1","department":"Ops","title":"","email":"","manager_id":"T","provisional":true,"assigned":false,"listed_manager_id":"B"}`
+    for (id, person) in [("B", "null"), ("a2", "null"), ("b1", repaired)] {
+      expect page_of(id).json_at("pending") == "[{entry_for(reply, "list", person)}]"
+    }
+
+    expect act("ann", path_of(reply), "discard").status() == 200
+    for id in ["B", "a2", "b1"] { expect has_no_entry(id) }
+  })
+}
+
+test "entries come newest first, outlast a restart and go when they're superseded" {
+  with_orphans(() => {
+    file = """
+      id,name,department,manager_id,title
+      T,T,Ops,,
+      B,B,Ops,T,
+      a1,A1,Ops,A,Lead
+      a2,A2,Ops,A,
+      c,C,Ops,a1,
+      b1,B1,Ops,B,
+
+      """
+    list = client("ann").post("/snapshots", file, :text)
+    assignment = send_assignments("a1>T")
+    as_lead = a1_as_orphan.replace(`"title":""`, `"title":"Lead"`)
+    as_assigned = a1_as_orphan.replace(`true,"assigned":false`, `false,"assigned":true`)
+    expected = page_with(a1_as_orphan, [
+      entry_for(assignment, "assignments", as_assigned),
+      entry_for(list, "list", as_lead),
+    ])
+
+    expect page_of("a1").body == expected
+    kill()
+    start([])
+    expect page_of("a1").body == expected
+
+    _ = settle(assignment)
+    expect page_of("a1").body == page_with(as_assigned, [])
+  })
+}
+
+test "a pending hire or rehire has no page, and only a page has entries" {
+  with_orphans(() => {
+    _ = upload_ops("{the_list} A>T n>T")
+    expect error_of(page_of("A")) == "410 departed" and page_of("n").status() == 404
+    a2 = page_of("a2")
+    expect a2.int_at("pending.size") == 1 and a2.text_at("pending.0.person.manager_id") == "A"
+    expect a2.json_at("pending.0.person.provisional") == "false"
+    for path in ["/people", "/people/c/chain"] {
+      reply = client("ann").get(path)
+      expect reply.body.contains(a1_as_orphan) and not reply.body.contains("pending")
+    }
+  })
+}
+
+test "every administrator sees a person's entries, and a reader sees none" {
+  with_orphans(() => {
+    reply = upload_ops("T B>T a2>A b1>B")
+    expect client("bo").get("/people/a1").body
+      == page_with(a1_as_orphan, [entry_for(reply, "list", "null")])
+    expect client("rae").get("/people/a1").body == page_with(a1_as_orphan, [])
   })
 }
 
