@@ -938,6 +938,7 @@ test "old data has nobody assigned, and its snapshots are lists" {
       }
     }
 
+    expect has_no_entry("a1")  // The old chart's people don't differ for lacking a field.
     expect act("ann", paths[0], "commit").status() == 200
     _ = settle(send_assignments("a1>B new>a1"))
     kill()
@@ -1048,6 +1049,92 @@ test "every administrator sees a person's entries, and a reader sees none" {
     expect client("bo").get("/people/a1").body
       == page_with(a1_as_orphan, [entry_for(reply, "list", "null")])
     expect client("rae").get("/people/a1").body == page_with(a1_as_orphan, [])
+  })
+}
+
+test "a page that's read during a commit is wholly from before it or after it" {
+  with_orphans(() => {
+    _ = upload_ops("T B>T a2>A b1>B")
+    path = path_of(send_assignments("a1>B"))
+    before = page_of("a1")
+    replies = simulate(only: [], () => tasks.map_index(2, i => {
+      if i == 0 { page_of("a1") } else { act("bo", path, "commit") }
+    }))
+
+    expect replies[1].status() == 200 and before.int_at("pending.size") == 2
+    after = page_with(before.json_at("pending.0.person"), [])
+    expect replies[0].body == before.body or replies[0].body == after
+  })
+}
+
+type Pick = Int where 0 <= it <= 7
+
+// `assign` picks from those who may be assigned, and its manager from everyone. None withdraws.
+type Proposal = list(SampleList) | assign(Pick, manager: Pick?)
+
+// Some snapshots that are pending together, and which of them is committed.
+data Round { proposals: [Proposal; 3], chosen: Pick }
+
+fn picked(ids: Str, pick: Pick) -> Text? {
+  choices = ids.words().list()
+  if choices.is_empty() { none } else { choices[pick % choices.size] }
+}
+
+// Returns the new snapshot, or none if it's refused.
+fn propose(proposal: Proposal) -> Reply? {
+  reply = match proposal {
+    :list(list) => upload("ann", list.text())
+    :assign(person, manager) => {
+      orphans = "{ids_at("/people?provisional=true")} {ids_at("/people?assigned=true")}"
+      id = try picked(orphans, person)
+      send_assignments(
+        if manager is some(pick) { "{id}>{try picked(ids_at("/people"), pick)}" } else { id }
+      )
+    }
+  }
+
+  if reply.status() == 422 { none } else { reply }
+}
+
+// Each active person's fields, as JSON.
+fn fields_by_id() -> Map<Text, Text> {
+  reply = client("rae").get("/people")
+  Map.of_pairs(List.filled_by(reply.int_at("items.size"), i => {
+    (reply.text_at("items.{i}.id"), reply.json_at("items.{i}"))
+  }))
+}
+
+// The commit itself says what's right here, so this needs no model of repairs or assignments.
+test "a snapshot's entries are just the changes that its commit then makes" (rounds: [Round; 3]) {
+  set_time_limit(120s)
+  with_server(() => {
+    _ = committed("p0 p1>p0 p2>p7 p3>p7 p4>p2 p5>p4@Sales")
+    for round in rounds {
+      snapshots = round.proposals.filter_map(proposal => propose(proposal))
+      if snapshots.is_empty() { continue }
+      chosen = snapshots[round.chosen % snapshots.size]
+      before = fields_by_id()
+      pages = Map.of(before.keys(), id => (id, page_of(id)))
+      for id, fields in before {
+        expect client("rae").get("/people/{id}").body == page_with(fields, [])
+      }
+
+      _ = settle(chosen)
+      after = fields_by_id()
+      for id, page in pages {
+        entries = List.filled_by(page.int_at("pending.size"), i => page.json_at("pending.{i}"))
+        expect page.body == page_with(before[id], entries)
+
+        shown = entries.filter(entry => entry.contains(chosen.text_at("id")))
+        if after.get(id) == before[id] {
+          expect shown.is_empty()
+        } else {
+          expect shown == [entry_for(chosen, chosen.text_at("kind"), after.get(id) else "null")]
+        }
+      }
+
+      for id, fields in after { expect page_of(id).body == page_with(fields, []) }
+    }
   })
 }
 
