@@ -1,34 +1,8 @@
 // Runs the built server on real sockets and files, with the largest requests that it accepts.
 import exec
 import json
-import settings
 import web
-
-const ann_token: Literal = "ann-0123456789abcdef"
-const bo_token: Literal = "bo-0123456789abcdef"
-const size = 50_000
-
-// Starts the server, and waits until it says that it's ready.
-fn start() -> exec.Child {
-  program = settings.program("PROGRAM") else panic("PROGRAM isn't set")
-  options = exec.Start {
-    output: :pipe,
-    error: :inherit,
-    overrides: exec.any_environment(),
-    settings: [exec.EnvVar { name: "ADMIN_TOKENS", value: "ann:{ann_token},bo:{bo_token}" }],
-  }
-
-  :started(server) = exec.start(program, options) else panic("the server didn't start")
-  if Exec.stream(server, :output)?.next() is none { panic("the server didn't start") }
-  server
-}
-
-fn client(token: Str) -> web.Client {
-  url = settings.url("URL") else panic("URL isn't set")
-  web.Client { site: web.site(url), auth: web.bearer_from_secret(token, url), timeout: 120s }
-}
-
-fn id_of(number: Int) -> Text { number.zero_pad(64) }
+import ./harness { ann_token, bo_token, client, id_of, size, start }
 
 // A file of nearly 16 MiB. Everyone's name and department change with the week, and `line_of` gives
 // each row's number and its manager's.
