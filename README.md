@@ -69,6 +69,17 @@ An assignment lasts through later lists until one ends it, which its snapshot re
 
 After the last three, the person gets a provisional manager. A withdrawal's reason is `withdrawn`.
 
+## What's pending for a person
+
+Committing an assignment supersedes any pending upload, so first see whether one already deals with that
+person. In `GET /people/:id`, `pending` has an entry for each pending snapshot that would change them,
+held or ready, newest first. An entry has the `snapshot_id`, its `kind`, and `person`: the other fields of
+their page as they'd be after that commit, or `null` if they'd leave. Someone who only comes along in
+their manager's move, in the same department, has no entry.
+
+**Only administrators get entries.** For a reader `pending` is always `[]`, whatever is pending, since a
+reader learns nothing of a snapshot until it's committed.
+
 ## Holds
 
 | `reason` | The snapshot | Other fields |
@@ -108,7 +119,7 @@ is its baseline. An earlier version may refuse data that this one has opened, so
 |-|-|
 | `GET /directory` | Its version, its size and who is at the top |
 | `GET /people` | The active people. Filter them by any of `department`, `manager_id`, `listed_manager_id`, `provisional` and `assigned` |
-| `GET /people/:id` | One person, or 410 if they've left |
+| `GET /people/:id` | One person as they are now, with `pending`, or 410 if they've left |
 | `GET /people/:id/chain` | Their managers, up to the top |
 
 A list's reply has `items` and `next`. Pass `next` as `from` to get the following page, and set its
@@ -165,6 +176,9 @@ another version saved.
 - An approval is refused only if the snapshot isn't pending or is the approver's own, and a commit
   only if it isn't pending or is held. A lower threshold, or a seconded raise, applies at once.
 - A pending snapshot's `status` is `held` exactly when its commit would be refused, and otherwise `ready`.
+- Just the active people have a page. For an administrator, its `pending` has one entry for each pending
+  snapshot whose commit would change the page or remove the person, and no others, highest id first. Each
+  has its snapshot's kind, and exactly the page that the commit would leave. For anyone else it's empty.
 
 **Checked at run time,** so that a bug would fail the request and save nothing:
 - Nobody was left out of the chart, and the directory that it was compared with is still the stored
@@ -185,6 +199,8 @@ another version saved.
 - What the routes pass in and send back: the JSON, the reasons, numbers and order of the `holds` that
   are shown, and that the run-time checks let a fair change through. The server's uploads, approvals and
   thresholds are compared with a plain model.
+- How a person is written as the fields of a page or an entry, and that a newer snapshot has a higher id.
+  Entries are also compared with what their commits then do.
 - That data from before there were baselines or assignments opens, and follows the same rules.
 - Who counts as an administrator, who may call each route, and that a reader learns nothing of a
   snapshot before it's committed.
