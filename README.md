@@ -133,6 +133,12 @@ The proofs take the store library's word for its tables, and say nothing of a re
 runs out of time, which saves nothing. They start from a new store, so they don't vouch for rows that
 another version saved.
 
+They know a person only by their id, and an administrator only by their name. So they don't stop one
+administrator from putting someone else's name on an id, even the top person's.
+
+Below, a snapshot's *chart* is the directory as its commit would leave it, and its *report* is what
+`GET /snapshots/:id/changes` shows. A person's *line* is whom they report to, and whether that's assigned.
+
 **Proved of every route,** including any that's added later (src/promises.stet):
 - Each active person has exactly one chain of active managers to one top person.
 - Whoever leaves is kept as they last were, and nobody is both active and former. Following anyone's
@@ -143,42 +149,47 @@ another version saved.
   manager, and isn't assigned. So an assignment never overrides the file.
 - In a list's snapshot, the others are provisional, unless they're assigned or the top person. Each has
   the nearest remaining manager above them who isn't now below them, or else the top person. NOTES.md
-  says where that search starts.
+  says where that search starts. It only goes up, so a nearer manager who's rehired doesn't get them back.
 - A list makes no assignment and changes none. It keeps each one unless one of the five reasons applies,
   and then it ends it. A loop only counts if the list's own lines and the assignments that are kept
   make it, so a repair never ends one.
 - A snapshot of assignments has the same people as the directory, with the same details and listed
   managers. It only changes the line of someone who was provisional or assigned.
-- A snapshot's saved report is true of its chart and of the directory. It has every hire, rehire,
-  departure, update, provisional line, new or replaced assignment and ended assignment once, and no
-  others. Each that ends has the first reason that applies. Its counts are the sizes of those lists and
-  of the list of moves, and each department's saved headcount and departures are right, both now and
-  since the baseline.
-- In that report, everyone who stays and has a new manager or department is in exactly one move.
-  Those who go from the same manager to the same new one share a move with the teams that still
-  report to them. So a team that moves intact is one move.
+- A snapshot's report has every hire, rehire, departure, provisional line, new or replaced assignment and
+  ended assignment once, and no others. An ended assignment has the first reason that applies.
+- For those who stay, it has one update for each changed name, title or email, and for a changed listed
+  manager if they still report to the same person. It doesn't show a hire's or a rehire's title or email.
+- Everyone who stays and has a new manager or department is in exactly one move. Those who go from the
+  same manager to the same new one share a move with the teams that still report to them. So a team
+  that goes intact to a new manager is one move.
+- A team that only changes department is one move if all of them change. If a manager in the middle
+  was already in the new department, those below that manager are a separate move.
+- A snapshot's counts match its report. Each department's saved headcount and departures are right,
+  both now and since the baseline.
 - A pending snapshot's kind, chart, report and counts are never rewritten, before or after an approval.
   Nor is a committed one's report.
 - A commit that has any of the four holds needs a second approval: an earlier one, from a current
   administrator other than the uploader.
 - The first commit sets the baseline, and so does each that has a second approval. Nothing else does.
-- Without a second approval, the top person stays at the top, and no change takes a department's baseline
-  people down by more than its threshold in all. If the threshold has been lowered past what they've
-  already lost, their number goes no lower.
+- Without a second approval, the top person stays at the top, and the share of a department's baseline
+  people who have left the company never rises above its threshold. If the threshold has been lowered
+  below that share, the share grows no further. This doesn't cover those who joined after the baseline.
 - A threshold only rises to what another current administrator has asked for.
 - Nobody uploads, approves, commits, discards or asks for a raise in another's name, and no approval is
   ever erased.
 
-**Proved of the functions that today's routes call:**
+**Proved of the functions that today's routes call.** That a route gives them the right input, and saves
+or sends their answer, is only tested.
 - A list's chart has just the people who were read from the file, with their details.
 - If a request's assignments are accepted, each person that it names gets that manager, or stays where
   they are with no assignment if it's a withdrawal. Nobody else's line changes.
 - An approval is refused only if the snapshot isn't pending or is the approver's own, and a commit
   only if it isn't pending or is held. A lower threshold, or a seconded raise, applies at once.
 - A pending snapshot's `status` is `held` exactly when its commit would be refused, and otherwise `ready`.
-- Just the active people have a page. For an administrator, its `pending` has one entry for each pending
-  snapshot whose commit would change the page or remove the person, and no others, highest id first. Each
-  has its snapshot's kind, and exactly the page that the commit would leave. For anyone else it's empty.
+- Every active person has a page, and nobody else does. For an administrator, its `pending` has one entry
+  for each pending snapshot whose commit would change the page or remove the person, and no others. Each
+  has its snapshot's kind, and exactly the page that the commit would leave. The highest snapshot id comes
+  first. For a reader, `pending` is empty.
 
 **Checked at run time,** so that a bug would fail the request and save nothing:
 - Nobody was left out of the chart, and the directory that it was compared with is still the stored
@@ -188,7 +199,8 @@ another version saved.
   It also checks that assignments don't override the file, are reported and change only lines.
 
 **Only tested:**
-- Reading the file, and that a good one is accepted.
+- Reading the file, and that a good one is accepted. One whose saved report would be over 64 MiB isn't,
+  which is a bug (REVIEWS.md).
 - Who is at the top, when a list is refused for having no clear top, and who goes first if two repairs
   or two assignments would make a loop. These and the other repairs are compared with a slow model.
 - Which requests for assignments are refused, with what problems, and that the rest are accepted. That's
@@ -210,4 +222,4 @@ another version saved.
 
 **Measured by hand:** each new snapshot reads everyone who has ever left, which adds over a second for
 each million of them. With long ids and names, a full list no longer fits in a request's memory once
-about 1.4 million have left. `listed_manager_id` has no index, and searching 50,000 people takes 20 ms.
+1.1 to 1.4 million have left. `listed_manager_id` has no index, and searching 50,000 people takes 20 ms.
