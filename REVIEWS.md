@@ -71,3 +71,56 @@ I saw each of these happen. None is a bug by the documents, but each could hurt 
   cut or missing, a linked data folder, a second server on the same data, and both sets of old data.
 - 50,000 people as one chain, reversed, all orphaned, all assigned and each in their own department, with
   ten snapshots pending, and a file of 1,000 columns. No request that I timed took over 3 seconds.
+
+## 2027-01-06, at 2ac1ad1
+
+A second review of the same code, which looked where the first didn't. **I found no new bug.** The 413
+above still happens.
+
+### For the owner to decide
+I saw each of these happen. None is a bug by the documents. The numbers go on from the list above.
+
+12. **A file that has lost its last fifth can be committed alone.** I committed 50,000 people, in order of
+    id and spread evenly over 20 departments, and then uploaded just the first 40,000 rows. That was `ready`,
+    and Ann committed 10,000 departures, since no department lost more than 20%. NOTES.md names this gap,
+    but SPEC.md says to stop when a file looks truncated. Should the whole company have a lower threshold?
+13. **A renamed department loses its threshold.** Security had 10 people and a threshold of 0. Bo approved
+    its renaming to InfoSec, and Ann then removed 2 of them alone. `GET /thresholds` still listed Security
+    at 0. InfoSec's can't be set before the renaming is committed, since that gets 404.
+14. **Old reports fill the memory, and then uploads stop.** With 50,000 people whose titles all changed in
+    each file, the 61st upload got 500 under `STET_MEMORY=1G`, and the 23rd under 512M. A restart didn't help,
+    and no route drops a committed report. The directory could still be read. With nearly every field
+    changed, each commit kept about 110 MB. README.md only warns of the memory that former staff take.
+15. **A raise leaves no record of who agreed to it.** Ann's list removed 8 of 10, and was held. Bo asked for
+    a threshold of 100, and Ann seconded that, committed and put it back to 20. The snapshot now shows no
+    holds and no approvals, as if she'd acted alone. The log has the three `PUT`s and their callers, but
+    neither the department nor the percentage.
+16. **Replacing a token doesn't cancel its approvals.** `bo` approved a held list and was removed, so its
+    commit got 409. Once `bo` was back with another token, the commit went through. So after a token is
+    stolen, what it approved has to be discarded by hand.
+17. **Pages that are read across a commit can show a loop.** A reader got a under z on one page. A commit
+    swapped them, and the next page had z under a. A page has no version, so a program that copies the
+    directory has to compare `GET /directory` before and after.
+18. **An invisible character in an id makes a departure and a hire.** With a byte-order mark before `p5`, or
+    a zero-width space after it, the upload was `ready`, and reported two ids that look the same.
+19. **An old blank gets a change of top refused.** x was provisional, with a blank manager. A list that
+    replaced the top person with N got 422, "it's unclear who is at the top", though only N's blank was new.
+    NOTES.md says so, but no approval can get that file through. Should it be held as `top_changed`?
+20. **A repair can choose someone who has come back in another job.** A was under M, and both left. M was
+    rehired into Interns, and a new hire in Ops who was listed under A then went under M.
+
+### What else I tried, on the built server
+- 1,500 random lists, with a copy of the directory that was built from their reports alone. Its names,
+  departments and managers always matched `GET /people`, through 5,618 moves. Shuffled rows gave the same
+  counts, a list that was sent again changed nothing, and every report was the same after a kill.
+- Twenty commits in a row with reports of up to 77 MB, killing or stopping the server after each, while the
+  store grew to 1.3 GB and rewrote its files. Every report came back byte for byte.
+- Writes that the disk refused, by a limit on file size. They got 507, and the commit's retry applied it
+  once. Sixteen large uploads at once in 512 MB: just the four that got 201 were saved.
+- 300 races among a commit, a discard, approvals, a seconded raise and a lower threshold.
+- Malformed `ADMIN_TOKENS`, two tokens under one name, a reader with an administrator's name, and a demoted
+  administrator's repeat. One `Idempotency-Key` with another body, route, snapshot or caller.
+- The largest replies: ten snapshots with 50,000 holds each, and a chain of 100 MB and a report of 190 MB
+  that were full of escaped characters. Also 64 callers reading at once, with ten large snapshots pending.
+- Chunked, gzipped and multipart uploads, lone CRs, NULs, a spreadsheet's extra lines, odd percentages,
+  and repeated or very long query values.
