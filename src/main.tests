@@ -417,6 +417,70 @@ test "old data's baseline is its directory, and its pending snapshots follow the
   })
 }
 
+// T, and o1 to o`size` in Ops.
+fn ops(size: Int) -> Text { "T@Board" + team("o", 1, size, "Ops") }
+
+fn company_hold(headcount: Int, departures: Int) -> Text {
+  json.object()
+    .put("reason", "company_departures")
+    .put("headcount", headcount)
+    .put("departures", departures)
+    .put("threshold_percent", 5)
+    .finish()
+}
+
+test "the company can lose 20 people without a second approval, but not 21, whoever it hires" {
+  with_server(() => {
+    _ = committed(ops(200))
+    expect upload("ann", ops(180)).text_at("status") == "ready"
+    path = held(ops(179) + team("x", 1, each(0, 30), "Ops"), [company_hold(201, 21)])
+    expect act("bo", path, "approve").text_at("status") == "ready"
+    expect act("ann", path, "commit").status() == 200
+  })
+}
+
+test "the company's hold comes after a new top, and before the departments' holds" {
+  with_server(() => {
+    _ = committed(ops(200))
+    _ = held(ops(179).replace("T@", "N@"), [
+      `{"reason":"top_changed","from_id":"T","to_id":"N"}`,
+      company_hold(201, 22),
+      `{"department":"Board","reason":"departures_above_threshold","headcount":1,"departures":1,"threshold_percent":20}`,
+    ])
+  })
+}
+
+test "no department's threshold lifts the company's hold" {
+  with_server(() => {
+    _ = committed(ops(200))
+    path = held(ops(140), [
+      company_hold(201, 60),
+      `{"department":"Ops","reason":"departures_above_threshold","headcount":200,"departures":60,"threshold_percent":20}`,
+    ])
+
+    for name in ["ann", "bo"] { _ = client(name).put("/thresholds/Ops", `{"percent":100}`) }
+    expect client("ann").get(path).json_at("holds") == "[{company_hold(201, 60)}]"
+    expect error_of(act("ann", path, "commit")) == "409 held"
+  })
+}
+
+// The last build without the company's hold saved these. Ann had committed ops(200), and had left
+// ops(179) pending, which was ready.
+const data_before_company_holds = embed "../test/before_company_holds/"
+
+test "a snapshot that was pending before the company's hold gets it too" {
+  with_files(data_before_company_holds, () => {
+    newest_first = client("ann").get("/snapshots")
+    expect newest_first.text_at("items.0.status") == "held"
+    expect newest_first.json_at("items.0.holds") == "[{company_hold(201, 21)}]"
+
+    path = "/snapshots/{newest_first.text_at("items.0.id")}"
+    expect error_of(act("ann", path, "commit")) == "409 held"
+    expect act("bo", path, "approve").text_at("status") == "ready"
+    expect act("ann", path, "commit").status() == 200
+  })
+}
+
 test "a threshold needs a real department and a percentage" {
   with_server(() => {
     expect set_threshold("ann", 10).status() == 404
