@@ -1314,6 +1314,12 @@ fn Office.holds(self, snapshot: Upload) -> Set<Text> {
   var found = Set<Text>()
   if snapshot.ending is not none { return found }
   if @top is some(top) and top != snapshot.top { found.add("{top} to {snapshot.top}") }
+
+  leavers = @departments.count((id, _) => not snapshot.departments.has(id))
+  if leavers > 20 and leavers * 20 > @departments.size {
+    found.add("company_departures {leavers}/{@departments.size}")
+  }
+
   for department in ["Sales", "Staff"] {
     if @hold(snapshot, department) is some(hold) { found.add("{department} {hold}") }
   }
@@ -1330,6 +1336,7 @@ fn holds_in(reply: Reply) -> List<Text> {
     }
 
     share = "{reply.int_at("holds.{i}.departures")}/{reply.int_at("holds.{i}.headcount")}"
+    if reason == "company_departures" { return "{reason} {share}" }
     "{reply.text_at("holds.{i}.department")} {reason} {share}"
   })
 }
@@ -1538,5 +1545,35 @@ test "no run of uploads lets one administrator shrink a department or replace th
         expect staff.count(id => active.words().has(id)) * 100 >= staff.size * 80
       }
     }
+  })
+}
+
+// ## Losses that are spread over the whole company
+
+// 20 people are 5% of 400, so these sizes are on both sides of where the two limits meet.
+type Headcount = Int where 100 <= it <= 700
+type Turnover = Int where 0 <= it <= 45
+
+// T, and this many others in Sales and Staff by turns.
+fn spread(size: Int) -> Text {
+  "T" + List.filled_by(size, i => " p{i}>T@{["Sales", "Staff"][i % 2]}").join("")
+}
+
+test "a list that's cut short is committed alone just if the company loses few people" (
+  size: Headcount,
+  lost: Turnover,
+  hires: Turnover,
+) {
+  set_time_limit(120s)
+  with_server(() => {
+    var office = Office {}
+    office.upload("ann", spread(size))
+    office.act_on("ann", "commit", true)
+    office.upload("ann", spread(size - lost) + team("x", 1, hires, "Sales"))
+    office.compare_holds(office.uploads[1])
+    office.act_on("ann", "commit", true)
+
+    // This is the harm itself, and doesn't rest on the model's holds.
+    if lost > 20 and lost * 100 > (size + 1) * 5 { expect is_active("p{size - 1}") }
   })
 }

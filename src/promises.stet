@@ -267,11 +267,20 @@ pub spec fn does_no_harm_alone(before: State, after: State, administrators: [Tex
     or (every id: PersonId {
       if before.is_top(id) { after.is_top(id) }
     }
+      and every people: Map<PersonId, Person> {
+        if before.has_active(people) { removes_few(people, after) }
+      }
       and every baseline: Baseline {
         every department: Text {
           if before.has_baseline(baseline) { keeps_enough(before, after, baseline, department) }
         }
       })
+}
+
+// At most 20 of these people have gone, or at least 95% of them are still there.
+spec fn removes_few(people: Map<PersonId, Person>, after: State) -> Bool {
+  gone = people.count((id, _) => after.people.row(id) is none)
+  gone <= 20 or (people.size - gone) * 100 >= people.size * 95
 }
 
 // A department may already be down by more than its threshold, if that has been lowered since. It
