@@ -29,6 +29,8 @@
 14. A snapshot of assignments changes nothing about anyone, except the lines of those it names.
 15. An entry in a person's `pending` shows exactly what committing its snapshot would make of them.
 16. An administrator's `pending` leaves out no pending snapshot that would change the person.
+17. No commit removes more than 20 people who are also more than 5% of the company on the uploader's
+    approval alone.
 
 ## Other rules
 **The file**
@@ -111,6 +113,8 @@
   department of four or fewer, any departure waits.
 - `top_changed`: the snapshot's top person isn't the directory's, whether the old one leaves or stays.
   This hold comes first. An upload to an empty directory doesn't get it.
+- `company_departures`: more than 20 people would leave, and they're more than 5% of all active people.
+  No threshold changes either number. It comes next, and the departments' holds follow as usual.
 - `department_vanished`: a department that has people would have none. A renamed one has vanished, even
   if nobody leaves.
 - `departures_above_threshold`: those who'd leave a department are above its threshold, as a share of
@@ -118,7 +122,7 @@
 - `departures_add_up`: a department's baseline people who aren't in the list are above its threshold, as
   a share of its baseline headcount, and at least one of them is active now. They count wherever they've
   been transferred since, but not if they left and are back on the list. The hold shows those two numbers.
-- A department shows one hold at most, which is the first of those three that applies. One second
+- A department shows one hold at most, which is the first of its three that applies. One second
   approval clears all of a snapshot's holds.
 - A transfer to another department isn't a departure, and hires don't offset departures.
 - An update never waits for a second administrator, even if it puts another name on the top person's id.

@@ -3,8 +3,8 @@
 An HTTP service that keeps a company directory up to date from full staff lists. An administrator
 uploads a list, reviews it as hires, rehires, departures and team moves, and commits it. People
 who've lost their manager get a provisional one, until a list corrects that or an administrator assigns
-the right one. If the top person changes, or a department vanishes or loses more people than its
-threshold allows, the commit waits for a second administrator.
+the right one. If the top person changes, a department vanishes, or a department or the whole company
+loses too many people, the commit waits for a second administrator.
 
 ## Running it
 
@@ -85,9 +85,14 @@ reader learns nothing of a snapshot until it's committed.
 | `reason` | The snapshot | Other fields |
 |-|-|-|
 | `top_changed` | Has a different top person. This hold comes first | `from_id`, `to_id` |
+| `company_departures` | Removes more than 20 people, who are also more than 5% of all active people. This hold comes next | The company's `headcount` and `departures`, and a `threshold_percent` of 5 |
 | `department_vanished` | Leaves a department with nobody | `department`, `headcount`, `departures`, `threshold_percent` |
 | `departures_above_threshold` | Removes more of a department's active people than its threshold | The same |
 | `departures_add_up` | Removes one of a department's baseline people, and lacks more of them in all than its threshold | The same, counted from the baseline |
+
+No threshold changes the company's two numbers, and hires don't offset departures. **That hold can't catch
+every file that's cut short.** It lets 20 people or 5% go, which is 2,500 of 50,000. It also looks at one
+snapshot at a time, so smaller losses add up only against the departments' thresholds.
 
 The *baseline* is who was active, and in which department, just after the latest commit that had a
 second approval, or else the first commit. So ordinary turnover is held sooner or later, and approving
@@ -168,8 +173,9 @@ Below, a snapshot's *chart* is the directory as its commit would leave it, and i
   both now and since the baseline.
 - A pending snapshot's kind, chart, report and counts are never rewritten, before or after an approval.
   Nor is a committed one's report.
-- A commit that has any of the four holds needs a second approval: an earlier one, from a current
+- A commit that has any of the five holds needs a second approval: an earlier one, from a current
   administrator other than the uploader.
+- Without one, no commit removes more than 20 people who are also more than 5% of the company.
 - The first commit sets the baseline, and so does each that has a second approval. Nothing else does.
 - Without a second approval, the top person stays at the top, and the share of a department's baseline
   people who have left the company never rises above its threshold. If the threshold has been lowered

@@ -9,6 +9,10 @@ pub type Percent = Int where 0 <= it <= 100
 
 pub const default_threshold: Percent = 20
 
+// Departures from the whole company are held if they're above both of these, which nobody can set.
+const company_allowance = 20
+const company_threshold: Percent = 5
+
 // What a snapshot does to a department. Those who transfer out of it aren't among its `departures`.
 pub data Impact {
   headcount: Size,
@@ -21,9 +25,15 @@ pub data Impact {
 // they've been transferred since. `is_growing` is whether any of the latter is still active.
 pub data Loss { headcount: Size = 0, departures: Size = 0, is_growing: Bool = false }
 
-pub type Reason = top_changed | department_vanished | departures_above_threshold | departures_add_up
+pub type Reason =
+  | top_changed
+  | company_departures
+  | department_vanished
+  | departures_above_threshold
+  | departures_add_up
 
-// A change of top has just the two ids, and a department's hold has all the other fields.
+// A change of top has just the two ids, and a department's hold has all the other fields. The
+// company's hold is like that, without the department.
 pub data Hold is Json {
   department: Text? = none,
   reason: Reason,
@@ -40,6 +50,15 @@ spec fn headcount_of(people: Map<PersonId, Person>, department: Text) -> Int {
 
 spec fn departures_from(before: Map<PersonId, Person>, after: Chart, department: Text) -> Int {
   before.count((id, person) => person.listing.department == department and not after.people.has(id))
+}
+
+pub spec fn all_departures(before: Map<PersonId, Person>, after: Chart) -> Int {
+  before.count((id, _) => not after.people.has(id))
+}
+
+// Whether more than 20 people would leave, who are also more than 5% of the company.
+pub spec fn is_company_at_risk(before: Map<PersonId, Person>, after: Chart) -> Bool {
+  all_departures(before, after) > 20 and all_departures(before, after) * 100 > before.size * 5
 }
 
 spec fn has_anyone_in(chart: Chart, department: Text) -> Bool {
@@ -112,11 +131,13 @@ pub fn needs_second_approval(
   after: Chart,
   thresholds: Map<Text, Percent>,
 ) -> Bool {
-  claim result == any department: Text {
-    is_at_risk(before, baseline, after, department, thresholds.get(department) else 20)
-  }
+  claim result
+    == (is_company_at_risk(before, after) or any department: Text {
+      is_at_risk(before, baseline, after, department, thresholds.get(department) else 20)
+    })
 
-  not find(impacts(before, baseline, after), thresholds).is_empty()
+  found = impacts(before, baseline, after)
+  for_company(found) is not none or not find(found, thresholds).is_empty()
 }
 
 spec fn is_sudden_impact(
@@ -142,13 +163,18 @@ spec fn is_loss(
     and loss.is_growing == loses_another(before, baseline, after, department)
 }
 
+spec fn add_up_to(found: Map<Text, Impact>, before: Map<PersonId, Person>, after: Chart) -> Bool {
+  found.values().sum(it => it.headcount) == before.size
+    and found.values().sum(it => it.departures) == all_departures(before, after)
+}
+
 pub spec fn are_impacts(
   found: Map<Text, Impact>,
   before: Map<PersonId, Person>,
   baseline: Baseline,
   after: Chart,
 ) -> Bool {
-  every department: Text {
+  add_up_to(found, before, after) and every department: Text {
     if found.get(department) is some(impact) {
       is_sudden_impact(impact, before, after, department)
         and (impact.headcount > 0 or impact.since_baseline.headcount > 0)
@@ -179,6 +205,11 @@ pub fn impacts(
           == departures_from(before, after, name)
     }
 
+    invariant found.values().sum(it => it.headcount) + _rest.entry_list().size == before.size
+    invariant found.values().sum(it => it.departures)
+        + _rest.entry_list().count(it => not after.people.has(it.key))
+      == all_departures(before, after)
+
     invariant every name, it in found {
       it.headcount > 0
         and it.has_vanished == not remaining.has(name)
@@ -194,6 +225,7 @@ pub fn impacts(
 
   since_baseline = losses(before, baseline, after)
   for department, loss in since_baseline {
+    invariant add_up_to(found, before, after)
     invariant every name: Text {
       is_done = since_baseline.has(name) and not _rest.has(name)
       if found.get(name) is some(it) {
@@ -258,6 +290,26 @@ fn departments_in(chart: Chart) -> Set<Text> {
 pub fn for_top(top: PersonId?, after: Chart) -> Hold? {
   from_id = try top
   if from_id == after.top { none } else { Hold { reason: :top_changed, from_id, to_id: after.top } }
+}
+
+// Each active person is in one department, so the departments' numbers add up to the company's.
+pub fn for_company(departments: Map<Text, Impact>) -> Hold? {
+  claim every before: Map<PersonId, Person> {
+    every after: Chart {
+      if add_up_to(departments, before, after) {
+        (result is not none) == is_company_at_risk(before, after)
+      }
+    }
+  }
+
+  all = departments.values()
+  headcount: Int = all.sum(it => it.headcount)
+  departures: Int = all.sum(it => it.departures)
+  if departures <= company_allowance or departures * 100 <= headcount * company_threshold {
+    return none
+  }
+
+  Hold { reason: :company_departures, headcount, departures, threshold_percent: company_threshold }
 }
 
 // `thresholds` has the departments whose threshold has been set.

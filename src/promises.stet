@@ -196,7 +196,7 @@ pub spec fn may_commit(state: State, id: Text, administrators: [Text]) -> Bool {
 }
 
 pub spec fn has_no_hold(state: State, id: Text) -> Bool {
-  keeps_top(state, id) and risks_no_department(state, id)
+  keeps_top(state, id) and spares_company(state, id) and risks_no_department(state, id)
 }
 
 spec fn is_seconded(state: State, id: Text, administrators: [Text]) -> Bool {
@@ -209,6 +209,13 @@ spec fn is_seconded(state: State, id: Text, administrators: [Text]) -> Bool {
 spec fn keeps_top(state: State, id: Text) -> Bool {
   chart = state.charts.row(id) else return false
   state.is_top(chart.top) or every person: PersonId { not state.is_top(person) }
+}
+
+spec fn spares_company(state: State, id: Text) -> Bool {
+  chart = state.charts.row(id) else return false
+  any people: Map<PersonId, Person> {
+    state.has_active(people) and not holds.is_company_at_risk(people, chart)
+  }
 }
 
 spec fn risks_no_department(state: State, id: Text) -> Bool {

@@ -46,6 +46,10 @@ pub fn guard(before: State, after: State, administrators: [Text], edit tx: Tx) {
       has_approval or total_losses_are_small(before, people),
     )
     tx.guard_rule(
+      "large departures from the company need a second administrator",
+      has_approval or company_loses_few(before.people, people),
+    )
+    tx.guard_rule(
       "a new top needs a second administrator",
       has_approval or keeps_top(before.people, people),
     )
@@ -196,6 +200,15 @@ fn total_losses_are_small(before: State, after: People) -> Bool {
     percent = before.thresholds.get(department)?.percent else holds.default_threshold
     missing[department] * 100 <= percent * sizes[department]
   })
+}
+
+fn company_loses_few(before: People, after: People) -> Bool {
+  var departures = 0
+  for row in before.all() {
+    if not after.has(row.key()) { departures += 1 }
+  }
+
+  departures <= 20 or departures * 20 <= before.size()
 }
 
 fn keeps_top(before: People, after: People) -> Bool {

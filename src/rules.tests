@@ -124,6 +124,25 @@ test "departures can't add up past a threshold without an earlier approval" {
   expect broken_by(state, it => force_commit(edit it, "more")) == ""
 }
 
+// Ann's list of a company of this size, which is all one department.
+fn company_of(size: Int) -> Text { "ceo" + List.filled_by(size - 1, i => " p{i}>ceo").join("") }
+
+test "a commit can't remove over 20 people and over 5% of all without an earlier approval" {
+  rule = "large departures from the company need a second administrator"
+  (size, lost, broken) = each((200, 20, ""), (200, 21, rule), (420, 21, ""), (419, 21, rule))
+  var state = State {}
+  submit(edit state, "first", company_of(size))
+  workflow.commit(edit state, "first", by("ann"), ["ann"])
+  submit(edit state, "next", company_of(size - lost) + " hire>ceo")
+  if broken.is_empty() {
+    expect broken_by(state, it => commit_next(edit it)) == ""
+  } else {
+    expect broken_by(state, it => force_commit(edit it)) == broken
+    workflow.approve(edit state, "next", by("bo"))
+    expect broken_by(state, it => force_commit(edit it)) == ""
+  }
+}
+
 test "a commit can't replace the top person without an earlier approval" {
   // The old top stays, or leaves.
   var state = with_pending(company.replace("ceo a>ceo", each("a ceo>a", "a")))

@@ -97,6 +97,7 @@ pub fn commit(edit state: State, id: Str, act: Act, administrators: [Text]) {
   is_held = holds.for_top(state.top(), chart) is not none
     or holds.needs_second_approval(before, baseline, chart, state.threshold_percents())
   proof promises.one_map_decides_risk(state, id, before, baseline)
+  proof promises.any_map_decides_company_risk(state, id)
   is_seconded = snapshot.has_second_approval(administrators)
   if is_held and not is_seconded {
     fail error.conflict("it's waiting for a second administrator's approval", code: "held")

@@ -39,11 +39,12 @@ fn apply(path: Url, body: web.Body, counts: [(Str, Int)]) {
   )
 }
 
-// A file of departments that each have the first `staff` of ten people.
-fn file_of_departments(staff: Int) -> Text {
+// A file of departments of ten people. Those among the first `cut` rows keep just their first
+// `staff`.
+fn file_of_departments(staff: Int, cut: Int = size) -> Text {
   var file = "id,name,department,manager_id\n"
   for row in 0..size {
-    if row % 10 >= staff { continue }
+    if row < cut and row % 10 >= staff { continue }
     department = (row / 10).zero_pad(190)
     file.add("{id_of(row)},N,{department},{if row == 0 { "" } else { id_of(0) }}\n")
   }
@@ -51,15 +52,20 @@ fn file_of_departments(staff: Int) -> Text {
   file
 }
 
-// Ann alone can take a fifth of every department, and no more.
+// Ann alone can take a fifth of every department, in steps of under 5% of the company, and no more.
 fn shrink_departments() {
   ann = client(ann_token)
   sync(file_of_departments(10), [("people", size)])
-  id = ann.post("/snapshots", :bytes("text/csv", file_of_departments(8))).json().at("id").text()
-  _ = ann.post("/snapshots/{id}/commit", :empty)
+  for step in 1..=5 {
+    file = file_of_departments(8, cut: size * step / 5)
+    id = ann.post("/snapshots", :bytes("text/csv", file)).json().at("id").text()
+    _ = ann.post("/snapshots/{id}/commit", :empty)
+  }
+
   reply = ann.post("/snapshots", :bytes("text/csv", file_of_departments(7))).json()
   reasons = reply.at("holds").items().map(hold => hold.at("reason").text())
-  if reasons != List.filled(size / 10, Text("departures_add_up")) { panic("the holds are wrong") }
+  expected = [Text("company_departures")] + List.filled(size / 10, Text("departures_add_up"))
+  if reasons != expected { panic("the holds are wrong") }
 }
 
 // A request of just 16 MiB, which assigns each of these numbers to the one that `manager_of` gives.

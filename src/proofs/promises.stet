@@ -63,6 +63,24 @@ pub proof fn impacts_decide_risk(state: State, id: Text) {
   }
 }
 
+pub proof fn any_map_decides_company_risk(state: State, id: Text) {
+  claim every people: Map<PersonId, Person> {
+    if state.has_active(people) and state.charts.row(id) is some(chart) {
+      spares_company(state, id) != holds.is_company_at_risk(people, chart)
+    }
+  } by {
+    if state.has_active(people) and state.charts.row(id) is some(chart) {
+      prove every other: Map<PersonId, Person> {
+        if state.has_active(other) {
+          holds.is_company_at_risk(other, chart) == holds.is_company_at_risk(people, chart)
+        }
+      } by {
+        if state.has_active(other) { permutation_of_equal_maps(other, people) }
+      }
+    }
+  }
+}
+
 pub proof fn holds_prevent_harm(before: State, after: State, administrators: [Text]) {
   spec follows_rules = has_single_chains(before.people)
     and changes_directory_only_by_commit(before, after)
@@ -70,6 +88,14 @@ pub proof fn holds_prevent_harm(before: State, after: State, administrators: [Te
   claim if follows_rules { does_no_harm_alone(before, after, administrators) }
 
   if follows_rules and not is_seconded_commit(before, after, administrators) {
+    prove every people: Map<PersonId, Person> {
+      if before.has_active(people) { removes_few(people, after) }
+    } by {
+      if not leaves_directory_alone(before, after) and after.latest_snapshot is some(id) {
+        any_map_decides_company_risk(before, id)
+      }
+    }
+
     prove every baseline: Baseline {
       every department: Text {
         if before.has_baseline(baseline) { keeps_enough(before, after, baseline, department) }
