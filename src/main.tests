@@ -68,6 +68,25 @@ test "a bad file is refused with its problems, and isn't kept" {
   })
 }
 
+test "two ditto marks don't make a listed person leave" {
+  with_server(() => {
+    _ = committed("T@Ops A>T@Ops B>T@Ops C>T@Ops D>T@Ops")
+    file = """
+      id,name,department,manager_id,notes
+      T,Tia,Ops,,
+      A,A,Ops,T,part time
+      B,B,Ops,T,"
+      C,C,Ops,T,"
+      D,D,Ops,T,
+
+      """
+    reply = client("ann").post("/snapshots", file, :text)
+    expect error_of(reply) == "422 bad_staff_list"
+    expect reply.int_at("problems.size") == 1 and reply.int_at("problems.0.line") == 4
+    expect client("ann").get("/snapshots").int_at("items.size") == 1
+  })
+}
+
 test "ten snapshots may be pending, and discarding one makes room" {
   with_server(() => {
     ann = client("ann")

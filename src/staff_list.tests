@@ -124,6 +124,48 @@ test "every bad row is reported, up to a quote that makes the rest unreadable" (
   expect problems_in(file).map(problem => problem.cut(':').0.to_int()) == expected
 }
 
+const swallowed =
+  "a quote may have swallowed a row, since a cell has a line break and a row's commas"
+
+const dittos = """
+  id,name,department,manager_id,notes
+  T,Tia,Ops,,
+  A,A,Ops,T,part time
+  B,B,Ops,T,"
+  C,C,Ops,T,"
+  D,D,Ops,T,
+
+  """
+
+test "two stray quotes that swallow a row are refused, on the line of the first" {
+  file = each(
+    Text(dittos),
+    dittos.replace("notes", "title"),
+    dittos.replace("\n", "\r\n"),
+    dittos.replace("\"", "").replace("B,B", "B,\"B").replace("C,C", "C,C\""),
+  )
+
+  expect problems_in(file) == ["4: {swallowed}"]
+  expect parse(file.replace("\"", "")).size == 5
+}
+
+test "a cell needs both a line break and a row's commas to be refused" {
+  file = dittos.replace("\"", "")
+  for note in ["a,b\n,c,", "a,b,c,d,e,f,g"] {
+    expect parse(file.replace("part time", "\"{note}\"")).size == 5
+  }
+
+  // Trimming would remove these line breaks.
+  for note in ["\na,b,c,d,", "a,b,c,d,e\r\n", ",,,,\r"] {
+    expect problems_in(file.replace("part time", "\"{note}\"")) == ["3: {swallowed}"]
+  }
+}
+
+test "a quote in the header can't swallow the first row" {
+  file = dittos.replace("\"", "").replace("notes", "\"notes").replace("Ops,,", "Ops,,\"")
+  expect problems_in(file) == ["1: {swallowed}"]
+}
+
 test "a title or an email has at most 254 bytes" {
   column = each("title", "email")
   start = "id,name,department,manager_id,{column}\na,Al,Sales,,"
