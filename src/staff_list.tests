@@ -166,6 +166,36 @@ test "a quote in the header can't swallow the first row" {
   expect problems_in(file) == ["1: {swallowed}"]
 }
 
+// The rows of a good file of three people. Its columns are in any order, and some cells are quoted.
+fn drawn_rows(edit rng: random.Rng) -> List<Text> {
+  var columns = required_columns + List.filled(rng.below(3), Text("note"))
+  rng.shuffle(edit columns)
+  notes = ["", "", "x", "\"a, b\"", "\"a\nb\"", "\"\""]
+  [columns.join(",")] + List.filled_by(3, row => {
+    cells = columns.map(column => match column {
+      "id" => "{row}"
+      "note" | "manager_id" => Text(notes[rng.below(notes.size)])
+      else => Text("N")
+    })
+
+    cells.join(",")
+  })
+}
+
+test "wherever two stray quotes are, a file that's accepted has all its people" (seed: u64) {
+  set_time_limit(120s)
+  var rng = random.new(seed)
+  ending = ["\n", "\r\n"][rng.below(2)]
+  file = drawn_rows(edit rng).join(ending) + ending
+  expect parse(file).size == 3
+  for second in 0..file.size {
+    for first in 0..=second {
+      list = parse("{file[..first]}\"{file[first..second]}\"{file[second..]}") catch _ { continue }
+      expect list.size == 3
+    }
+  }
+}
+
 test "a title or an email has at most 254 bytes" {
   column = each("title", "email")
   start = "id,name,department,manager_id,{column}\na,Al,Sales,,"
