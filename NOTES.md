@@ -4,6 +4,10 @@
 - **Should a reader see `pending` on a person's page?** Here it's always `[]` for a reader. The ticket
   doesn't say who sees the entries, and readers may call that route, but an entry would break rule 8: it
   would tell them of a departure before it's committed. So rules 15 and 16 are for administrators.
+- **Should more files be refused, to close a gap in rule 18?** A quoted cell such as `","` between two stray
+  quotes splits the swallowed text, so that no one cell has a row's commas. With five columns, the lines
+  `B,"B,Ops,T,","` and `C,C,Ops",T,` are read as just B. Here that's accepted, since the ticket says that
+  other cells with line breaks are.
 
 ## Rules that must always hold
 1. After every commit, each active person has exactly one chain of managers, which leads to the top.
@@ -31,6 +35,7 @@
 16. An administrator's `pending` leaves out no pending snapshot that would change the person.
 17. No commit removes more than 20 people who are also more than 5% of the company on the uploader's
     approval alone.
+18. A pair of stray quotes never makes a whole row vanish from an accepted file, but for the gap above.
 
 ## Other rules
 **The file**
@@ -42,6 +47,8 @@
 - A file with no title or email column clears those for everyone, which shows as updates.
 - One bad row, a second header, a repeated id or a loop of managers refuses the whole file. Up to 100
   rows are reported, but none after a row that isn't valid CSV, such as one with a stray quote.
+- A cell that may have swallowed a row is its row's one problem, whatever else is wrong there. It's judged
+  before it's trimmed, and a lone CR in it counts as a line break.
 - A file that's cut exactly between two rows is only noticed by the departures that it causes.
 - There is one top person. If several people have a blank manager, the current top stays there and the
   rest are repaired. If the current top isn't one of them, or nobody has a blank manager, the file is

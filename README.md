@@ -46,6 +46,12 @@ A list is CSV in UTF-8, with up to 50,000 people and 16 MiB. Its header names th
 The top person's `manager_id` is blank. The last line has to end with a line break, or the file is
 taken to be truncated. A bad file gets 422, with a list of `problems`.
 
+**Stray quotes.** Two of them, such as ditto marks, can make one cell swallow a row. So a file is refused
+if any cell, even in the header or an ignored column, has both a line break and at least as many commas as
+the header has columns, less one. That refuses an honest cell of that shape too. It doesn't catch quotes
+that stay within one row, that swallow a row which was already short of cells, or that have a cell such as
+`","` between them, whose own quotes split the swallowed text in two.
+
 ## Assignments
 
 `POST /assignments` takes 1 to 50,000 entries in up to 16 MiB, each with an `id` and a `manager_id`. The

@@ -8,6 +8,11 @@ pub const max_people = 50_000
 const max_columns = 1_000
 const max_problems = 100
 const path_separators = ascii_set("/\\;")
+const line_breaks = ascii_set("\r\n")
+
+const swallowed_row =
+  "a quote may have swallowed a row, since a cell has a line break and a row's commas"
+
 const required_columns: List<Text> = ["id", "name", "department", "manager_id"]
 const optional_columns: List<Text> = ["title", "email"]
 
@@ -50,6 +55,10 @@ fn Sheet.new(text: Str) -> Sheet {
   var reader = csv.reader(text, ','), columns = Map<Text, Int>()
   reader.max_cells = max_columns
   if not reader.next() { fail BadList.because("the file has no header") }
+  if may_hide_a_row(reader.row, reader.row.size) {
+    fail BadList.because(swallowed_row, reader.line)
+  }
+
   for at, heading in reader.row {
     name = column_name(heading)
     if not required_columns.has(name) and not optional_columns.has(name) { continue }
@@ -76,6 +85,12 @@ fn is_header(row: [Text]) -> Bool {
   required_columns.all(name => row.any(cell => column_name(cell) == name))
 }
 
+// Two stray quotes in one column are valid CSV. They make a single cell of all that's between them,
+// which includes a line break and as many commas as a row has.
+fn may_hide_a_row(row: [Text], width: Int) -> Bool {
+  row.any(cell => cell.find_in(line_breaks) is not none and cell.count(",") >= width - 1)
+}
+
 // An optional column that the file doesn't have is blank.
 fn Sheet.cell(self, column: Str) -> Text {
   unicode.trim(@reader.row[@columns.get(column) else return ""])
@@ -95,6 +110,11 @@ fn read_rows(text: Str) -> StaffList {
     }
 
     if not has_row { break }
+    if may_hide_a_row(sheet.reader.row, sheet.width) {
+      problems.push(sheet.problem(swallowed_row))
+      continue
+    }
+
     if sheet.reader.row.size != sheet.width {
       problems.push(sheet.problem("a row has a different number of cells than the header"))
       continue
