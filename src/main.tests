@@ -545,6 +545,43 @@ test "an id or a department is accepted just if the routes can name it" {
   })
 }
 
+test "an invisible character in an id doesn't make a departure and a hire" {
+  with_server(() => {
+    people = "T@Ops" + team("p", 0, 9, "Ops")
+    _ = committed(people)
+    file = file_of(people)
+    for (from, to, line, reason) in [
+      ("p9,", "p9\u{200b},", 12, "id has the invisible character U+200B"),
+      ("p9,", "\u{feff}p9,", 12, "id has the invisible character U+FEFF"),
+      ("P0,Ops,T", "P0,Ops,T\u{2060}", 3, "manager_id has the invisible character U+2060"),
+    ] {
+      reply = client("ann").post("/snapshots", file.replace(from, to), :text)
+      expect error_of(reply) == "422 bad_staff_list"
+      expect reply.json_at("problems")
+        == "[{json.object().put("line", line).put("reason", reason).finish()}]"
+    }
+
+    expect client("ann").get("/snapshots").int_at("items.size") == 1
+    reply = client("ann").post("/snapshots", "\u{feff}" + file.replace("P9", "P\u{200c}9"), :text)
+    expect reply.int_at("counts.updates") == 1 and reply.int_at("counts.departures") == 0
+  })
+}
+
+// The last build that took any character in an id saved these. Ann had committed T, a and b as one
+// chain, with U+200B after a's id.
+const data_before_visible_ids = embed "../test/before_visible_ids/"
+
+test "old data with an invisible character in an id opens, and a list can replace that person" {
+  with_files(data_before_visible_ids, () => {
+    expect ids_at("/people/b/chain", "managers") == "a\u{200b} T"
+    seconded("T@Ops a>T@Ops b>a@Ops")
+    kill()
+    start([])
+    expect ids_at("/people/b/chain", "managers") == "a T"
+    expect error_of(client("rae").get("/people/a%E2%80%8B")) == "410 departed"
+  })
+}
+
 test "a request for a raise ends when its administrator is removed" {
   with_server(() => {
     _ = committed(company)

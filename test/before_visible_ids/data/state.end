@@ -1,0 +1,2 @@
+
+339479329 4501 6 2 3502
