@@ -196,6 +196,36 @@ test "wherever two stray quotes are, a file that's accepted has all its people" 
   }
 }
 
+const invisible = "\u{ad}\u{200b}\u{200c}\u{200d}\u{200e}\u{200f}"
+  + "\u{202a}\u{202b}\u{202c}\u{202d}\u{202e}\u{2060}\u{feff}"
+
+// A file of one person, with `text` in this column.
+fn file_with(column: Str, text: Str) -> Text {
+  columns = all_columns + [Text("note")]
+  row = columns.map(name => if name == column { text } else { "x" })
+  "{columns.join(",")}\n{row.join(",")}\n"
+}
+
+test "just the invisible characters are refused, anywhere in an id or a manager's and nowhere else" {
+  column = each("id", "name", "department", "manager_id", "title", "email", "note")
+  for (first, last) in [(0xa0, 0xff), (0x2000, 0x206f), (0xfef0, 0xff0f), (0x1200b, 0x1200b)] {
+    for code in first..=last {
+      mark = Char.of(u32(code)) else panic("these are all characters")
+      is_refused = column is "id" | "manager_id" and invisible.char_list().has(mark)
+      reason = "2: {column} has the invisible character U+{code.hex(4).upper_ascii()}"
+      for text in ["{mark}ab", "a{mark}b", "ab{mark}", " {mark} ab"] {
+        expect problems_in(file_with(column, text)) == if is_refused { [reason] } else { [] }
+      }
+    }
+  }
+}
+
+test "the first invisible character is named, even if it makes the id too long" {
+  column = each("id", "manager_id")
+  expect problems_in(file_with(column, "x".repeat(64) + "\u{2060}\u{ad}"))
+    == ["2: {column} has the invisible character U+2060"]
+}
+
 test "a title or an email has at most 254 bytes" {
   column = each("title", "email")
   start = "id,name,department,manager_id,{column}\na,Al,Sales,,"
