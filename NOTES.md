@@ -44,6 +44,8 @@
 - An id has at most 64 bytes, a name or a department 200, and a title or an email 254.
 - An id or a department has to fit in a route's path. So it has no control character, such as a tab or a
   line break, and no part that's just `.` or `..` when it's split at `/`, `\` and `;`.
+- A row with an invisible character in both `id` and `manager_id` gets one problem, about `id`. Someone who
+  was saved with such an id can still be read and assigned. The next list shows them as a departure.
 - A file with no title or email column clears those for everyone, which shows as updates.
 - One bad row, a second header, a repeated id or a loop of managers refuses the whole file. Up to 100
   rows are reported, but none after a row that isn't valid CSV, such as one with a stray quote.

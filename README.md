@@ -52,6 +52,11 @@ the header has columns, less one. That refuses an honest cell of that shape too.
 that stay within one row, that swallow a row which was already short of cells, or that have a cell such as
 `","` between them, whose own quotes split the swallowed text in two.
 
+**Invisible characters.** A file is refused if an `id` or a `manager_id` holds U+00AD, U+200B to U+200F,
+U+202A to U+202E, U+2060 or U+FEFF. Other columns may hold them, and a file may begin with a byte-order mark.
+That doesn't catch other invisible characters, or letters that look alike, such as a Latin and a Cyrillic
+`a`. An id with one of those is still a departure and a hire.
+
 ## Assignments
 
 `POST /assignments` takes 1 to 50,000 entries in up to 16 MiB, each with an `id` and a `manager_id`. The

@@ -144,6 +144,12 @@ fn read_rows(text: Str) -> StaffList {
 fn read_row(sheet: Sheet) -> (PersonId, Listing) {
   if is_header(sheet.reader.row) { fail sheet.bad_row("this row is another header") }
 
+  for column in ["id", "manager_id"] {
+    if sheet.cell(column).chars.first_where(c => is_invisible(c)) is some(c) {
+      fail sheet.bad_row("{column} has the invisible character U+{Int(c).hex(4).upper_ascii()}")
+    }
+  }
+
   id = PersonId.of(sheet.cell("id")) else fail bad_size(sheet, "id", "1 to 64")
   listing = Listing {
     name: Name.of(sheet.cell("name")) else fail bad_size(sheet, "name", "1 to 200"),
@@ -161,6 +167,12 @@ fn read_row(sheet: Sheet) -> (PersonId, Listing) {
   }
 
   (id, listing)
+}
+
+// One of these would make two ids that look the same. This isn't a rule of PersonId, since people
+// who were saved with one still have to be read.
+fn is_invisible(c: Char) -> Bool {
+  c is '\u{ad}' | '\u{200b}'..='\u{200f}' | '\u{202a}'..='\u{202e}' | '\u{2060}' | '\u{feff}'
 }
 
 // Whether the server lets a route's path have this text, even percent-encoded. This isn't a rule of
