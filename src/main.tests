@@ -627,6 +627,25 @@ test "a reader can browse the tree" {
   })
 }
 
+test "a misspelled or empty filter is refused, and doesn't give everyone" {
+  with_server(() => {
+    _ = committed("T@Ops M>T@Ops a>M@Ops")
+    caller = client(each("ann", "rae"))
+    for query in ["manager=M", "manager_id=", "provisional=", "department=Ops&departmnet=Sales"] {
+      expect error_of(caller.get("/people?{query}")) == "400 bad_request"
+    }
+
+    for (query, ids) in [
+      ("?manager_id=M", "a"),
+      ("?manager_id=nobody", ""),
+      ("", "M T a"),
+      ("?from=&limit=10", "M T a"),
+    ] {
+      expect ids_in(caller.get("/people{query}"), "items") == ids
+    }
+  })
+}
+
 // All that Rae is told about everyone, including a hire, a former employee and a stranger.
 fn readers_view() -> List<Text> {
   var paths: List<Text> = ["/directory", "/people", "/people?provisional=true", "/snapshots"]
