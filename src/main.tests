@@ -646,6 +646,53 @@ test "a misspelled or empty filter is refused, and doesn't give everyone" {
   })
 }
 
+// Each of these leaves someone out.
+const filters: List<(Text, Text)> = [
+  ("department", "Sales"),
+  ("manager_id", "lead"),
+  ("listed_manager_id", "lead"),
+  ("provisional", "true"),
+  ("assigned", "true"),
+]
+
+// Ways to get a filter wrong, which include dropping or doubling each letter of its name.
+fn slips(name: Str, value: Str) -> List<Text> {
+  var found: List<Text> = [
+    name,
+    "{name}=",
+    "={value}",
+    "{name}%3D{value}",
+    "{name}={value}&{name}=",
+  ]
+  for wrong in [name.upper_ascii(), "?{name}", "{name}[]", "{name}+", "{name}%ff", "{name}%zz"] {
+    found.push("{wrong}={value}")
+  }
+
+  for at in 0..name.size {
+    found.push("{name[..at]}{name[at + 1..]}={value}")
+    found.push("{name[..at + 1]}{name[at..]}={value}")
+  }
+
+  found
+}
+
+test "no filter is ever ignored: it narrows the list or is refused" {
+  with_server(() => {
+    _ = committed(company)
+    everyone = ids_at("/people")
+    (before, after) = each(("", ""), ("limit=50&", ""), ("&", "&from="))
+    for (name, value) in filters {
+      for spelling in [Text(name), name.replace("e", "%65")] {
+        expect ids_at("/people?{before}{spelling}={value}{after}") != everyone
+      }
+
+      for slip in slips(name, value) {
+        expect error_of(client("rae").get("/people?{before}{slip}{after}")) == "400 bad_request"
+      }
+    }
+  })
+}
+
 // All that Rae is told about everyone, including a hire, a former employee and a stranger.
 fn readers_view() -> List<Text> {
   var paths: List<Text> = ["/directory", "/people", "/people?provisional=true", "/snapshots"]
