@@ -134,7 +134,7 @@ is its baseline. An earlier version may refuse data that this one has opened, so
 | Readers too | |
 |-|-|
 | `GET /directory` | Its version, its size and who is at the top |
-| `GET /people` | The active people. Filter them by any of `department`, `manager_id`, `listed_manager_id`, `provisional` and `assigned` |
+| `GET /people` | The active people. Filter them by any of `department`, `manager_id`, `listed_manager_id`, `provisional` and `assigned`. An empty filter gets 400, and so does any other parameter but `from` and `limit` |
 | `GET /people/:id` | One person as they are now, with `pending`, or 410 if they've left |
 | `GET /people/:id/chain` | Their managers, up to the top |
 

@@ -2,6 +2,7 @@
 import error
 import format { Flat }
 import json { Json }
+import url
 import server/http { MaybeStaff, Request, SignedIn }
 import server/verbs { Verbs }
 import ./person { Person, PersonId }
@@ -195,14 +196,31 @@ fn show_chain(_: SignedIn<Text>, request: Request, id: http.WithSlashes) -> Chai
   })
 }
 
-data Filter is http.Query {
-  department: Text? = none,
-  manager_id: Text? = none,
-  listed_manager_id: Text? = none,
+type Sought = Text where not it.is_empty(), "can't be empty"
+
+data Filter {
+  department: Sought? = none,
+  manager_id: Sought? = none,
+  listed_manager_id: Sought? = none,
   provisional: Bool? = none,
   assigned: Bool? = none,
   from: Text = "",
   limit: paging.PageSize = paging.default_size,
+}
+
+// Otherwise an empty filter would be read as none, and give everyone.
+Filter is http.Query { null_is_none = false }
+
+const filter_names = format.names_of<Filter, http.InQuery>()
+
+// The server skips a name that Filter doesn't have, so a misspelled filter would give everyone.
+fn refuse_unknown_names(request: Request) {
+  query = request.target().cut('?').1 else return
+  for param in url.parse_query(query) {
+    if not filter_names.has(param.name) {
+      fail error.with_field(error.bad_request("there's no such parameter"), param.name)
+    }
+  }
 }
 
 fn Filter.view_if_wanted(self, id: Str, person: Person) -> PersonView? {
@@ -217,6 +235,7 @@ fn Filter.view_if_wanted(self, id: Str, person: Person) -> PersonView? {
 // This walks the index that's likely to have the fewest people, and tests the other filters on
 // each.
 fn list_people(_: SignedIn<Text>, request: Request, filter: Filter) -> Page<PersonView> {
+  refuse_unknown_names(request)
   database.read(request, state => {
     people = state.people
     rows = if filter.manager_id is some(manager) {
