@@ -1,29 +1,7 @@
-// Takes lists that change as much as the limits allow through the built server.
+// Takes a list that changes every field of 50,000 people through the built server.
 import exec
-import web
-import ./harness { ann_token, bo_token, client, id_of, size, start }
-
-fn report_of(id: Str) -> web.Response {
-  client(bo_token).request("/snapshots/{id}/changes", web.Request { max_body: 1 << 30 })
-}
-
-// Uploads, reviews, approves and commits a file. The snapshot's counts and its report have to have
-// these numbers. Returns the snapshot's id.
-fn sync(file: Str, status: Str, counts: [(Str, Int)]) -> Text {
-  reply = client(ann_token).post("/snapshots", :bytes("text/csv", file)).json()
-  if reply.at("status").text() != status { panic("the status is wrong") }
-
-  id = reply.at("id").text()
-  report = report_of(id).json()
-  for (name, count) in counts {
-    if reply.at("counts").at(name).int() != count { panic("the count of {name} is wrong") }
-    if report.at(name).items().count() != count { panic("the report's {name} are wrong") }
-  }
-
-  _ = client(bo_token).post("/snapshots/{id}/approve", :empty)
-  _ = client(ann_token).post("/snapshots/{id}/commit", :empty)
-  id
-}
+import ./harness { id_of, size, start }
+import ./reports { report_of, sync }
 
 // A file of 16,399,979 bytes, in which everyone has the same details.
 fn uniform_file(letter: Str, manager: Str) -> Text {
