@@ -36,6 +36,8 @@
 17. No commit removes more than 20 people who are also more than 5% of the company on the uploader's
     approval alone.
 18. A pair of stray quotes never makes a whole row vanish from an accepted file, but for the gap above.
+19. A good list within the limits can be uploaded, reviewed in full and committed, however much it changes.
+    So can a good request for assignments.
 
 ## Other rules
 **The file**

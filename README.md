@@ -198,6 +198,7 @@ Below, a snapshot's *chart* is the directory as its commit would leave it, and i
 **Proved of the functions that today's routes call.** That a route gives them the right input, and saves
 or sends their answer, is only tested.
 - A list's chart has just the people who were read from the file, with their details.
+- A report that's saved in parts is read back whole and in order.
 - If a request's assignments are accepted, each person that it names gets that manager, or stays where
   they are with no assignment if it's a withdrawal. Nobody else's line changes.
 - An approval is refused only if the snapshot isn't pending or is the approver's own, and a commit
@@ -216,8 +217,9 @@ or sends their answer, is only tested.
   It also checks that assignments don't override the file, are reported and change only lines.
 
 **Only tested:**
-- Reading the file, and that a good one is accepted. One whose saved report would be over 64 MiB isn't,
-  which is a bug (REVIEWS.md).
+- Reading the file, and that a good one is accepted however much it changes. A long report is saved in
+  parts, and that each fits in a row of the store is only tested. slow/largest_reports.stet tries the
+  largest reports, which are about 400 MB of JSON.
 - Who is at the top, when a list is refused for having no clear top, and who goes first if two repairs
   or two assignments would make a loop. These and the other repairs are compared with a slow model.
 - Which requests for assignments are refused, with what problems, and that the rest are accepted. That's

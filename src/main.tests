@@ -1105,6 +1105,24 @@ test "of two administrators who assign and commit at once, just one succeeds" {
   })
 }
 
+test "a report that's saved in parts is shown whole and in order, and so are its assignments" {
+  set_time_limit(120s)
+  with_server(() => {
+    ids = List.filled_by(1_200, i => "p{i.zero_pad(4)}")
+    _ = committed("T " + ids.map(id => "{id}>gone").join(" "))
+    reply = send_assignments(ids.map(id => "{id}>T").join(" "))
+    entries = ids.map(id => {
+      json.object().put("id", id).put("name", id.upper_ascii()).put("manager_id", "T").finish()
+    })
+
+    changes = settle(reply)
+    expect changes.json_at("assigned") == "[{entries.join(",")}]"
+    power_loss()
+    start([])
+    expect changes_of(reply).body == changes.body
+  })
+}
+
 // The last build without assignments saved these. Ann had made the commits of `with_orphans`, and
 // had left a list pending, which hires someone under A.
 const data_before_assignments = embed "../test/before_assignments/"

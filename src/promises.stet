@@ -2,6 +2,7 @@
 // None of this runs: rules.stet has the checks that do.
 part proofs/promises
 
+import ./changes { Changes }
 import ./chart { Chart }
 import ./directory { Baseline, Directory, Steps }
 import ./holds
@@ -16,6 +17,7 @@ pub spec fn is_valid(state: State) -> Bool {
     and all_chains_end(state)
     and pending_are_current(state)
     and impacts_are_current(state)
+    and parts_have_snapshots(state)
 }
 
 pub proof fn new_state_is_valid() { claim is_valid(State {}) }
@@ -95,6 +97,15 @@ pub spec fn impacts_are_current(state: State) -> Bool {
   }
 }
 
+// So a new snapshot's report can't run on into parts that were there before it.
+spec fn parts_have_snapshots(state: State) -> Bool {
+  every id: Text {
+    every number: Int {
+      if state.more_changes.row((id, number)) is not none { state.snapshots.row(id) is not none }
+    }
+  }
+}
+
 // A new snapshot's changes, counts and impacts are those of its own chart, compared with the
 // directory as it is, and that chart's managers and assignments are right.
 pub spec fn adds_true_snapshot(before: State, after: State, id: Text) -> Bool {
@@ -102,14 +113,16 @@ pub spec fn adds_true_snapshot(before: State, after: State, id: Text) -> Bool {
   snapshot = after.snapshots.row(id) else return true
   snapshot.status is :pending
     and after.charts.row(id) is some(chart)
-    and after.changes.row(id) is some(changes)
     and after.impacts.row(id) is some(impacts)
-    and snapshot.counts.are_of(chart, changes)
-    and any directory: Directory {
-      after.has_directory(directory)
-        and snapshot.kind.allows(chart, directory)
-        and changes.describe(directory, chart, snapshot.kind)
-        and holds.are_impacts(impacts, directory.active, directory.baseline, chart)
+    and any changes: Changes {
+      after.has_report(id, changes)
+        and snapshot.counts.are_of(chart, changes)
+        and any directory: Directory {
+          after.has_directory(directory)
+            and snapshot.kind.allows(chart, directory)
+            and changes.describe(directory, chart, snapshot.kind)
+            and holds.are_impacts(impacts, directory.active, directory.baseline, chart)
+        }
     }
 }
 
@@ -136,12 +149,18 @@ pub spec fn changes_directory_only_by_commit(before: State, after: State) -> Boo
     or (after.latest_snapshot is some(id) and commits(before, after, id))
 }
 
+pub spec fn keeps_report(before: State, after: State, id: Text) -> Bool {
+  identical(after.changes.row(id), before.changes.row(id)) and every number: Int {
+    identical(after.more_changes.row((id, number)), before.more_changes.row((id, number)))
+  }
+}
+
 // A snapshot's kind, chart, changes, counts and impacts stay as they were uploaded, and its changes
 // outlast its commit. Once it's closed it stays so, and so it's committed at most once.
 pub spec fn keeps_snapshot(before: State, after: State, id: Text) -> Bool {
   was = before.snapshots.row(id) else return true
   now = after.snapshots.row(id) else return false
-  keeps_changes = identical(after.changes.row(id), before.changes.row(id))
+  keeps_changes = keeps_report(before, after, id)
   if was.status is not :pending { return now == was and keeps_changes }
 
   now.kind == was.kind

@@ -9,7 +9,7 @@ import ./state { People, State }
 
 pub fn guard(before: State, after: State, administrators: [Text], edit tx: Tx) {
   // A new table won't compile until it's listed here. Give it a rule, or write `name: _`. The last
-  // three are checked by `keeps_parts`.
+  // four are checked by `keeps_parts`.
   State {
     version,
     latest_snapshot,
@@ -21,6 +21,7 @@ pub fn guard(before: State, after: State, administrators: [Text], edit tx: Tx) {
     charts: _,
     impacts: _,
     changes: _,
+    more_changes: _,
   } = after
 
   if version == before.version {
@@ -156,6 +157,9 @@ fn keeps_parts(before: State, after: State) -> Bool {
     and after.changes.all_changes(before.changes, (id, _, now) => {
       if now is none { is_dropped(after, id) } else { not before.snapshots.has(id) }
     })
+    and after.more_changes.all_changes(before.more_changes, ((id, _), _, now) => {
+      if now is none { is_dropped(after, id) } else { not before.snapshots.has(id) }
+    })
 }
 
 fn is_pending(state: State, id: Str) -> Bool { state.snapshots.get(id)?.status is some(:pending) }
@@ -250,7 +254,7 @@ fn reports_assignments(before: State, after: State) -> Bool {
   actual = assignments_in(after.people)
   if expected == actual { return true }  // So a usual week doesn't have to read the report.
 
-  changes = before.changes.get(after.latest_snapshot else return false) else return false
+  changes = before.report(after.latest_snapshot else return false) else return false
   for ended in changes.unassigned { _ = expected.swap_remove(ended.id) }
   for new in changes.assigned { expected[new.id] = new.manager_id }
   expected == actual

@@ -224,6 +224,23 @@ test "what was reviewed can't be rewritten or dropped, even after an approval" {
   expect broken_by(state, it => submit(edit it, "third", company)) == ""
 }
 
+test "the later parts of a long report can't be rewritten or dropped, unless it's discarded" {
+  state = with_pending(company_of(2_500))
+  expect state.report("next")?.hires.size == 2_499 and state.more_changes.size() == 2
+  part = state.changes.get("next") else panic("it was just submitted")
+  expect broken_by(state, it => match each(0..4) {
+    0 => it.more_changes.put(("next", 1), part)
+    1 => it.more_changes.put(("next", 3), part)
+    2 => it.more_changes.put(("first", 1), part)
+    else => it.more_changes.remove(("next", 2))
+  }) == "what was reviewed is never rewritten"
+
+  expect broken_by(state, it => {
+    workflow.discard(edit it, "next", by("ann"))
+    expect it.more_changes.size() == 0
+  }) == ""
+}
+
 fn submit_assignments(edit state: State, id: Str, lines: Str) {
   plan = Plan.of_assignments(entries_of(lines), state.directory(), state.version)
   workflow.submit(edit state, id, plan, by("ann"))

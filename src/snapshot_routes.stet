@@ -181,8 +181,9 @@ fn show(_: Staff<Text>, request: Request, id: Str) -> SnapshotView {
 fn show_changes(_: Staff<Text>, request: Request, id: Str) -> Response {
   database.read(request, state => {
     if not state.snapshots.has(id) { fail error.not_found() }
-    state.changes.read(id, changes => http.json_of(200, changes))
+    changes = state.report(id)
       else fail error.new(410, "it was never committed, so its changes weren't kept", code: "gone")
+    http.json_of(200, changes)
   })
 }
 

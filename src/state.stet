@@ -8,6 +8,7 @@ import ./directory { Baseline, Directory }
 import ./holds { Impact, Percent }
 import ./person { Department, Person, PersonId }
 import ./promises
+import ./report_parts
 import ./rules
 import ./snapshot { Snapshot }
 import ./threshold { Threshold }
@@ -52,6 +53,10 @@ pub type State {
   pub charts: store.Table<Text, Chart> = store.Table(),
   pub impacts: store.Table<Text, Map<Text, Impact>> = store.Table(),
   pub changes: store.Table<Text, Changes> = store.Table(),
+
+  // `changes` only has part 0 of a long report, and the other parts are here, under their numbers.
+  // Data from before there were parts has the whole of each report in `changes`.
+  pub more_changes: store.Table<(Text, Int), Changes> = store.Table(),
 }
 
 pub State is store.Tables
@@ -120,6 +125,56 @@ pub fn State.threshold_percents(self) -> Map<Text, Percent> {
   percents
 }
 
+// Whether a snapshot's rows are just the parts of `whole`.
+pub spec fn State.has_report(self, id: Text, whole: Changes) -> Bool {
+  @changes.row(id) is some(first)
+    and report_parts.are_parts(first, whole, 0, 1)
+    and every number: Int {
+      if @more_changes.row((id, number)) is some(part) {
+        report_parts.are_parts(part, whole, number, number + 1)
+      } else {
+        number < 1 or report_parts.fits_in(whole, number)
+      }
+    }
+}
+
+// All of a snapshot's changes, or none if they weren't kept.
+pub fn State.report(self, id: Str) -> Changes? {
+  claim every whole: Changes {
+    if @has_report(id, whole) { result == whole }
+  }
+
+  var found = try @changes.get(id), number = 1
+  while @more_changes.get((id, number)) is some(part) {
+    invariant number >= 1 and every whole: Changes {
+      if @has_report(id, whole) { report_parts.are_parts(found, whole, 0, number) }
+    }
+
+    report_parts.append(edit found, part)
+    number += 1
+  }
+
+  found
+}
+
+pub fn State.insert_report(edit self, id: Str, whole: Changes) {
+  claim if every number: Int { (old self).more_changes.row((id, number)) is none } {
+    @has_report(id, whole)
+  }
+
+  claim every other: Text { other == id or promises.keeps_report(old self, self, other) }
+
+  @changes.insert(id, report_parts.cut(whole, 0))
+  for number in 1..report_parts.count(whole) {
+    @more_changes.insert((id, number), report_parts.cut(whole, number))
+  }
+}
+
+pub fn State.remove_report(edit self, id: Str) {
+  @changes.remove(id)
+  _ = @more_changes.remove_range(:under(id))
+}
+
 pub State is saved_state.Stored {
   fn rules(before: State, after: State, edit tx: Tx) {
     administrators = access.administrators()
@@ -137,7 +192,10 @@ pub State is saved_state.Stored {
         every id: Text { promises.keeps_snapshot(before, after, id) }
       }
 
-      proved require every id: Text { promises.adds_true_snapshot(before, after, id) }
+      proved require if was_valid {
+        every id: Text { promises.adds_true_snapshot(before, after, id) }
+      }
+
       proof promises.file_still_wins(before, after)
       proved require if was_valid and promises.file_wins(before) { promises.file_wins(after) }
       proved require promises.commits_only_if_allowed(before, after, administrators)

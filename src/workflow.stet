@@ -47,7 +47,7 @@ pub fn submit(edit state: State, id: Str, plan: Plan, uploaded: Act) {
   state.snapshots.insert(id, snapshot)
   state.charts.insert(id, plan.chart)
   state.impacts.insert(id, plan.impacts)
-  state.changes.insert(id, plan.changes)
+  state.insert_report(id, plan.changes)
   prove state.has_directory(plan.directory)
   prove every directory: Directory {
     if (old state).has_directory(directory) { state.has_directory(directory) }
@@ -172,7 +172,7 @@ spec fn is_superseded(before: State, after: State, id: Text) -> Bool {
 spec fn is_untouched(before: State, after: State, id: Text) -> Bool {
   after.snapshots.row(id) == before.snapshots.row(id)
     and identical(after.charts.row(id), before.charts.row(id))
-    and identical(after.changes.row(id), before.changes.row(id))
+    and promises.keeps_report(before, after, id)
 }
 
 fn supersede_pending(edit state: State) {
@@ -221,6 +221,6 @@ fn pending(state: State, id: Str) -> Snapshot {
 fn close(edit state: State, id: Str, take snapshot: Snapshot) {
   state.charts.remove(id)
   state.impacts.remove(id)
-  if snapshot.status is not :committed(_) { state.changes.remove(id) }
+  if snapshot.status is not :committed(_) { state.remove_report(id) }
   state.snapshots.put(id, snapshot)
 }
