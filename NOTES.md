@@ -1,9 +1,6 @@
 # Notes
 
 ## Open questions
-- **Should a reader see `pending` on a person's page?** Here it's always `[]` for a reader. The ticket
-  doesn't say who sees the entries, and readers may call that route, but an entry would break rule 8: it
-  would tell them of a departure before it's committed. So rules 15 and 16 are for administrators.
 - **Should more files be refused, to close a gap in rule 18?** A quoted cell such as `","` between two stray
   quotes splits the swallowed text, so that no one cell has a row's commas. With five columns, the lines
   `B,"B,Ops,T,","` and `C,C,Ops",T,` are read as just B. Here that's accepted, since the ticket says that
@@ -22,7 +19,7 @@
    neither its chart nor its changes or counts are ever rewritten.
 7. Whoever leaves is kept as they last were, and nobody is both active and former. Following a former
    employee's managers always ends.
-8. A reader learns nothing of a snapshot until it's committed.
+8. A reader learns nothing of a snapshot until it's committed, so their `pending` is always `[]`.
 9. However uploads are split, padded or shuffled, commits without a second approval never take a
    department's baseline people down by more than its threshold.
 10. Once the directory has a top person, that person is never replaced on the uploader's approval alone.

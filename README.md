@@ -115,7 +115,8 @@ administrator can remove them a few at a time, or after padding their department
 until a commit with a second approval puts them in the baseline.
 
 Older data opens as it is, with nobody assigned. If it's from before there were baselines, its directory
-is its baseline. An earlier version may refuse data that this one has opened, so take a backup first.
+is its baseline. Its pending snapshots get the same holds as new ones, and its ids may have invisible
+characters. An earlier version may refuse data that this one has opened, so take a backup first.
 
 ## Routes
 
@@ -142,6 +143,18 @@ A list's reply has `items` and `next`. Pass `next` as `from` to get the followin
 size with `limit`. An error has an `error` code and a `message`. A write that's sent again with the
 same `Idempotency-Key` header within a day isn't done twice. It gets its first reply, or 409
 `already_done` if that was too large to keep, as with thousands of holds. `GET /healthz` needs no token.
+
+## Warnings
+
+- **Committed reports take memory for good.** No route drops one, and a restart doesn't free it. A commit
+  that changes nearly every field of 50,000 people keeps about 110 MB. Once memory is full, uploads fail
+  until the server is given more.
+- **A renamed department loses its threshold.** The new name starts at 20%, and can't be given another
+  until the renaming is committed. So set it again straight after that commit.
+- **Replacing a token doesn't cancel its approvals,** which go by the administrator's name. If a token was
+  stolen, discard the pending snapshots that it approved, and look for raises that it asked for.
+- **Pages that are read across a commit can disagree,** and may even show a loop of managers. To copy the
+  directory, compare the `version` in `GET /directory` before and after, and start again if it changed.
 
 ## What's proved and what's tested
 
@@ -217,9 +230,10 @@ or sends their answer, is only tested.
   It also checks that assignments don't override the file, are reported and change only lines.
 
 **Only tested:**
-- Reading the file, and that a good one is accepted however much it changes. A long report is saved in
-  parts, and that each fits in a row of the store is only tested. slow/largest_reports.stet tries the
-  largest reports, which are about 400 MB of JSON.
+- Reading the file, and refusing one for stray quotes or invisible characters.
+- That a good list or request for assignments can be saved, reviewed and committed however much it
+  changes. slow/largest_reports.stet tries reports of up to about 400 MB of JSON, and isn't part of the gate.
+- The filters of `GET /people`, and that a wrong one is refused.
 - Who is at the top, when a list is refused for having no clear top, and who goes first if two repairs
   or two assignments would make a loop. These and the other repairs are compared with a slow model.
 - Which requests for assignments are refused, with what problems, and that the rest are accepted. That's
@@ -232,7 +246,7 @@ or sends their answer, is only tested.
   thresholds are compared with a plain model.
 - How a person is written as the fields of a page or an entry, and that a newer snapshot has a higher id.
   Entries are also compared with what their commits then do.
-- That data from before there were baselines or assignments opens, and follows the same rules.
+- That data from earlier versions opens, and follows the same rules.
 - Who counts as an administrator, who may call each route, and that a reader learns nothing of a
   snapshot before it's committed.
 - Races, repeated writes, crashes, disk failures, the speed of repairs and the largest requests. At 50,000
