@@ -1,11 +1,5 @@
 # Notes
 
-## Open questions
-- **Should more files be refused, to close a gap in rule 18?** A quoted cell such as `","` between two stray
-  quotes splits the swallowed text, so that no one cell has a row's commas. With five columns, the lines
-  `B,"B,Ops,T,","` and `C,C,Ops",T,` are read as just B. Here that's accepted, since the ticket says that
-  other cells with line breaks are.
-
 ## Rules that must always hold
 1. After every commit, each active person has exactly one chain of managers, which leads to the top.
 2. The active people are exactly those in the latest committed file. Until a commit, nothing changes.
@@ -32,7 +26,8 @@
 16. An administrator's `pending` leaves out no pending snapshot that would change the person.
 17. No commit removes more than 20 people who are also more than 5% of the company on the uploader's
     approval alone.
-18. A pair of stray quotes never makes a whole row vanish from an accepted file, but for the gap above.
+18. No cell of an accepted file has both a line break and as many commas as separate a row's cells, which
+    is what a row looks like once two stray quotes have swallowed it.
 19. A good list within the limits can be uploaded, reviewed in full and committed, however much it changes.
     So can a good request for assignments.
 
