@@ -4,7 +4,7 @@ import tasks
 import server/access_test { Customer }
 import server/request_search
 import server/scenarios { Reply, TestClient, anonymous, as_user, kill, power_loss, start }
-import ./samples { SampleList, entries_of, file_of }
+import ./samples { SampleList, entries_of, file_of, flat, team }
 
 with scenarios
 
@@ -215,17 +215,9 @@ test "a lost top row and a stray blank manager wait for a second administrator" 
   })
 }
 
-// The people from `prefix` and `first` to `prefix` and `last`, who all report to T.
-fn team(prefix: Str, first: Int, last: Int, department: Str) -> Text {
-  List.filled_by(last - first + 1, i => " {prefix}{first + i}>T@{department}").join("")
-}
-
-// T, and s1 to s`size` in Sales.
-fn sales(size: Int) -> Text { "T@Board" + team("s", 1, size, "Sales") }
-
 test "a new top waits even if nobody leaves" {
   with_server(() => {
-    _ = committed(sales(10))
+    _ = committed(flat("Sales", 10))
     _ = held("s1@Sales T>s1@Board" + team("s", 2, 10, "Sales"), [
       `{"reason":"top_changed","from_id":"T","to_id":"s1"}`,
     ])
@@ -234,7 +226,7 @@ test "a new top waits even if nobody leaves" {
 
 test "a new top is the first hold, and one approval clears them all" {
   with_server(() => {
-    _ = committed(sales(10))
+    _ = committed(flat("Sales", 10))
     path = held("new@Sales" + team("s", 1, 10, "Sales"), [
       `{"reason":"top_changed","from_id":"T","to_id":"new"}`,
       `{"department":"Board","reason":"department_vanished","headcount":1,"departures":1,"threshold_percent":20}`,
@@ -315,57 +307,57 @@ fn sales_hold(reason: Str, headcount: Int, departures: Int, percent: Int = 20) -
 
 test "departures add up until a second approval, even over a restart" {
   with_server(() => {
-    _ = committed(sales(10))
-    _ = committed(sales(8))
+    _ = committed(flat("Sales", 10))
+    _ = committed(flat("Sales", 8))
     kill()
     start([])
-    path = held(sales(7), [
+    path = held(flat("Sales", 7), [
       `{"department":"Sales","reason":"departures_add_up","headcount":10,"departures":3,"threshold_percent":20}`,
     ])
 
     expect act("bo", path, "approve").text_at("status") == "ready"
     expect act("ann", path, "commit").status() == 200
-    _ = committed(sales(6))
-    _ = held(sales(5), [sales_hold("departures_add_up", 7, 2)])
+    _ = committed(flat("Sales", 6))
+    _ = held(flat("Sales", 5), [sales_hold("departures_add_up", 7, 2)])
   })
 }
 
 test "made-up hires don't hide departures, and a discarded approval changes nothing" {
   with_server(() => {
-    _ = committed(sales(10))
+    _ = committed(flat("Sales", 10))
     hires = team("x", 1, 40, "Sales")
-    _ = committed(sales(10) + hires)
-    path = held(sales(0) + hires, [sales_hold("departures_add_up", 10, 10)])
+    _ = committed(flat("Sales", 10) + hires)
+    path = held(flat("Sales", 0) + hires, [sales_hold("departures_add_up", 10, 10)])
     expect act("bo", path, "approve").status() == 200
     expect act("ann", path, "discard").status() == 200
-    _ = held(sales(0) + hires, [sales_hold("departures_add_up", 10, 10)])
+    _ = held(flat("Sales", 0) + hires, [sales_hold("departures_add_up", 10, 10)])
   })
 }
 
 test "people who are transferred and then removed count against their first department" {
   with_server(() => {
     ops = team("o", 1, 50, "Ops")
-    _ = committed(sales(10) + ops)
-    _ = committed(sales(1) + team("s", 2, 10, "Ops") + ops)
-    _ = held(sales(1) + ops, [sales_hold("departures_add_up", 10, 9)])
+    _ = committed(flat("Sales", 10) + ops)
+    _ = committed(flat("Sales", 1) + team("s", 2, 10, "Ops") + ops)
+    _ = held(flat("Sales", 1) + ops, [sales_hold("departures_add_up", 10, 9)])
   })
 }
 
 test "someone who left and is back isn't counted" {
   with_server(() => {
-    for size in [10, 8, 9] { _ = committed(sales(size)) }
+    for size in [10, 8, 9] { _ = committed(flat("Sales", size)) }
     _ = committed("T@Board" + team("s", 2, 9, "Sales"))
   })
 }
 
 test "a department shows one hold, and none for those who have already left" {
   with_server(() => {
-    for size in [10, 8] { _ = committed(sales(size)) }
-    _ = held(sales(5), [sales_hold("departures_above_threshold", 8, 3)])
-    _ = held(sales(0), [sales_hold("department_vanished", 8, 8)])
+    for size in [10, 8] { _ = committed(flat("Sales", size)) }
+    _ = held(flat("Sales", 5), [sales_hold("departures_above_threshold", 8, 3)])
+    _ = held(flat("Sales", 0), [sales_hold("department_vanished", 8, 8)])
     expect set_threshold("ann", 10).status() == 200
 
-    file = file_of(sales(8)).replace("\n", ",\n").replace("manager_id,", "manager_id,title")
+    file = file_of(flat("Sales", 8)).replace("\n", ",\n").replace("manager_id,", "manager_id,title")
     reply = client("ann").post("/snapshots", file.replace("S1,Sales,T,", "S1,Sales,T,Lead"), :text)
     expect reply.text_at("status") == "ready" and reply.int_at("counts.updates") == 1
     expect act("ann", "/snapshots/{reply.text_at("id")}", "commit").status() == 200
@@ -374,31 +366,31 @@ test "a department shows one hold, and none for those who have already left" {
 
 test "a second approval moves the baseline even if it wasn't needed" {
   with_server(() => {
-    _ = committed(sales(10))
-    path = uploaded(sales(8))
+    _ = committed(flat("Sales", 10))
+    path = uploaded(flat("Sales", 8))
     expect client("ann").get(path).text_at("status") == "ready"
     expect act("bo", path, "approve").status() == 200
     expect act("ann", path, "commit").status() == 200
-    _ = committed(sales(7))
+    _ = committed(flat("Sales", 7))
   })
 }
 
 test "an approval doesn't move the baseline if its administrator was removed before the commit" {
   with_server(() => {
-    _ = committed(sales(10))
-    path = uploaded(sales(8))
+    _ = committed(flat("Sales", 10))
+    path = uploaded(flat("Sales", 8))
     expect act("bo", path, "approve").status() == 200
     kill()
     start(["ADMIN_TOKENS=ann:{token("ann")}"])
     expect act("ann", path, "commit").status() == 200
-    _ = held(sales(7), [sales_hold("departures_add_up", 10, 3)])
+    _ = held(flat("Sales", 7), [sales_hold("departures_add_up", 10, 3)])
   })
 }
 
 test "departures add up against the threshold as it is at the commit" {
   with_server(() => {
-    for size in [10, 8] { _ = committed(sales(size)) }
-    path = held(sales(7), [sales_hold("departures_add_up", 10, 3)])
+    for size in [10, 8] { _ = committed(flat("Sales", size)) }
+    path = held(flat("Sales", 7), [sales_hold("departures_add_up", 10, 3)])
     for name in ["ann", "bo"] { _ = set_threshold(name, 30) }
     expect client("ann").get(path).text_at("status") == "ready"
 
@@ -408,8 +400,8 @@ test "departures add up against the threshold as it is at the commit" {
   })
 }
 
-// The last build without baselines saved these. Ann had committed sales(12) and then sales(10), and
-// had left three lists pending: sales(8), sales(7), and sales(10) with s1 at the top.
+// The last build without baselines saved these. Ann had committed a flat Sales of 12 and then of
+// 10, and had left three lists pending: a Sales of 8, one of 7, and one of 10 with s1 at the top.
 const old_data = embed "../test/before_baselines/"
 
 test "old data's baseline is its directory, and its pending snapshots follow the new rules" {
@@ -427,17 +419,16 @@ test "old data's baseline is its directory, and its pending snapshots follow the
 
     // The first commit after the upgrade doesn't move the baseline, whenever it was uploaded.
     expect newest_first.text_at("items.2.status") == "ready"
-    expect act("ann", if each(true, false) { paths[2] } else { uploaded(sales(8)) }, "commit")
-        .status()
-      == 200
+    expect act(
+      "ann",
+      if each(true, false) { paths[2] } else { uploaded(flat("Sales", 8)) },
+      "commit",
+    ).status() == 200
     kill()
     start([])
-    _ = held(sales(7), [sales_hold("departures_add_up", 10, 3)])
+    _ = held(flat("Sales", 7), [sales_hold("departures_add_up", 10, 3)])
   })
 }
-
-// T, and o1 to o`size` in Ops.
-fn ops(size: Int) -> Text { "T@Board" + team("o", 1, size, "Ops") }
 
 fn company_hold(headcount: Int, departures: Int) -> Text {
   json.object()
@@ -450,9 +441,9 @@ fn company_hold(headcount: Int, departures: Int) -> Text {
 
 test "the company can lose 20 people without a second approval, but not 21, whoever it hires" {
   with_server(() => {
-    _ = committed(ops(200))
-    expect upload("ann", ops(180)).text_at("status") == "ready"
-    path = held(ops(179) + team("x", 1, each(0, 30), "Ops"), [company_hold(201, 21)])
+    _ = committed(flat("Ops", 200))
+    expect upload("ann", flat("Ops", 180)).text_at("status") == "ready"
+    path = held(flat("Ops", 179) + team("x", 1, each(0, 30), "Ops"), [company_hold(201, 21)])
     expect act("bo", path, "approve").text_at("status") == "ready"
     expect act("ann", path, "commit").status() == 200
   })
@@ -460,8 +451,8 @@ test "the company can lose 20 people without a second approval, but not 21, whoe
 
 test "the company's hold comes after a new top, and before the departments' holds" {
   with_server(() => {
-    _ = committed(ops(200))
-    _ = held(ops(179).replace("T@", "N@"), [
+    _ = committed(flat("Ops", 200))
+    _ = held(flat("Ops", 179).replace("T@", "N@"), [
       `{"reason":"top_changed","from_id":"T","to_id":"N"}`,
       company_hold(201, 22),
       `{"department":"Board","reason":"departures_above_threshold","headcount":1,"departures":1,"threshold_percent":20}`,
@@ -471,8 +462,8 @@ test "the company's hold comes after a new top, and before the departments' hold
 
 test "no department's threshold lifts the company's hold" {
   with_server(() => {
-    _ = committed(ops(200))
-    path = held(ops(140), [
+    _ = committed(flat("Ops", 200))
+    path = held(flat("Ops", 140), [
       company_hold(201, 60),
       `{"department":"Ops","reason":"departures_above_threshold","headcount":200,"departures":60,"threshold_percent":20}`,
     ])
@@ -483,8 +474,8 @@ test "no department's threshold lifts the company's hold" {
   })
 }
 
-// The last build without the company's hold saved these. Ann had committed ops(200), and had left
-// ops(179) pending, which was ready.
+// The last build without the company's hold saved these. Ann had committed a flat Ops of 200, and
+// had left one of 179 pending, which was ready.
 const data_before_company_holds = embed "../test/before_company_holds/"
 
 test "a snapshot that was pending before the company's hold gets it too" {
@@ -1068,12 +1059,12 @@ test "assignments follow the rules for an uploaded snapshot" {
 
 test "assignments move the baseline just if they have a second approval" {
   with_server(() => {
-    for size in [10, 8] { _ = committed(sales(size) + " x>gone@Board") }
+    for size in [10, 8] { _ = committed(flat("Sales", size) + " x>gone@Board") }
     reply = send_assignments("x>s1")
     is_approved = each(true, false)
     if is_approved { expect act("bo", path_of(reply), "approve").status() == 200 }
     _ = settle(reply)
-    expect upload("ann", sales(7) + " x>gone@Board").text_at("status")
+    expect upload("ann", flat("Sales", 7) + " x>gone@Board").text_at("status")
       == if is_approved { "ready" } else { "held" }
   })
 }
@@ -1605,21 +1596,19 @@ fn Office.compare_with_server(self) {
   }
 }
 
-fn with_sales(size: Int) -> Text {
-  "p0 " + List.filled_by(size, i => "p{i + 1}>p0@Sales").join(" ")
-}
-
 test "the server agrees with a plain model of the office" (actions: Actions) {
   set_time_limit(120s)
   with_server(() => {
     var office = Office {}
-    office.upload("ann", with_sales(5))
+    office.upload("ann", "p0" + team("p", 1, 5, "Sales", "p0"))
     office.act_on("ann", "commit", true)
 
     // One step now changes an answer: a lower threshold holds the first, and a raise frees the
     // second.
-    office.upload("ann", with_sales(4))
-    office.upload("ann", with_sales(3))
+    for size in [4, 3] {
+      office.upload("ann", "p0" + team("p", 1, size, "Sales", "p0"))
+    }
+
     office.set_sales_threshold("bo", 50)
     for action in actions {
       office.take_action(action)
@@ -1666,7 +1655,7 @@ test "no run of uploads lets one administrator shrink a department or replace th
   set_time_limit(120s)
   with_server(() => {
     var office = Office {}
-    office.upload("ann", with_sales(10) + List.filled_by(10, i => " p{i + 11}>p0").join(""))
+    office.upload("ann", "p0" + team("p", 1, 10, "Sales", "p0") + team("p", 11, 20, "Staff", "p0"))
     office.act_on("ann", "commit", true)
     var agreed = copy office.departments, agreed_top = top_id()
     for week in weeks {
@@ -1694,11 +1683,6 @@ test "no run of uploads lets one administrator shrink a department or replace th
 type Headcount = Int where 100 <= it <= 700
 type Turnover = Int where 0 <= it <= 45
 
-// T, and this many others in Sales and Staff by turns.
-fn spread(size: Int) -> Text {
-  "T" + List.filled_by(size, i => " p{i}>T@{["Sales", "Staff"][i % 2]}").join("")
-}
-
 test "a list that's cut short is committed alone just if the company loses few people" (
   size: Headcount,
   lost: Turnover,
@@ -1707,13 +1691,20 @@ test "a list that's cut short is committed alone just if the company loses few p
   set_time_limit(120s)
   with_server(() => {
     var office = Office {}
-    office.upload("ann", spread(size))
+
+    // The people are spread evenly over two departments, and so are those who are lost.
+    office.upload(
+      "ann",
+      "T" + team("s", 1, size.ceil_div(2), "Sales") + team("p", 1, size / 2, "Staff"),
+    )
     office.act_on("ann", "commit", true)
-    office.upload("ann", spread(size - lost) + team("x", 1, hires, "Sales"))
+    left = size - lost
+    kept = "T" + team("s", 1, left.ceil_div(2), "Sales") + team("p", 1, left / 2, "Staff")
+    office.upload("ann", kept + team("x", 1, hires, "Sales"))
     office.compare_holds(office.uploads[1])
     office.act_on("ann", "commit", true)
 
     // This is the harm itself, and doesn't rest on the model's holds.
-    if lost > 20 and lost * 100 > (size + 1) * 5 { expect is_active("p{size - 1}") }
+    if lost > 20 and lost * 100 > (size + 1) * 5 { expect is_active("p{size / 2}") }
   })
 }

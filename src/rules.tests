@@ -6,7 +6,7 @@ import system { FakeEnv }
 import ./access { Callers }
 import ./chart { Chart }
 import ./person { PersonId }
-import ./samples { entries_of, list_of }
+import ./samples { entries_of, flat, list_of, team }
 import ./snapshot { Act, Plan }
 import ./state { Former }
 import ./threshold { Raise, Threshold }
@@ -124,16 +124,13 @@ test "departures can't add up past a threshold without an earlier approval" {
   expect broken_by(state, it => force_commit(edit it, "more")) == ""
 }
 
-// Ann's list of a company of this size, which is all one department.
-fn company_of(size: Int) -> Text { "ceo" + List.filled_by(size - 1, i => " p{i}>ceo").join("") }
-
 test "a commit can't remove over 20 people and over 5% of all without an earlier approval" {
   rule = "large departures from the company need a second administrator"
   (size, lost, broken) = each((200, 20, ""), (200, 21, rule), (420, 21, ""), (419, 21, rule))
   var state = State {}
-  submit(edit state, "first", company_of(size))
+  submit(edit state, "first", flat("Board", size - 1))  // With T, the company is one department.
   workflow.commit(edit state, "first", by("ann"), ["ann"])
-  submit(edit state, "next", company_of(size - lost) + " hire>ceo")
+  submit(edit state, "next", flat("Board", size - 1 - lost) + " hire>T@Board")
   if broken.is_empty() {
     expect broken_by(state, it => commit_next(edit it)) == ""
   } else {
@@ -225,7 +222,7 @@ test "what was reviewed can't be rewritten or dropped, even after an approval" {
 }
 
 test "the later parts of a long report can't be rewritten or dropped, unless it's discarded" {
-  state = with_pending(company_of(2_500))
+  state = with_pending("ceo" + team("p", 1, 2_499, "Staff", "ceo"))
   expect state.report("next")?.hires.size == 2_499 and state.more_changes.size() == 2
   part = state.changes.get("next") else panic("it was just submitted")
   expect broken_by(state, it => match each(0..4) {

@@ -18,6 +18,17 @@ pub fn file_of(people: Str) -> Text {
   file
 }
 
+// The people from `prefix` and `first` to `prefix` and `last`, who all report to `manager`. It
+// begins with a space, so that it can be added to a list.
+pub fn team(prefix: Str, first: Int, last: Int, department: Str, manager: Str = "T") -> Text {
+  List.filled_by(last - first + 1, i => " {prefix}{first + i}>{manager}@{department}").join("")
+}
+
+// T in Board, and a team of this size whose ids have their department's initial, as in s1 to s10.
+pub fn flat(department: Str, size: Int) -> Text {
+  "T@Board" + team(department[..1].lower_ascii(), 1, size, department)
+}
+
 pub fn list_of(people: Str) -> StaffList { staff_list.parse(file_of(people)) }
 
 // The directory once `chart` has been committed.
