@@ -33,25 +33,32 @@ test "the directory is only for those who have a token" {
 
 const company = "ceo vp>ceo lead>vp@Sales a>lead@Sales b>lead@Sales c>lead@Sales d>lead@Sales"
 
-fn upload(name: Str, people: Str) -> Reply {
-  client(name).post("/snapshots", file_of(people), :text)
+fn upload(people: Str, name: Str = "ann") -> Reply { upload_file(file_of(people), name) }
+
+fn upload_file(file: Str, name: Str = "ann") -> Reply {
+  client(name).post("/snapshots", file, :text)
 }
 
-// Uploads a list as Ann, and returns its snapshot's path.
-fn uploaded(people: Str) -> Text { "/snapshots/{upload("ann", people).text_at("id")}" }
+// A snapshot is passed around as any reply that shows it. `field` is where that has its id.
+fn path_of(snapshot: Reply, field: Str = "id") -> Text { "/snapshots/{snapshot.text_at(field)}" }
+
+fn reread(snapshot: Reply, name: Str = "ann") -> Reply { client(name).get(path_of(snapshot)) }
+
+fn changes_of(snapshot: Reply, name: Str = "ann") -> Reply {
+  client(name).get("{path_of(snapshot)}/changes")
+}
 
 fn error_of(reply: Reply) -> Text { "{reply.status()} {reply.text_at("error")}" }
 
 test "an upload is described, and changes nobody" {
   with_server(() => {
-    reply = upload("ann", company)
+    reply = upload(company)
     expect reply.status() == 201 and reply.text_at("status") == "ready"
     expect reply.int_at("counts.hires") == 7 and reply.text_at("uploaded.by") == "ann"
     expect reply.text_at("kind") == "list"
 
-    path = "/snapshots/{reply.text_at("id")}"
-    expect client("bo").get(path).body == reply.body
-    expect client("bo").get("{path}/changes").json_at("hires.1")
+    expect reread(reply, "bo").body == reply.body
+    expect changes_of(reply, "bo").json_at("hires.1")
       == `{"id":"vp","name":"VP","department":"Staff","manager_id":"ceo"}`
     expect client("rae").get("/people/ceo").status() == 404
   })
@@ -59,11 +66,11 @@ test "an upload is described, and changes nobody" {
 
 test "a bad file is refused with its problems, and isn't kept" {
   with_server(() => {
-    reply = upload("ann", "ceo a>ceo a>ceo")
+    reply = upload("ceo a>ceo a>ceo")
     expect error_of(reply) == "422 bad_staff_list"
     expect reply.json_at("problems") == `[{"line":4,"reason":"a is listed more than once"}]`
-    expect error_of(upload("ann", "ceo a>b b>a")) == "422 bad_staff_list"
-    expect error_of(client("ann").post("/snapshots", "", :text)) == "422 bad_staff_list"
+    expect error_of(upload("ceo a>b b>a")) == "422 bad_staff_list"
+    expect error_of(upload_file("")) == "422 bad_staff_list"
     expect client("ann").get("/snapshots").int_at("items.size") == 0
   })
 }
@@ -80,7 +87,7 @@ test "two ditto marks don't make a listed person leave" {
       D,D,Ops,T,
 
       """
-    reply = client("ann").post("/snapshots", file, :text)
+    reply = upload_file(file)
     expect error_of(reply) == "422 bad_staff_list"
     expect reply.int_at("problems.size") == 1 and reply.int_at("problems.0.line") == 4
     expect client("ann").get("/snapshots").int_at("items.size") == 1
@@ -90,45 +97,45 @@ test "two ditto marks don't make a listed person leave" {
 test "ten snapshots may be pending, and discarding one makes room" {
   with_server(() => {
     ann = client("ann")
-    paths = List.filled_by(10, _ => uploaded(company))
-    expect error_of(upload("ann", company)) == "409 too_many_pending"
-    expect ann.post("{paths[0]}/discard", "").text_at("status") == "discarded"
-    expect error_of(ann.post("{paths[0]}/discard", "")) == "409 discarded"
-    expect error_of(ann.get("{paths[0]}/changes")) == "410 gone"
+    snapshots = List.filled_by(10, _ => upload(company))
+    expect error_of(upload(company)) == "409 too_many_pending"
+    expect act("ann", snapshots[0], "discard").text_at("status") == "discarded"
+    expect error_of(act("ann", snapshots[0], "discard")) == "409 discarded"
+    expect error_of(changes_of(snapshots[0])) == "410 gone"
 
-    newest = uploaded(company)
+    newest = upload(company)
     page = ann.get("/snapshots?limit=10")
-    expect "/snapshots/{page.text_at("items.0.id")}" == newest
+    expect page.text_at("items.0.id") == newest.text_at("id")
     expect ann.get("/snapshots?from={page.text_at("next")}").text_at("items.0.status")
       == "discarded"
   })
 }
 
-fn act(name: Str, path: Str, step: Str) -> Reply { client(name).post("{path}/{step}", "") }
+fn act(name: Str, snapshot: Reply, step: Str) -> Reply {
+  client(name).post("{path_of(snapshot)}/{step}", "")
+}
 
-// Uploads and commits a list that needs no second approval, and returns its snapshot's path.
-fn committed(people: Str) -> Text {
-  reply = upload("ann", people)
+// Uploads and commits a list that needs no second approval, and returns its snapshot.
+fn committed(people: Str) -> Reply {
+  reply = upload(people)
   expect reply.text_at("status") == "ready" and reply.json_at("holds") == "[]"
-  path = "/snapshots/{reply.text_at("id")}"
-  expect act("ann", path, "commit").text_at("status") == "committed"
-  path
+  expect act("ann", reply, "commit").text_at("status") == "committed"
+  reply
 }
 
 // The same for a list that Bo approves first.
 fn seconded(people: Str) {
-  path = uploaded(people)
-  expect act("bo", path, "approve").text_at("status") == "ready"
-  expect act("ann", path, "commit").text_at("status") == "committed"
+  snapshot = upload(people)
+  expect act("bo", snapshot, "approve").text_at("status") == "ready"
+  expect act("ann", snapshot, "commit").text_at("status") == "committed"
 }
 
-// Uploads a list that has to wait, with just these holds, and returns its snapshot's path.
-fn held(people: Str, holds: [Str]) -> Text {
-  reply = upload("ann", people)
+// Uploads a list that has to wait, with just these holds, and returns its snapshot.
+fn held(people: Str, holds: [Str]) -> Reply {
+  reply = upload(people)
   expect reply.text_at("status") == "held" and reply.json_at("holds") == "[{holds.join(",")}]"
-  path = "/snapshots/{reply.text_at("id")}"
-  expect error_of(act("ann", path, "commit")) == "409 held"
-  path
+  expect error_of(act("ann", reply, "commit")) == "409 held"
+  reply
 }
 
 fn is_active(id: Str) -> Bool { client("rae").get("/people/{id}").status() == 200 }
@@ -142,7 +149,7 @@ test "a commit applies departures, repairs, rehires and moves" {
     expect a.text_at("manager_id") == "vp" and a.text_at("listed_manager_id") == "lead"
     expect a.json_at("provisional") == "true"
 
-    changes = client("bo").get("{committed(company)}/changes")
+    changes = changes_of(committed(company), "bo")
     expect changes.text_at("rehires.0.id") == "lead" and changes.int_at("moves.size") == 1
     expect is_active("lead") and client("rae").get("/people/a").json_at("provisional") == "false"
   })
@@ -150,17 +157,17 @@ test "a commit applies departures, repairs, rehires and moves" {
 
 test "a missing manager is written as null in every part of the changes" {
   with_server(() => {
-    first = client("bo").get("{committed("ceo a>ceo b>ceo")}/changes")
+    first = changes_of(committed("ceo a>ceo b>ceo"), "bo")
     expect first.json_at("hires.0")
       == `{"id":"ceo","name":"CEO","department":"Staff","manager_id":null}`
 
-    swapped = client("bo").get("{uploaded("a ceo>a b>ceo")}/changes")
+    swapped = changes_of(upload("a ceo>a b>ceo"), "bo")
     expect swapped.json_at("moves.0.to_manager_id") == "null"
     expect swapped.json_at("moves.1.from_manager_id") == "null"
 
-    expect client("bo").get("{uploaded("ceo a>ceo b")}/changes").json_at("provisional")
+    expect changes_of(upload("ceo a>ceo b"), "bo").json_at("provisional")
       == `[{"id":"b","name":"B","listed_manager_id":null,"manager_id":"ceo"}]`
-    expect client("bo").get("{uploaded("a b>a")}/changes").json_at("departures")
+    expect changes_of(upload("a b>a"), "bo").json_at("departures")
       == `[{"id":"ceo","name":"CEO","department":"Staff","manager_id":null}]`
   })
 }
@@ -168,23 +175,23 @@ test "a missing manager is written as null in every part of the changes" {
 test "a list that has lost a department waits for a second administrator" {
   with_server(() => {
     _ = committed(company)
-    path = uploaded("ceo vp>ceo")
-    expect client("ann").get(path).text_at("status") == "held"
-    expect client("ann").get(path).text_at("holds.0.reason") == "department_vanished"
-    expect error_of(act("ann", path, "approve")) == "403 own_upload"
-    expect act("rae", path, "approve").status() == 403
-    for name in ["ann", "bo"] { expect error_of(act(name, path, "commit")) == "409 held" }
+    snapshot = upload("ceo vp>ceo")
+    expect reread(snapshot).text_at("status") == "held"
+    expect reread(snapshot).text_at("holds.0.reason") == "department_vanished"
+    expect error_of(act("ann", snapshot, "approve")) == "403 own_upload"
+    expect act("rae", snapshot, "approve").status() == 403
+    for name in ["ann", "bo"] { expect error_of(act(name, snapshot, "commit")) == "409 held" }
     expect is_active("a")
 
     for _ in 0..2 {
-      expect act("bo", path, "approve").int_at("approvals.size") == 1
+      expect act("bo", snapshot, "approve").int_at("approvals.size") == 1
     }
 
-    expect client("ann").get(path).text_at("status") == "ready" and is_active("a")
+    expect reread(snapshot).text_at("status") == "ready" and is_active("a")
 
     // The approval is for that upload, and not for another of the same file.
-    expect error_of(act("ann", uploaded("ceo vp>ceo"), "commit")) == "409 held"
-    expect act("ann", path, "commit").text_at("closed.by") == "ann"
+    expect error_of(act("ann", upload("ceo vp>ceo"), "commit")) == "409 held"
+    expect act("ann", snapshot, "commit").text_at("closed.by") == "ann"
     expect not is_active("a")
   })
 }
@@ -195,7 +202,7 @@ test "a list that has lost the top person's row doesn't put an orphan in their p
     _ = committed("{staff} intern>a")
     _ = committed("{staff} intern")
     expect client("rae").get("/people/intern").text_at("manager_id") == "a"
-    expect upload("ann", "{staff.trim_prefix("ceo ")} intern").status() == 422
+    expect upload("{staff.trim_prefix("ceo ")} intern").status() == 422
   })
 }
 
@@ -204,13 +211,13 @@ fn top_id() -> Text { client("rae").get("/directory").text_at("top_id") }
 test "a lost top row and a stray blank manager wait for a second administrator" {
   with_server(() => {
     _ = committed("1@Ops 2>1@Ops 3>1@Ops 4>2@Ops 5>2@Ops 6>3@Ops")
-    path = held("2>1@Ops 3>1@Ops 4@Ops 5>2@Ops 6>3@Ops", [
+    snapshot = held("2>1@Ops 3>1@Ops 4@Ops 5>2@Ops 6>3@Ops", [
       `{"reason":"top_changed","from_id":"1","to_id":"4"}`,
     ])
 
     expect top_id() == "1"
-    expect act("bo", path, "approve").text_at("status") == "ready"
-    expect act("ann", path, "commit").json_at("holds") == "[]"
+    expect act("bo", snapshot, "approve").text_at("status") == "ready"
+    expect act("ann", snapshot, "commit").json_at("holds") == "[]"
     expect top_id() == "4"
   })
 }
@@ -227,38 +234,38 @@ test "a new top waits even if nobody leaves" {
 test "a new top is the first hold, and one approval clears them all" {
   with_server(() => {
     _ = committed(flat("Sales", 10))
-    path = held("new@Sales" + team("s", 1, 10, "Sales"), [
+    snapshot = held("new@Sales" + team("s", 1, 10, "Sales"), [
       `{"reason":"top_changed","from_id":"T","to_id":"new"}`,
       `{"department":"Board","reason":"department_vanished","headcount":1,"departures":1,"threshold_percent":20}`,
     ])
 
-    expect act("bo", path, "approve").text_at("status") == "ready"
-    expect act("ann", path, "commit").status() == 200
+    expect act("bo", snapshot, "approve").text_at("status") == "ready"
+    expect act("ann", snapshot, "commit").status() == 200
   })
 }
 
 test "a commit happens once, and supersedes the other pending snapshots" {
   with_server(() => {
-    other = uploaded("boss")
-    path = committed(company)
-    expect error_of(act("ann", path, "commit")) == "409 committed"
-    expect error_of(act("ann", path, "discard")) == "409 committed"
+    other = upload("boss")
+    snapshot = committed(company)
+    expect error_of(act("ann", snapshot, "commit")) == "409 committed"
+    expect error_of(act("ann", snapshot, "discard")) == "409 committed"
     expect error_of(act("ann", other, "commit")) == "409 superseded"
     expect error_of(act("bo", other, "approve")) == "409 superseded"
-    expect act("ann", "/snapshots/nothing", "commit").status() == 404
+    expect client("ann").post("/snapshots/nothing/commit", "").status() == 404
   })
 }
 
 test "an approval ends when its administrator is removed" {
   with_server(() => {
     _ = committed(company)
-    path = uploaded("ceo vp>ceo")
-    expect act("bo", path, "approve").text_at("status") == "ready"
+    snapshot = upload("ceo vp>ceo")
+    expect act("bo", snapshot, "approve").text_at("status") == "ready"
     kill()
     reader = each("rae", "bo")  // Bo may be left as a reader.
     start(["ADMIN_TOKENS=ann:{token("ann")}", "READER_TOKENS={reader}:{token(reader)}"])
-    expect client("ann").get(path).text_at("status") == "held"
-    expect error_of(act("ann", path, "commit")) == "409 held"
+    expect reread(snapshot).text_at("status") == "held"
+    expect error_of(act("ann", snapshot, "commit")) == "409 held"
   })
 }
 
@@ -269,10 +276,10 @@ fn set_threshold(name: Str, percent: Int) -> Reply {
 test "one administrator can't raise a threshold to get departures through" {
   with_server(() => {
     _ = committed(company)
-    path = uploaded("ceo vp>ceo lead>vp@Sales a>lead@Sales b>lead@Sales")
+    snapshot = upload("ceo vp>ceo lead>vp@Sales a>lead@Sales b>lead@Sales")
     for _ in 0..2 { expect set_threshold("ann", 40).status() == 202 }
     expect client("bo").get("/thresholds/Sales").int_at("pending_raise.percent") == 40
-    expect error_of(act("ann", path, "commit")) == "409 held"
+    expect error_of(act("ann", snapshot, "commit")) == "409 held"
 
     // The two have to ask for the same number.
     expect set_threshold("bo", 50).int_at("percent") == 20
@@ -280,18 +287,18 @@ test "one administrator can't raise a threshold to get departures through" {
     expect set_threshold("bo", 40).status() == 200
     expect client("ann").get("/thresholds").json_at("items")
       == `[{"department":"Sales","percent":40,"pending_raise":null}]`
-    expect act("ann", path, "commit").status() == 200
+    expect act("ann", snapshot, "commit").status() == 200
   })
 }
 
 test "a lower threshold applies at once, even to a snapshot that was ready" {
   with_server(() => {
     _ = committed(company)
-    path = uploaded(company.replace(" d>lead@Sales", ""))
-    expect client("ann").get(path).text_at("status") == "ready"
+    snapshot = upload(company.replace(" d>lead@Sales", ""))
+    expect reread(snapshot).text_at("status") == "ready"
     expect set_threshold("bo", 10).status() == 200
-    expect client("ann").get(path).int_at("holds.0.threshold_percent") == 10
-    expect error_of(act("ann", path, "commit")) == "409 held"
+    expect reread(snapshot).int_at("holds.0.threshold_percent") == 10
+    expect error_of(act("ann", snapshot, "commit")) == "409 held"
   })
 }
 
@@ -311,12 +318,12 @@ test "departures add up until a second approval, even over a restart" {
     _ = committed(flat("Sales", 8))
     kill()
     start([])
-    path = held(flat("Sales", 7), [
+    snapshot = held(flat("Sales", 7), [
       `{"department":"Sales","reason":"departures_add_up","headcount":10,"departures":3,"threshold_percent":20}`,
     ])
 
-    expect act("bo", path, "approve").text_at("status") == "ready"
-    expect act("ann", path, "commit").status() == 200
+    expect act("bo", snapshot, "approve").text_at("status") == "ready"
+    expect act("ann", snapshot, "commit").status() == 200
     _ = committed(flat("Sales", 6))
     _ = held(flat("Sales", 5), [sales_hold("departures_add_up", 7, 2)])
   })
@@ -327,9 +334,9 @@ test "made-up hires don't hide departures, and a discarded approval changes noth
     _ = committed(flat("Sales", 10))
     hires = team("x", 1, 40, "Sales")
     _ = committed(flat("Sales", 10) + hires)
-    path = held(flat("Sales", 0) + hires, [sales_hold("departures_add_up", 10, 10)])
-    expect act("bo", path, "approve").status() == 200
-    expect act("ann", path, "discard").status() == 200
+    snapshot = held(flat("Sales", 0) + hires, [sales_hold("departures_add_up", 10, 10)])
+    expect act("bo", snapshot, "approve").status() == 200
+    expect act("ann", snapshot, "discard").status() == 200
     _ = held(flat("Sales", 0) + hires, [sales_hold("departures_add_up", 10, 10)])
   })
 }
@@ -358,19 +365,19 @@ test "a department shows one hold, and none for those who have already left" {
     expect set_threshold("ann", 10).status() == 200
 
     file = file_of(flat("Sales", 8)).replace("\n", ",\n").replace("manager_id,", "manager_id,title")
-    reply = client("ann").post("/snapshots", file.replace("S1,Sales,T,", "S1,Sales,T,Lead"), :text)
+    reply = upload_file(file.replace("S1,Sales,T,", "S1,Sales,T,Lead"))
     expect reply.text_at("status") == "ready" and reply.int_at("counts.updates") == 1
-    expect act("ann", "/snapshots/{reply.text_at("id")}", "commit").status() == 200
+    expect act("ann", reply, "commit").status() == 200
   })
 }
 
 test "a second approval moves the baseline even if it wasn't needed" {
   with_server(() => {
     _ = committed(flat("Sales", 10))
-    path = uploaded(flat("Sales", 8))
-    expect client("ann").get(path).text_at("status") == "ready"
-    expect act("bo", path, "approve").status() == 200
-    expect act("ann", path, "commit").status() == 200
+    snapshot = upload(flat("Sales", 8))
+    expect reread(snapshot).text_at("status") == "ready"
+    expect act("bo", snapshot, "approve").status() == 200
+    expect act("ann", snapshot, "commit").status() == 200
     _ = committed(flat("Sales", 7))
   })
 }
@@ -378,11 +385,11 @@ test "a second approval moves the baseline even if it wasn't needed" {
 test "an approval doesn't move the baseline if its administrator was removed before the commit" {
   with_server(() => {
     _ = committed(flat("Sales", 10))
-    path = uploaded(flat("Sales", 8))
-    expect act("bo", path, "approve").status() == 200
+    snapshot = upload(flat("Sales", 8))
+    expect act("bo", snapshot, "approve").status() == 200
     kill()
     start(["ADMIN_TOKENS=ann:{token("ann")}"])
-    expect act("ann", path, "commit").status() == 200
+    expect act("ann", snapshot, "commit").status() == 200
     _ = held(flat("Sales", 7), [sales_hold("departures_add_up", 10, 3)])
   })
 }
@@ -390,13 +397,13 @@ test "an approval doesn't move the baseline if its administrator was removed bef
 test "departures add up against the threshold as it is at the commit" {
   with_server(() => {
     for size in [10, 8] { _ = committed(flat("Sales", size)) }
-    path = held(flat("Sales", 7), [sales_hold("departures_add_up", 10, 3)])
+    snapshot = held(flat("Sales", 7), [sales_hold("departures_add_up", 10, 3)])
     for name in ["ann", "bo"] { _ = set_threshold(name, 30) }
-    expect client("ann").get(path).text_at("status") == "ready"
+    expect reread(snapshot).text_at("status") == "ready"
 
     expect set_threshold("ann", 29).status() == 200
-    expect client("ann").get(path).json_at("holds.0") == sales_hold("departures_add_up", 10, 3, 29)
-    expect error_of(act("ann", path, "commit")) == "409 held"
+    expect reread(snapshot).json_at("holds.0") == sales_hold("departures_add_up", 10, 3, 29)
+    expect error_of(act("ann", snapshot, "commit")) == "409 held"
   })
 }
 
@@ -407,21 +414,21 @@ const old_data = embed "../test/before_baselines/"
 test "old data's baseline is its directory, and its pending snapshots follow the new rules" {
   with_files(old_data, () => {
     newest_first = client("ann").get("/snapshots")
-    paths = List.filled_by(3, i => "/snapshots/{newest_first.text_at("items.{i}.id")}")
+    snapshots = List.filled_by(3, i => client("ann").get(path_of(newest_first, "items.{i}.id")))
     expect newest_first.json_at("items.0.holds")
       == `[{"reason":"top_changed","from_id":"T","to_id":"s1"}]`
     expect newest_first.json_at("items.1.holds")
       == "[{sales_hold("departures_above_threshold", 10, 3)}]"
     for i in 0..2 {
       expect newest_first.text_at("items.{i}.status") == "held"
-      expect error_of(act("ann", paths[i], "commit")) == "409 held"
+      expect error_of(act("ann", snapshots[i], "commit")) == "409 held"
     }
 
     // The first commit after the upgrade doesn't move the baseline, whenever it was uploaded.
     expect newest_first.text_at("items.2.status") == "ready"
     expect act(
       "ann",
-      if each(true, false) { paths[2] } else { uploaded(flat("Sales", 8)) },
+      if each(true, false) { snapshots[2] } else { upload(flat("Sales", 8)) },
       "commit",
     ).status() == 200
     kill()
@@ -442,10 +449,10 @@ fn company_hold(headcount: Int, departures: Int) -> Text {
 test "the company can lose 20 people without a second approval, but not 21, whoever it hires" {
   with_server(() => {
     _ = committed(flat("Ops", 200))
-    expect upload("ann", flat("Ops", 180)).text_at("status") == "ready"
-    path = held(flat("Ops", 179) + team("x", 1, each(0, 30), "Ops"), [company_hold(201, 21)])
-    expect act("bo", path, "approve").text_at("status") == "ready"
-    expect act("ann", path, "commit").status() == 200
+    expect upload(flat("Ops", 180)).text_at("status") == "ready"
+    snapshot = held(flat("Ops", 179) + team("x", 1, each(0, 30), "Ops"), [company_hold(201, 21)])
+    expect act("bo", snapshot, "approve").text_at("status") == "ready"
+    expect act("ann", snapshot, "commit").status() == 200
   })
 }
 
@@ -463,14 +470,14 @@ test "the company's hold comes after a new top, and before the departments' hold
 test "no department's threshold lifts the company's hold" {
   with_server(() => {
     _ = committed(flat("Ops", 200))
-    path = held(flat("Ops", 140), [
+    snapshot = held(flat("Ops", 140), [
       company_hold(201, 60),
       `{"department":"Ops","reason":"departures_above_threshold","headcount":200,"departures":60,"threshold_percent":20}`,
     ])
 
     for name in ["ann", "bo"] { _ = client(name).put("/thresholds/Ops", `{"percent":100}`) }
-    expect client("ann").get(path).json_at("holds") == "[{company_hold(201, 60)}]"
-    expect error_of(act("ann", path, "commit")) == "409 held"
+    expect reread(snapshot).json_at("holds") == "[{company_hold(201, 60)}]"
+    expect error_of(act("ann", snapshot, "commit")) == "409 held"
   })
 }
 
@@ -484,10 +491,10 @@ test "a snapshot that was pending before the company's hold gets it too" {
     expect newest_first.text_at("items.0.status") == "held"
     expect newest_first.json_at("items.0.holds") == "[{company_hold(201, 21)}]"
 
-    path = "/snapshots/{newest_first.text_at("items.0.id")}"
-    expect error_of(act("ann", path, "commit")) == "409 held"
-    expect act("bo", path, "approve").text_at("status") == "ready"
-    expect act("ann", path, "commit").status() == 200
+    snapshot = client("ann").get(path_of(newest_first, "items.0.id"))
+    expect error_of(act("ann", snapshot, "commit")) == "409 held"
+    expect act("bo", snapshot, "approve").text_at("status") == "ready"
+    expect act("ann", snapshot, "commit").status() == 200
   })
 }
 
@@ -504,7 +511,7 @@ test "a department that no route could name is refused" {
   with_server(() => {
     expect client("ann").get("/thresholds/Field%0ASales").status() == 400
     file = file_of("ceo") + "a,Al,\"Field\nSales\",ceo\n"
-    expect client("ann").post("/snapshots", file, :text).status() == 422
+    expect upload_file(file).status() == 422
   })
 }
 
@@ -522,13 +529,13 @@ test "an id or a department is accepted just if the routes can name it" {
       }
 
       for row in ["{text},Al,Sales,ceo\n", "al,Al,{text},ceo\n"] {
-        expect ann.post("/snapshots", file + row, :text).status() == 422
+        expect upload_file(file + row).status() == 422
       }
     }
 
     for text in accepted { file.add("{text},Al,{text},ceo\n") }
-    path = "/snapshots/{ann.post("/snapshots", file, :text).text_at("id")}"
-    expect act("ann", path, "commit").status() == 200
+    snapshot = upload_file(file)
+    expect act("ann", snapshot, "commit").status() == 200
     for text in accepted {
       expect ann.get("/people/{text.percent_encode()}").text_at("id") == text
       expect ann.get("/thresholds/{text.percent_encode()}").text_at("department") == text
@@ -546,14 +553,14 @@ test "an invisible character in an id doesn't make a departure and a hire" {
       ("p9,", "\u{feff}p9,", 12, "id has the invisible character U+FEFF"),
       ("P0,Ops,T", "P0,Ops,T\u{2060}", 3, "manager_id has the invisible character U+2060"),
     ] {
-      reply = client("ann").post("/snapshots", file.replace(from, to), :text)
+      reply = upload_file(file.replace(from, to))
       expect error_of(reply) == "422 bad_staff_list"
       expect reply.json_at("problems")
         == "[{json.object().put("line", line).put("reason", reason).finish()}]"
     }
 
     expect client("ann").get("/snapshots").int_at("items.size") == 1
-    reply = client("ann").post("/snapshots", "\u{feff}" + file.replace("P9", "P\u{200c}9"), :text)
+    reply = upload_file("\u{feff}" + file.replace("P9", "P\u{200c}9"))
     expect reply.int_at("counts.updates") == 1 and reply.int_at("counts.departures") == 0
   })
 }
@@ -706,12 +713,12 @@ test "a reader learns nothing of a snapshot until it's committed" {
     _ = committed(company)
     _ = committed(company.replace(" d>lead@Sales", ""))
     before = readers_view()
-    path = uploaded("ceo vp>ceo a>lead@New d>vp hire>a@New")
+    snapshot = upload("ceo vp>ceo a>lead@New d>vp hire>a@New")
     expect readers_view() == before
     for step in ["approve", "discard"] {
-      expect act("bo", path, step).status() == 200
+      expect act("bo", snapshot, step).status() == 200
       expect readers_view() == before
-      expect client("rae").get(path).body == client("rae").get("/snapshots/nothing").body
+      expect reread(snapshot, "rae").body == client("rae").get("/snapshots/nothing").body
     }
   })
 }
@@ -721,8 +728,9 @@ test "of two snapshots that are committed at once, just one is applied" {
   with_server(() => {
     _ = committed(company)
     names = ["ann", "bo"]
-    paths = names.map(name => uploaded("{company} by_{name}>vp"))
-    replies = simulate(only: [], () => tasks.map_index(2, i => act(names[i], paths[i], "commit")))
+    snapshots = names.map(name => upload("{company} by_{name}>vp"))
+    replies =
+      simulate(only: [], () => tasks.map_index(2, i => act(names[i], snapshots[i], "commit")))
     expect replies.map(reply => Int(reply.status())).sorted() == [200, 409]
     for i in 0..2 {
       expect is_active("by_{names[i]}") == (replies[i].status() == 200)
@@ -732,15 +740,15 @@ test "of two snapshots that are committed at once, just one is applied" {
 
 test "an upload that overlaps a commit is never left pending against the old directory" {
   with_server(() => {
-    path = uploaded(company)
+    snapshot = upload(company)
     replies = simulate(only: [], () => tasks.map_index(2, i => {
-      if i == 0 { upload("bo", "ceo") } else { act("ann", path, "commit") }
+      if i == 0 { upload("ceo", "bo") } else { act("ann", snapshot, "commit") }
     }))
 
     expect replies[1].status() == 200
     if replies[0].status() == 201 {
       expected = if replies[0].int_at("base_version") == 0 { "409 superseded" } else { "409 held" }
-      expect error_of(act("bo", "/snapshots/{replies[0].text_at("id")}", "commit")) == expected
+      expect error_of(act("bo", replies[0], "commit")) == expected
     } else {
       expect error_of(replies[0]) == "409 stale"
     }
@@ -751,17 +759,17 @@ test "an upload that overlaps a commit is never left pending against the old dir
 test "whatever fails, a commit is whole or absent, and a retry applies it once" {
   with_server(() => {
     _ = committed(company)
-    path = uploaded(company.replace("lead>vp@Sales", "new>vp@Sales"))
+    snapshot = upload(company.replace("lead>vp@Sales", "new>vp@Sales"))
     ann = client("ann").with_header("idempotency-key", "week-2")
-    reply = simulate(() => ann.post("{path}/commit", ""))
+    reply = simulate(() => ann.post("{path_of(snapshot)}/commit", ""))
 
-    is_applied = client("ann").get(path).text_at("status") == "committed"
+    is_applied = reread(snapshot).text_at("status") == "committed"
     if reply.end is :status(200) { expect is_applied }
     expect is_active("new") == is_applied and is_active("lead") != is_applied
     expect ids_at("/people/a/chain", "managers")
       == if is_applied { "vp ceo" } else { "lead vp ceo" }
 
-    expect ann.post("{path}/commit", "").status() == 200
+    expect ann.post("{path_of(snapshot)}/commit", "").status() == 200
     expect client("rae").get("/directory").int_at("version") == 2
   })
 }
@@ -775,7 +783,7 @@ test "a repeated upload gets its first reply, even if its list would now be refu
     first = ann.post("/snapshots", file_of("ceo a>ceo b"), :text)
     seconded("a ceo>a b>ceo")
     expect ann.post("/snapshots", file_of("ceo a>ceo b"), :text).body == first.body
-    expect error_of(upload("ann", "ceo a>ceo b")) == "422 bad_staff_list"
+    expect error_of(upload("ceo a>ceo b")) == "422 bad_staff_list"
   })
 }
 
@@ -793,7 +801,7 @@ fn keyed_writes(weeks: [SampleList]) -> Map<Text, Text> {
       next = if step == "threshold" {
         bo.put("/thresholds/Staff", json.object().put("percent", 15 * week).finish())
       } else {
-        bo.post("/snapshots/{reply.text_at("id")}/{step}", "")
+        bo.post("{path_of(reply)}/{step}", "")
       }
 
       expect next.status() is 200 | 202
@@ -817,11 +825,11 @@ test "every write that succeeded gets its first reply, whatever came after it" (
 test "a held snapshot and its approval outlast a power loss" {
   with_server(() => {
     _ = committed(company)
-    path = uploaded("ceo")
-    expect act("bo", path, "approve").status() == 200
+    snapshot = upload("ceo")
+    expect act("bo", snapshot, "approve").status() == 200
     power_loss()
     start([])
-    expect act("ann", path, "commit").status() == 200
+    expect act("ann", snapshot, "commit").status() == 200
     expect ids_at("/people") == "ceo"
   })
 }
@@ -842,22 +850,15 @@ fn send_assignments(lines: Str, name: Str = "ann") -> Reply {
   client(name).post("/assignments", body_of(lines))
 }
 
-fn path_of(reply: Reply) -> Text { "/snapshots/{reply.text_at("id")}" }
-fn changes_of(reply: Reply) -> Reply { client("ann").get("{path_of(reply)}/changes") }
-
 // Commits a new snapshot, with Bo's approval if it's held, and returns its changes.
 fn settle(reply: Reply) -> Reply {
-  if reply.text_at("status") == "held" {
-    expect act("bo", path_of(reply), "approve").status() == 200
-  }
+  if reply.text_at("status") == "held" { expect act("bo", reply, "approve").status() == 200 }
 
-  expect act("ann", path_of(reply), "commit").status() == 200
+  expect act("ann", reply, "commit").status() == 200
   changes_of(reply)
 }
 
-fn upload_ops(people: Str) -> Reply {
-  upload("ann", people.words().map(word => "{word}@Ops").join(" "))
-}
+fn upload_ops(people: Str) -> Reply { upload(people.words().map(word => "{word}@Ops").join(" ")) }
 
 // A's row has gone from this list, so a1 and a2 are provisional under T.
 const the_list = "T B>T a1>A a2>A c>a1 b1>B"
@@ -991,7 +992,7 @@ test "a file's own manager wins, and so does a new missing one, once the file is
     file = "T B>T a1>b1 a2>zz c>a1 b1>B"
     reply = upload_ops(file)
     expect endings(changes_of(reply)) == "a1 listed, a2 listing_changed"
-    expect act("ann", path_of(reply), "discard").status() == 200
+    expect act("ann", reply, "discard").status() == 200
     expect ids_at("/people?assigned=true") == "a1 a2"
 
     _ = settle(upload_ops(file))
@@ -1030,9 +1031,9 @@ test "a repair gives way to an assignment" {
 
 test "an assignment outlasts a blank manager, and that blank doesn't become the top" {
   with_orphans(() => {
-    pending = path_of(upload_ops(the_list))
+    pending = upload_ops(the_list)
     _ = settle(send_assignments("a1>B"))
-    expect client("ann").get(pending).text_at("status") == "superseded"
+    expect reread(pending).text_at("status") == "superseded"
 
     file = the_list.replace("a1>A", "a1")
     changes = settle(upload_ops(file))
@@ -1045,14 +1046,14 @@ test "an assignment outlasts a blank manager, and that blank doesn't become the 
 test "assignments follow the rules for an uploaded snapshot" {
   with_orphans(() => {
     before = client("rae").get("/people").body
-    paths = List.filled_by(10, _ => path_of(send_assignments("a1>B")))
+    snapshots = List.filled_by(10, _ => send_assignments("a1>B"))
     expect client("rae").get("/people").body == before and ids_at("/people?assigned=true") == ""
     expect error_of(send_assignments("a1>B")) == "409 too_many_pending"
-    expect error_of(act("ann", paths[0], "approve")) == "403 own_upload"
-    expect act("bo", paths[0], "discard").text_at("kind") == "assignments"
+    expect error_of(act("ann", snapshots[0], "approve")) == "403 own_upload"
+    expect act("bo", snapshots[0], "discard").text_at("kind") == "assignments"
 
     _ = settle(upload_ops(the_list))
-    reply = act("ann", paths[1], "commit")
+    reply = act("ann", snapshots[1], "commit")
     expect error_of(reply) == "409 superseded" and reply.contains("send the assignments again")
   })
 }
@@ -1062,9 +1063,9 @@ test "assignments move the baseline just if they have a second approval" {
     for size in [10, 8] { _ = committed(flat("Sales", size) + " x>gone@Board") }
     reply = send_assignments("x>s1")
     is_approved = each(true, false)
-    if is_approved { expect act("bo", path_of(reply), "approve").status() == 200 }
+    if is_approved { expect act("bo", reply, "approve").status() == 200 }
     _ = settle(reply)
-    expect upload("ann", flat("Sales", 7) + " x>gone@Board").text_at("status")
+    expect upload(flat("Sales", 7) + " x>gone@Board").text_at("status")
       == if is_approved { "ready" } else { "held" }
   })
 }
@@ -1086,7 +1087,7 @@ test "of two administrators who assign and commit at once, just one succeeds" {
     (names, lines) = (["ann", "bo"], ["a1>a2", "a2>a1"])
     replies = simulate(only: [], () => tasks.map_index(2, i => {
       reply = send_assignments(lines[i], names[i])
-      if reply.status() == 201 { act(names[i], path_of(reply), "commit") } else { reply }
+      if reply.status() == 201 { act(names[i], reply, "commit") } else { reply }
     }))
 
     expect replies.count(reply => reply.status() == 200) == 1
@@ -1121,12 +1122,10 @@ const data_before_assignments = embed "../test/before_assignments/"
 test "old data has nobody assigned, and its snapshots are lists" {
   with_files(data_before_assignments, () => {
     expect ids_at("/people?provisional=true") == "a1 a2" and ids_at("/people?assigned=true") == ""
-    paths = List.filled_by(3, i => {
-      "/snapshots/{client("ann").get("/snapshots").text_at("items.{i}.id")}"
-    })
-
-    for path in paths {
-      (snapshot, changes) = (client("ann").get(path), client("ann").get("{path}/changes"))
+    newest_first = client("ann").get("/snapshots")
+    snapshots = List.filled_by(3, i => client("ann").get(path_of(newest_first, "items.{i}.id")))
+    for snapshot in snapshots {
+      changes = changes_of(snapshot)
       expect snapshot.text_at("kind") == "list"
       for list in ["assigned", "unassigned"] {
         expect snapshot.int_at("counts.{list}") == 0 and changes.json_at(list) == "[]"
@@ -1134,7 +1133,7 @@ test "old data has nobody assigned, and its snapshots are lists" {
     }
 
     expect has_no_entry("a1")  // The old chart's people don't differ for lacking a field.
-    expect act("ann", paths[0], "commit").status() == 200
+    expect act("ann", snapshots[0], "commit").status() == 200
     _ = settle(send_assignments("a1>B new>a1"))
     kill()
     start([])
@@ -1188,7 +1187,7 @@ test "a held snapshot's departures and repairs show until it's discarded" {
       expect page_of(id).json_at("pending") == "[{entry_for(reply, "list", person)}]"
     }
 
-    expect act("ann", path_of(reply), "discard").status() == 200
+    expect act("ann", reply, "discard").status() == 200
     for id in ["B", "a2", "b1"] { expect has_no_entry(id) }
   })
 }
@@ -1205,7 +1204,7 @@ test "entries come newest first, outlast a restart and go when they're supersede
       b1,B1,Ops,B,
 
       """
-    list = client("ann").post("/snapshots", file, :text)
+    list = upload_file(file)
     assignment = send_assignments("a1>T")
     as_lead = a1_as_orphan.replace(`"title":""`, `"title":"Lead"`)
     as_assigned = a1_as_orphan.replace(`true,"assigned":false`, `false,"assigned":true`)
@@ -1250,10 +1249,10 @@ test "every administrator sees a person's entries, and a reader sees none" {
 test "a page that's read during a commit is wholly from before it or after it" {
   with_orphans(() => {
     _ = upload_ops("T B>T a2>A b1>B")
-    path = path_of(send_assignments("a1>B"))
+    snapshot = send_assignments("a1>B")
     before = page_of("a1")
     replies = simulate(only: [], () => tasks.map_index(2, i => {
-      if i == 0 { page_of("a1") } else { act("bo", path, "commit") }
+      if i == 0 { page_of("a1") } else { act("bo", snapshot, "commit") }
     }))
 
     expect replies[1].status() == 200 and before.int_at("pending.size") == 2
@@ -1278,7 +1277,7 @@ fn picked(ids: Str, pick: Pick) -> Text? {
 // Returns the new snapshot, or none if it's refused.
 fn propose(proposal: Proposal) -> Reply? {
   reply = match proposal {
-    :list(list) => upload("ann", list.text())
+    :list(list) => upload(list.text())
     :assign(person, manager) => {
       orphans = "{ids_at("/people?provisional=true")} {ids_at("/people?assigned=true")}"
       id = try picked(orphans, person)
@@ -1337,15 +1336,15 @@ test "a snapshot's entries are just the changes that its commit then makes" (rou
 // route, including any that's added later.
 fn set_up_office(name: Str) -> Customer {
   for people in ["{company} {name}>vp@{name}", "{company} {name}>gone"] {
-    path = uploaded(people)
-    _ = act("bo", path, "approve")
-    _ = act("ann", path, "commit")
+    snapshot = upload(people)
+    _ = act("bo", snapshot, "approve")
+    _ = act("ann", snapshot, "commit")
   }
 
   _ = settle(send_assignments("{name}>lead"))
   _ = send_assignments(name)
-  _ = act("ann", uploaded("ceo"), "discard")
-  _ = uploaded("ceo {name}>ceo")
+  _ = act("ann", upload("ceo"), "discard")
+  _ = upload("ceo {name}>ceo")
   _ = set_threshold("ann", 30)
   for path in ["/people/{name}", "/people/{name}/chain", "/thresholds/Sales"] {
     _ = client("ann").get(path)
@@ -1385,7 +1384,7 @@ type Action =
 type Actions = List<Action> where it.size <= 24
 
 data Upload {
-  path: Text,
+  reply: Reply,
   by: Text,
   top: Text,
   departments: Map<Text, Text>,  // By person.
@@ -1478,7 +1477,7 @@ fn Office.status(self, snapshot: Upload) -> Text {
 }
 
 fn Office.upload(edit self, name: Str, people: Str) {
-  reply = upload(name, people)
+  reply = upload(people, name)
   if @uploads.count(it => it.ending is none) == 10 {
     expect reply.status() == 409
     return
@@ -1495,15 +1494,14 @@ fn Office.upload(edit self, name: Str, people: Str) {
   expect reply.int_at("counts.rehires") == arrivals.count(id => @ever_active.has(id))
   expect reply.int_at("counts.departures") == @departments.count((id, _) => not departments.has(id))
 
-  path = "/snapshots/{reply.text_at("id")}"
-  changes = client(name).get("{path}/changes").body
-  @uploads.push(Upload { path, by: name, top: departments.keys()[0], departments, changes })
+  changes = changes_of(reply, name).body
+  @uploads.push(Upload { reply, by: name, top: departments.keys()[0], departments, changes })
 }
 
 fn Office.act_on(edit self, name: Str, step: Str, is_newest: Bool) {
   at = @uploads.size - if is_newest { 1 } else { 2 }
   snapshot = @uploads.get(at) else return
-  reply = act(name, snapshot.path, step)
+  reply = act(name, snapshot.reply, step)
   if snapshot.ending is some(ending) {
     expect error_of(reply) == "409 {ending}"
     return
@@ -1572,7 +1570,7 @@ fn Office.take_action(edit self, action: Action) {
 }
 
 fn Office.compare_holds(self, snapshot: Upload) {
-  reply = client("ann").get(snapshot.path)
+  reply = reread(snapshot.reply)
   expect reply.text_at("status") == @status(snapshot)
   expect holds_in(reply).sorted() == @holds(snapshot).keys().sorted()
 }
@@ -1587,7 +1585,7 @@ fn Office.compare_with_server(self) {
   for snapshot in @uploads.last_items(3) {
     status = @status(snapshot)
     @compare_holds(snapshot)
-    changes = client("ann").get("{snapshot.path}/changes")
+    changes = changes_of(snapshot.reply)
     if status is "discarded" | "superseded" {
       expect changes.status() == 410
     } else {
