@@ -77,7 +77,7 @@ test "a bad file is refused with its problems, and isn't kept" {
 
 test "two ditto marks don't make a listed person leave" {
   with_server(() => {
-    _ = committed("T@Ops A>T@Ops B>T@Ops C>T@Ops D>T@Ops")
+    commit(upload("T@Ops A>T@Ops B>T@Ops C>T@Ops D>T@Ops"))
     file = """
       id,name,department,manager_id,notes
       T,Tia,Ops,,
@@ -115,19 +115,19 @@ fn act(name: Str, snapshot: Reply, step: Str) -> Reply {
   client(name).post("{path_of(snapshot)}/{step}", "")
 }
 
-// Uploads and commits a list that needs no second approval, and returns its snapshot.
-fn committed(people: Str) -> Reply {
-  reply = upload(people)
-  expect reply.text_at("status") == "ready" and reply.json_at("holds") == "[]"
-  expect act("ann", reply, "commit").text_at("status") == "committed"
-  reply
+// Bo approves one of Ann's snapshots. Returns it as it then is.
+fn approve(snapshot: Reply) -> Reply {
+  approved = act("bo", snapshot, "approve")
+  expect approved.status() == 200 and approved.text_at("status") == "ready"
+  approved
 }
 
-// The same for a list that Bo approves first.
-fn seconded(people: Str) {
-  snapshot = upload(people)
-  expect act("bo", snapshot, "approve").text_at("status") == "ready"
-  expect act("ann", snapshot, "commit").text_at("status") == "committed"
+// Ann commits a snapshot, which has to have no holds unless it comes from `approve`.
+fn commit(snapshot: Reply) {
+  expect snapshot.text_at("status") == "ready"
+  expect snapshot.json_at("holds") == "[]" or snapshot.int_at("approvals.size") > 0
+  reply = act("ann", snapshot, "commit")
+  expect reply.status() == 200 and reply.text_at("status") == "committed"
 }
 
 // Uploads a list that has to wait, with just these holds, and returns its snapshot.
@@ -142,14 +142,16 @@ fn is_active(id: Str) -> Bool { client("rae").get("/people/{id}").status() == 20
 
 test "a commit applies departures, repairs, rehires and moves" {
   with_server(() => {
-    _ = committed(company)
-    _ = committed(company.replace(" lead>vp@Sales", ""))
+    commit(upload(company))
+    commit(upload(company.replace(" lead>vp@Sales", "")))
     expect not is_active("lead")
     a = client("rae").get("/people/a")
     expect a.text_at("manager_id") == "vp" and a.text_at("listed_manager_id") == "lead"
     expect a.json_at("provisional") == "true"
 
-    changes = changes_of(committed(company), "bo")
+    snapshot = upload(company)
+    commit(snapshot)
+    changes = changes_of(snapshot, "bo")
     expect changes.text_at("rehires.0.id") == "lead" and changes.int_at("moves.size") == 1
     expect is_active("lead") and client("rae").get("/people/a").json_at("provisional") == "false"
   })
@@ -157,8 +159,9 @@ test "a commit applies departures, repairs, rehires and moves" {
 
 test "a missing manager is written as null in every part of the changes" {
   with_server(() => {
-    first = changes_of(committed("ceo a>ceo b>ceo"), "bo")
-    expect first.json_at("hires.0")
+    first = upload("ceo a>ceo b>ceo")
+    commit(first)
+    expect changes_of(first, "bo").json_at("hires.0")
       == `{"id":"ceo","name":"CEO","department":"Staff","manager_id":null}`
 
     swapped = changes_of(upload("a ceo>a b>ceo"), "bo")
@@ -174,7 +177,7 @@ test "a missing manager is written as null in every part of the changes" {
 
 test "a list that has lost a department waits for a second administrator" {
   with_server(() => {
-    _ = committed(company)
+    commit(upload(company))
     snapshot = upload("ceo vp>ceo")
     expect reread(snapshot).text_at("status") == "held"
     expect reread(snapshot).text_at("holds.0.reason") == "department_vanished"
@@ -199,8 +202,8 @@ test "a list that has lost a department waits for a second administrator" {
 test "a list that has lost the top person's row doesn't put an orphan in their place" {
   with_server(() => {
     staff = "{company} e>vp f>vp g>vp"
-    _ = committed("{staff} intern>a")
-    _ = committed("{staff} intern")
+    commit(upload("{staff} intern>a"))
+    commit(upload("{staff} intern"))
     expect client("rae").get("/people/intern").text_at("manager_id") == "a"
     expect upload("{staff.trim_prefix("ceo ")} intern").status() == 422
   })
@@ -210,13 +213,13 @@ fn top_id() -> Text { client("rae").get("/directory").text_at("top_id") }
 
 test "a lost top row and a stray blank manager wait for a second administrator" {
   with_server(() => {
-    _ = committed("1@Ops 2>1@Ops 3>1@Ops 4>2@Ops 5>2@Ops 6>3@Ops")
+    commit(upload("1@Ops 2>1@Ops 3>1@Ops 4>2@Ops 5>2@Ops 6>3@Ops"))
     snapshot = held("2>1@Ops 3>1@Ops 4@Ops 5>2@Ops 6>3@Ops", [
       `{"reason":"top_changed","from_id":"1","to_id":"4"}`,
     ])
 
     expect top_id() == "1"
-    expect act("bo", snapshot, "approve").text_at("status") == "ready"
+    _ = approve(snapshot)
     expect act("ann", snapshot, "commit").json_at("holds") == "[]"
     expect top_id() == "4"
   })
@@ -224,7 +227,7 @@ test "a lost top row and a stray blank manager wait for a second administrator" 
 
 test "a new top waits even if nobody leaves" {
   with_server(() => {
-    _ = committed(flat("Sales", 10))
+    commit(upload(flat("Sales", 10)))
     _ = held("s1@Sales T>s1@Board" + team("s", 2, 10, "Sales"), [
       `{"reason":"top_changed","from_id":"T","to_id":"s1"}`,
     ])
@@ -233,21 +236,21 @@ test "a new top waits even if nobody leaves" {
 
 test "a new top is the first hold, and one approval clears them all" {
   with_server(() => {
-    _ = committed(flat("Sales", 10))
+    commit(upload(flat("Sales", 10)))
     snapshot = held("new@Sales" + team("s", 1, 10, "Sales"), [
       `{"reason":"top_changed","from_id":"T","to_id":"new"}`,
       `{"department":"Board","reason":"department_vanished","headcount":1,"departures":1,"threshold_percent":20}`,
     ])
 
-    expect act("bo", snapshot, "approve").text_at("status") == "ready"
-    expect act("ann", snapshot, "commit").status() == 200
+    commit(approve(snapshot))
   })
 }
 
 test "a commit happens once, and supersedes the other pending snapshots" {
   with_server(() => {
     other = upload("boss")
-    snapshot = committed(company)
+    snapshot = upload(company)
+    commit(snapshot)
     expect error_of(act("ann", snapshot, "commit")) == "409 committed"
     expect error_of(act("ann", snapshot, "discard")) == "409 committed"
     expect error_of(act("ann", other, "commit")) == "409 superseded"
@@ -258,9 +261,9 @@ test "a commit happens once, and supersedes the other pending snapshots" {
 
 test "an approval ends when its administrator is removed" {
   with_server(() => {
-    _ = committed(company)
+    commit(upload(company))
     snapshot = upload("ceo vp>ceo")
-    expect act("bo", snapshot, "approve").text_at("status") == "ready"
+    _ = approve(snapshot)
     kill()
     reader = each("rae", "bo")  // Bo may be left as a reader.
     start(["ADMIN_TOKENS=ann:{token("ann")}", "READER_TOKENS={reader}:{token(reader)}"])
@@ -275,7 +278,7 @@ fn set_threshold(name: Str, percent: Int) -> Reply {
 
 test "one administrator can't raise a threshold to get departures through" {
   with_server(() => {
-    _ = committed(company)
+    commit(upload(company))
     snapshot = upload("ceo vp>ceo lead>vp@Sales a>lead@Sales b>lead@Sales")
     for _ in 0..2 { expect set_threshold("ann", 40).status() == 202 }
     expect client("bo").get("/thresholds/Sales").int_at("pending_raise.percent") == 40
@@ -287,13 +290,13 @@ test "one administrator can't raise a threshold to get departures through" {
     expect set_threshold("bo", 40).status() == 200
     expect client("ann").get("/thresholds").json_at("items")
       == `[{"department":"Sales","percent":40,"pending_raise":null}]`
-    expect act("ann", snapshot, "commit").status() == 200
+    commit(reread(snapshot))
   })
 }
 
 test "a lower threshold applies at once, even to a snapshot that was ready" {
   with_server(() => {
-    _ = committed(company)
+    commit(upload(company))
     snapshot = upload(company.replace(" d>lead@Sales", ""))
     expect reread(snapshot).text_at("status") == "ready"
     expect set_threshold("bo", 10).status() == 200
@@ -314,28 +317,27 @@ fn sales_hold(reason: Str, headcount: Int, departures: Int, percent: Int = 20) -
 
 test "departures add up until a second approval, even over a restart" {
   with_server(() => {
-    _ = committed(flat("Sales", 10))
-    _ = committed(flat("Sales", 8))
+    commit(upload(flat("Sales", 10)))
+    commit(upload(flat("Sales", 8)))
     kill()
     start([])
     snapshot = held(flat("Sales", 7), [
       `{"department":"Sales","reason":"departures_add_up","headcount":10,"departures":3,"threshold_percent":20}`,
     ])
 
-    expect act("bo", snapshot, "approve").text_at("status") == "ready"
-    expect act("ann", snapshot, "commit").status() == 200
-    _ = committed(flat("Sales", 6))
+    commit(approve(snapshot))
+    commit(upload(flat("Sales", 6)))
     _ = held(flat("Sales", 5), [sales_hold("departures_add_up", 7, 2)])
   })
 }
 
 test "made-up hires don't hide departures, and a discarded approval changes nothing" {
   with_server(() => {
-    _ = committed(flat("Sales", 10))
+    commit(upload(flat("Sales", 10)))
     hires = team("x", 1, 40, "Sales")
-    _ = committed(flat("Sales", 10) + hires)
+    commit(upload(flat("Sales", 10) + hires))
     snapshot = held(flat("Sales", 0) + hires, [sales_hold("departures_add_up", 10, 10)])
-    expect act("bo", snapshot, "approve").status() == 200
+    _ = approve(snapshot)
     expect act("ann", snapshot, "discard").status() == 200
     _ = held(flat("Sales", 0) + hires, [sales_hold("departures_add_up", 10, 10)])
   })
@@ -344,22 +346,22 @@ test "made-up hires don't hide departures, and a discarded approval changes noth
 test "people who are transferred and then removed count against their first department" {
   with_server(() => {
     ops = team("o", 1, 50, "Ops")
-    _ = committed(flat("Sales", 10) + ops)
-    _ = committed(flat("Sales", 1) + team("s", 2, 10, "Ops") + ops)
+    commit(upload(flat("Sales", 10) + ops))
+    commit(upload(flat("Sales", 1) + team("s", 2, 10, "Ops") + ops))
     _ = held(flat("Sales", 1) + ops, [sales_hold("departures_add_up", 10, 9)])
   })
 }
 
 test "someone who left and is back isn't counted" {
   with_server(() => {
-    for size in [10, 8, 9] { _ = committed(flat("Sales", size)) }
-    _ = committed("T@Board" + team("s", 2, 9, "Sales"))
+    for size in [10, 8, 9] { commit(upload(flat("Sales", size))) }
+    commit(upload("T@Board" + team("s", 2, 9, "Sales")))
   })
 }
 
 test "a department shows one hold, and none for those who have already left" {
   with_server(() => {
-    for size in [10, 8] { _ = committed(flat("Sales", size)) }
+    for size in [10, 8] { commit(upload(flat("Sales", size))) }
     _ = held(flat("Sales", 5), [sales_hold("departures_above_threshold", 8, 3)])
     _ = held(flat("Sales", 0), [sales_hold("department_vanished", 8, 8)])
     expect set_threshold("ann", 10).status() == 200
@@ -367,36 +369,35 @@ test "a department shows one hold, and none for those who have already left" {
     file = file_of(flat("Sales", 8)).replace("\n", ",\n").replace("manager_id,", "manager_id,title")
     reply = upload_file(file.replace("S1,Sales,T,", "S1,Sales,T,Lead"))
     expect reply.text_at("status") == "ready" and reply.int_at("counts.updates") == 1
-    expect act("ann", reply, "commit").status() == 200
+    commit(reply)
   })
 }
 
 test "a second approval moves the baseline even if it wasn't needed" {
   with_server(() => {
-    _ = committed(flat("Sales", 10))
+    commit(upload(flat("Sales", 10)))
     snapshot = upload(flat("Sales", 8))
     expect reread(snapshot).text_at("status") == "ready"
-    expect act("bo", snapshot, "approve").status() == 200
-    expect act("ann", snapshot, "commit").status() == 200
-    _ = committed(flat("Sales", 7))
+    commit(approve(snapshot))
+    commit(upload(flat("Sales", 7)))
   })
 }
 
 test "an approval doesn't move the baseline if its administrator was removed before the commit" {
   with_server(() => {
-    _ = committed(flat("Sales", 10))
+    commit(upload(flat("Sales", 10)))
     snapshot = upload(flat("Sales", 8))
-    expect act("bo", snapshot, "approve").status() == 200
+    _ = approve(snapshot)
     kill()
     start(["ADMIN_TOKENS=ann:{token("ann")}"])
-    expect act("ann", snapshot, "commit").status() == 200
+    commit(reread(snapshot))
     _ = held(flat("Sales", 7), [sales_hold("departures_add_up", 10, 3)])
   })
 }
 
 test "departures add up against the threshold as it is at the commit" {
   with_server(() => {
-    for size in [10, 8] { _ = committed(flat("Sales", size)) }
+    for size in [10, 8] { commit(upload(flat("Sales", size))) }
     snapshot = held(flat("Sales", 7), [sales_hold("departures_add_up", 10, 3)])
     for name in ["ann", "bo"] { _ = set_threshold(name, 30) }
     expect reread(snapshot).text_at("status") == "ready"
@@ -426,11 +427,7 @@ test "old data's baseline is its directory, and its pending snapshots follow the
 
     // The first commit after the upgrade doesn't move the baseline, whenever it was uploaded.
     expect newest_first.text_at("items.2.status") == "ready"
-    expect act(
-      "ann",
-      if each(true, false) { snapshots[2] } else { upload(flat("Sales", 8)) },
-      "commit",
-    ).status() == 200
+    commit(if each(true, false) { snapshots[2] } else { upload(flat("Sales", 8)) })
     kill()
     start([])
     _ = held(flat("Sales", 7), [sales_hold("departures_add_up", 10, 3)])
@@ -448,17 +445,16 @@ fn company_hold(headcount: Int, departures: Int) -> Text {
 
 test "the company can lose 20 people without a second approval, but not 21, whoever it hires" {
   with_server(() => {
-    _ = committed(flat("Ops", 200))
+    commit(upload(flat("Ops", 200)))
     expect upload(flat("Ops", 180)).text_at("status") == "ready"
     snapshot = held(flat("Ops", 179) + team("x", 1, each(0, 30), "Ops"), [company_hold(201, 21)])
-    expect act("bo", snapshot, "approve").text_at("status") == "ready"
-    expect act("ann", snapshot, "commit").status() == 200
+    commit(approve(snapshot))
   })
 }
 
 test "the company's hold comes after a new top, and before the departments' holds" {
   with_server(() => {
-    _ = committed(flat("Ops", 200))
+    commit(upload(flat("Ops", 200)))
     _ = held(flat("Ops", 179).replace("T@", "N@"), [
       `{"reason":"top_changed","from_id":"T","to_id":"N"}`,
       company_hold(201, 22),
@@ -469,7 +465,7 @@ test "the company's hold comes after a new top, and before the departments' hold
 
 test "no department's threshold lifts the company's hold" {
   with_server(() => {
-    _ = committed(flat("Ops", 200))
+    commit(upload(flat("Ops", 200)))
     snapshot = held(flat("Ops", 140), [
       company_hold(201, 60),
       `{"department":"Ops","reason":"departures_above_threshold","headcount":200,"departures":60,"threshold_percent":20}`,
@@ -493,15 +489,14 @@ test "a snapshot that was pending before the company's hold gets it too" {
 
     snapshot = client("ann").get(path_of(newest_first, "items.0.id"))
     expect error_of(act("ann", snapshot, "commit")) == "409 held"
-    expect act("bo", snapshot, "approve").text_at("status") == "ready"
-    expect act("ann", snapshot, "commit").status() == 200
+    commit(approve(snapshot))
   })
 }
 
 test "a threshold needs a real department and a percentage" {
   with_server(() => {
     expect set_threshold("ann", 10).status() == 404
-    _ = committed(company + " e>vp@R/D")
+    commit(upload(company + " e>vp@R/D"))
     expect client("ann").get("/thresholds/R%2FD").int_at("percent") == 20
     for percent in [-1, 101] { expect set_threshold("ann", percent).status() == 400 }
   })
@@ -535,7 +530,7 @@ test "an id or a department is accepted just if the routes can name it" {
 
     for text in accepted { file.add("{text},Al,{text},ceo\n") }
     snapshot = upload_file(file)
-    expect act("ann", snapshot, "commit").status() == 200
+    commit(reread(snapshot))
     for text in accepted {
       expect ann.get("/people/{text.percent_encode()}").text_at("id") == text
       expect ann.get("/thresholds/{text.percent_encode()}").text_at("department") == text
@@ -546,7 +541,7 @@ test "an id or a department is accepted just if the routes can name it" {
 test "an invisible character in an id doesn't make a departure and a hire" {
   with_server(() => {
     people = "T@Ops" + team("p", 0, 9, "Ops")
-    _ = committed(people)
+    commit(upload(people))
     file = file_of(people)
     for (from, to, line, reason) in [
       ("p9,", "p9\u{200b},", 12, "id has the invisible character U+200B"),
@@ -572,7 +567,7 @@ const data_before_visible_ids = embed "../test/before_visible_ids/"
 test "old data with an invisible character in an id opens, and a list can replace that person" {
   with_files(data_before_visible_ids, () => {
     expect ids_at("/people/b/chain", "managers") == "a\u{200b} T"
-    seconded("T@Ops a>T@Ops b>a@Ops")
+    commit(approve(upload("T@Ops a>T@Ops b>a@Ops")))
     kill()
     start([])
     expect ids_at("/people/b/chain", "managers") == "a T"
@@ -582,7 +577,7 @@ test "old data with an invisible character in an id opens, and a list can replac
 
 test "a request for a raise ends when its administrator is removed" {
   with_server(() => {
-    _ = committed(company)
+    commit(upload(company))
     expect set_threshold("bo", 90).status() == 202
     kill()
     start(["ADMIN_TOKENS=ann:{token("ann")}"])
@@ -601,7 +596,7 @@ test "a reader can browse the tree" {
   with_server(() => {
     rae = client("rae")
     expect rae.get("/directory").body == `{"version":0,"people":0,"provisional":0,"top_id":null}`
-    _ = committed(company + " x/1>gone@Sales")
+    commit(upload(company + " x/1>gone@Sales"))
     expect rae.get("/directory").body == `{"version":1,"people":8,"provisional":1,"top_id":"ceo"}`
     expect ids_at("/people/a/chain", "managers") == "lead vp ceo"
     expect ids_at("/people/x%2F1/chain", "managers") == "ceo"
@@ -619,7 +614,7 @@ test "a reader can browse the tree" {
     expect ids_at("/people?limit=5") == "a b c ceo d"
     expect ids_at("/people?from={rae.get("/people?limit=5").text_at("next")}") == "lead vp x/1"
 
-    _ = committed(company)
+    commit(upload(company))
     expect error_of(rae.get("/people/x%2F1")) == "410 departed"
     expect ids_at("/people?provisional=true") == ""
   })
@@ -627,7 +622,7 @@ test "a reader can browse the tree" {
 
 test "a misspelled or empty filter is refused, and doesn't give everyone" {
   with_server(() => {
-    _ = committed("T@Ops M>T@Ops a>M@Ops")
+    commit(upload("T@Ops M>T@Ops a>M@Ops"))
     caller = client(each("ann", "rae"))
     for query in ["manager=M", "manager_id=", "provisional=", "department=Ops&departmnet=Sales"] {
       expect error_of(caller.get("/people?{query}")) == "400 bad_request"
@@ -676,7 +671,7 @@ fn slips(name: Str, value: Str) -> List<Text> {
 
 test "no filter is ever ignored: it narrows the list or is refused" {
   with_server(() => {
-    _ = committed(company)
+    commit(upload(company))
     everyone = ids_at("/people")
     (before, after) = each(("", ""), ("limit=50&", ""), ("&", "&from="))
     for (name, value) in filters {
@@ -710,8 +705,8 @@ fn readers_view() -> List<Text> {
 
 test "a reader learns nothing of a snapshot until it's committed" {
   with_server(() => {
-    _ = committed(company)
-    _ = committed(company.replace(" d>lead@Sales", ""))
+    commit(upload(company))
+    commit(upload(company.replace(" d>lead@Sales", "")))
     before = readers_view()
     snapshot = upload("ceo vp>ceo a>lead@New d>vp hire>a@New")
     expect readers_view() == before
@@ -726,7 +721,7 @@ test "a reader learns nothing of a snapshot until it's committed" {
 // `simulate(only: [], …)` has no faults, and tries the server's tasks in many orders.
 test "of two snapshots that are committed at once, just one is applied" {
   with_server(() => {
-    _ = committed(company)
+    commit(upload(company))
     names = ["ann", "bo"]
     snapshots = names.map(name => upload("{company} by_{name}>vp"))
     replies =
@@ -758,7 +753,7 @@ test "an upload that overlaps a commit is never left pending against the old dir
 // This runs many times, with a crash, a power loss, a full disk or a failed sync at each step.
 test "whatever fails, a commit is whole or absent, and a retry applies it once" {
   with_server(() => {
-    _ = committed(company)
+    commit(upload(company))
     snapshot = upload(company.replace("lead>vp@Sales", "new>vp@Sales"))
     ann = client("ann").with_header("idempotency-key", "week-2")
     reply = simulate(() => ann.post("{path_of(snapshot)}/commit", ""))
@@ -778,10 +773,10 @@ fn with_key(name: Str, key: Str) -> TestClient { client(name).with_header("idemp
 
 test "a repeated upload gets its first reply, even if its list would now be refused" {
   with_server(() => {
-    _ = committed("ceo a>ceo b>ceo")
+    commit(upload("ceo a>ceo b>ceo"))
     ann = with_key("ann", "week-2")
     first = ann.post("/snapshots", file_of("ceo a>ceo b"), :text)
-    seconded("a ceo>a b>ceo")
+    commit(approve(upload("a ceo>a b>ceo")))
     expect ann.post("/snapshots", file_of("ceo a>ceo b"), :text).body == first.body
     expect error_of(upload("ceo a>ceo b")) == "422 bad_staff_list"
   })
@@ -824,12 +819,12 @@ test "every write that succeeded gets its first reply, whatever came after it" (
 
 test "a held snapshot and its approval outlast a power loss" {
   with_server(() => {
-    _ = committed(company)
+    commit(upload(company))
     snapshot = upload("ceo")
-    expect act("bo", snapshot, "approve").status() == 200
+    _ = approve(snapshot)
     power_loss()
     start([])
-    expect act("ann", snapshot, "commit").status() == 200
+    commit(reread(snapshot))
     expect ids_at("/people") == "ceo"
   })
 }
@@ -850,14 +845,6 @@ fn send_assignments(lines: Str, name: Str = "ann") -> Reply {
   client(name).post("/assignments", body_of(lines))
 }
 
-// Commits a new snapshot, with Bo's approval if it's held, and returns its changes.
-fn settle(reply: Reply) -> Reply {
-  if reply.text_at("status") == "held" { expect act("bo", reply, "approve").status() == 200 }
-
-  expect act("ann", reply, "commit").status() == 200
-  changes_of(reply)
-}
-
 fn upload_ops(people: Str) -> Reply { upload(people.words().map(word => "{word}@Ops").join(" ")) }
 
 // A's row has gone from this list, so a1 and a2 are provisional under T.
@@ -865,7 +852,7 @@ const the_list = "T B>T a1>A a2>A c>a1 b1>B"
 
 fn with_orphans(scene: fn()) {
   with_server(() => {
-    for people in ["{the_list} A>T", the_list] { _ = settle(upload_ops(people)) }
+    for people in ["{the_list} A>T", the_list] { commit(upload_ops(people)) }
     scene()
   })
 }
@@ -902,7 +889,7 @@ test "a team is assigned in one move, and next week's file doesn't undo that" {
       == `[{"id":"a1","name":"A1","manager_id":"B"},{"id":"a2","name":"A2","manager_id":"B"}]`
     expect line_of("a1") == "T provisional"
 
-    _ = settle(reply)
+    commit(reply)
     rae = client("rae")
     expect rae.get("/directory").body == `{"version":3,"people":6,"provisional":0,"top_id":"T"}`
     expect rae.get("/people/a1").body
@@ -920,14 +907,17 @@ test "a team is assigned in one move, and next week's file doesn't undo that" {
 test "an assignment can keep a manager, be replaced and be withdrawn" {
   with_orphans(() => {
     for (lines, moves) in [("a1>T", 0), ("a1>B", 1)] {
-      changes = settle(send_assignments(lines))
+      snapshot = send_assignments(lines)
+      commit(snapshot)
+      changes = changes_of(snapshot)
       expect changes.int_at("moves.size") == moves and ids_in(changes, "assigned") == "a1"
       expect changes.json_at("unassigned") == "[]"
     }
 
     reply = send_assignments("a1")
     expect reply.int_at("counts.moves") == 0 and reply.int_at("counts.unassigned") == 1
-    expect settle(reply).json_at("unassigned")
+    commit(reply)
+    expect changes_of(reply).json_at("unassigned")
       == `[{"id":"a1","name":"A1","manager_id":"B","reason":"withdrawn"}]`
     expect line_of("a1") == "B provisional" and ids_at("/people?assigned=true") == ""
   })
@@ -949,14 +939,14 @@ test "one bad entry refuses them all, and they're judged together" {
     }
 
     expect client("ann").get("/snapshots").int_at("items.size") == 2
-    _ = settle(send_assignments("a2>a1"))
+    commit(send_assignments("a2>a1"))
     expect send_assignments("a1>a2 a2>B").status() == 201
   })
 }
 
 test "a request needs an entry, and each entry needs both fields" {
   with_orphans(() => {
-    _ = settle(send_assignments("a1>B"))
+    commit(send_assignments("a1>B"))
     for entries in ["", `{"id":"a1"}`, `{"manager_id":"B"}`, `{"id":null,"manager_id":"B"}`] {
       expect client("ann").post("/assignments", "\{\"assignments\":[{entries}]}").status() == 400
     }
@@ -968,7 +958,7 @@ test "a request needs an entry, and each entry needs both fields" {
 
 test "the filter for assigned people combines with the others" {
   with_orphans(() => {
-    _ = settle(send_assignments("a1>B"))
+    commit(send_assignments("a1>B"))
     for (query, ids) in [
       ("assigned=true", "a1"),
       ("assigned=false", "B T a2 b1 c"),
@@ -984,29 +974,33 @@ test "the filter for assigned people combines with the others" {
   })
 }
 
-fn endings(changes: Reply) -> Text { reasons_in(changes, "unassigned") }
+fn endings(snapshot: Reply) -> Text { reasons_in(changes_of(snapshot), "unassigned") }
 
 test "a file's own manager wins, and so does a new missing one, once the file is committed" {
   with_orphans(() => {
-    _ = settle(send_assignments("a1>B a2>B"))
+    commit(send_assignments("a1>B a2>B"))
     file = "T B>T a1>b1 a2>zz c>a1 b1>B"
     reply = upload_ops(file)
-    expect endings(changes_of(reply)) == "a1 listed, a2 listing_changed"
+    expect endings(reply) == "a1 listed, a2 listing_changed"
     expect act("ann", reply, "discard").status() == 200
     expect ids_at("/people?assigned=true") == "a1 a2"
 
-    _ = settle(upload_ops(file))
+    commit(upload_ops(file))
     expect line_of("a1") == "b1" and line_of("a2") == "B provisional"
   })
 }
 
 test "an assignment ends when either person leaves, and a rehire doesn't bring it back" {
   with_orphans(() => {
-    _ = settle(send_assignments("a1>b1 a2>b1"))
-    expect endings(settle(upload_ops("T B>T a1>A c>a1"))) == "a1 manager_left, a2 left"
+    commit(send_assignments("a1>b1 a2>b1"))
+    leaving = upload_ops("T B>T a1>A c>a1")
+    commit(approve(leaving))
+    expect endings(leaving) == "a1 manager_left, a2 left"
     expect line_of("a1") == "B provisional"
 
-    expect ids_in(settle(upload_ops(the_list)), "rehires") == "a2 b1"
+    returning = upload_ops(the_list)
+    commit(returning)
+    expect ids_in(changes_of(returning), "rehires") == "a2 b1"
     expect line_of("a1") == "B provisional" and line_of("a2") == "T provisional"
     expect ids_at("/people?assigned=true") == ""
   })
@@ -1014,8 +1008,10 @@ test "an assignment ends when either person leaves, and a rehire doesn't bring i
 
 test "an assignment ends if the file puts its manager below the person" {
   with_orphans(() => {
-    _ = settle(send_assignments("a1>B a2>B"))
-    expect endings(settle(upload_ops(the_list.replace("B>T", "B>c")))) == "a1 loop"
+    commit(send_assignments("a1>B a2>B"))
+    snapshot = upload_ops(the_list.replace("B>T", "B>c"))
+    commit(snapshot)
+    expect endings(snapshot) == "a1 loop"
     expect line_of("a1") == "T provisional" and line_of("a2") == "B assigned"
     expect ids_at("/people/a2/chain", "managers") == "B c a1 T"
   })
@@ -1023,8 +1019,10 @@ test "an assignment ends if the file puts its manager below the person" {
 
 test "a repair gives way to an assignment" {
   with_orphans(() => {
-    for lines in ["a1>B a2>a1", "a1"] { _ = settle(send_assignments(lines)) }
-    expect endings(settle(upload_ops(the_list.replace("B>T", "B>a2")))) == ""
+    for lines in ["a1>B a2>a1", "a1"] { commit(send_assignments(lines)) }
+    snapshot = upload_ops(the_list.replace("B>T", "B>a2"))
+    commit(snapshot)
+    expect endings(snapshot) == ""
     expect line_of("a2") == "a1 assigned" and line_of("a1") == "T provisional"
   })
 }
@@ -1032,12 +1030,13 @@ test "a repair gives way to an assignment" {
 test "an assignment outlasts a blank manager, and that blank doesn't become the top" {
   with_orphans(() => {
     pending = upload_ops(the_list)
-    _ = settle(send_assignments("a1>B"))
+    commit(send_assignments("a1>B"))
     expect reread(pending).text_at("status") == "superseded"
 
     file = the_list.replace("a1>A", "a1")
-    changes = settle(upload_ops(file))
-    expect changes.int_at("updates.size") == 1 and endings(changes) == ""
+    snapshot = upload_ops(file)
+    commit(snapshot)
+    expect changes_of(snapshot).int_at("updates.size") == 1 and endings(snapshot) == ""
     expect line_of("a1") == "B assigned"
     expect error_of(upload_ops(file.trim_prefix("T "))) == "422 bad_staff_list"
   })
@@ -1052,7 +1051,7 @@ test "assignments follow the rules for an uploaded snapshot" {
     expect error_of(act("ann", snapshots[0], "approve")) == "403 own_upload"
     expect act("bo", snapshots[0], "discard").text_at("kind") == "assignments"
 
-    _ = settle(upload_ops(the_list))
+    commit(upload_ops(the_list))
     reply = act("ann", snapshots[1], "commit")
     expect error_of(reply) == "409 superseded" and reply.contains("send the assignments again")
   })
@@ -1060,11 +1059,10 @@ test "assignments follow the rules for an uploaded snapshot" {
 
 test "assignments move the baseline just if they have a second approval" {
   with_server(() => {
-    for size in [10, 8] { _ = committed(flat("Sales", size) + " x>gone@Board") }
+    for size in [10, 8] { commit(upload(flat("Sales", size) + " x>gone@Board")) }
     reply = send_assignments("x>s1")
     is_approved = each(true, false)
-    if is_approved { expect act("bo", reply, "approve").status() == 200 }
-    _ = settle(reply)
+    commit(if is_approved { approve(reply) } else { reply })
     expect upload(flat("Sales", 7) + " x>gone@Board").text_at("status")
       == if is_approved { "ready" } else { "held" }
   })
@@ -1072,10 +1070,10 @@ test "assignments move the baseline just if they have a second approval" {
 
 test "a repeated withdrawal gets its first reply, though it would now be refused" {
   with_orphans(() => {
-    _ = settle(send_assignments("a1>B"))
+    commit(send_assignments("a1>B"))
     ann = with_key("ann", "withdraw")
     first = ann.post("/assignments", body_of("a1"))
-    _ = settle(first)
+    commit(first)
     expect ann.post("/assignments", body_of("a1")).body == first.body
     expect error_of(send_assignments("a1")) == "422 bad_assignments"
   })
@@ -1101,13 +1099,14 @@ test "a report that's saved in parts is shown whole and in order, and so are its
   set_time_limit(120s)
   with_server(() => {
     ids = List.filled_by(1_200, i => "p{i.zero_pad(4)}")
-    _ = committed("T " + ids.map(id => "{id}>gone").join(" "))
+    commit(upload("T " + ids.map(id => "{id}>gone").join(" ")))
     reply = send_assignments(ids.map(id => "{id}>T").join(" "))
     entries = ids.map(id => {
       json.object().put("id", id).put("name", id.upper_ascii()).put("manager_id", "T").finish()
     })
 
-    changes = settle(reply)
+    commit(reply)
+    changes = changes_of(reply)
     expect changes.json_at("assigned") == "[{entries.join(",")}]"
     power_loss()
     start([])
@@ -1133,8 +1132,8 @@ test "old data has nobody assigned, and its snapshots are lists" {
     }
 
     expect has_no_entry("a1")  // The old chart's people don't differ for lacking a field.
-    expect act("ann", snapshots[0], "commit").status() == 200
-    _ = settle(send_assignments("a1>B new>a1"))
+    commit(snapshots[0])
+    commit(send_assignments("a1>B new>a1"))
     kill()
     start([])
     expect ids_at("/people?assigned=true") == "a1 new" and line_of("a2") == "T provisional"
@@ -1173,7 +1172,7 @@ test "a page shows a pending move, but not for those who only come along" {
     expect page_of("a1").body == page_with(a1_as_orphan, [entry_for(reply, "list", moved)])
     for id in ["c", "a2", "B"] { expect has_no_entry(id) }
 
-    _ = settle(reply)
+    commit(reply)
     expect page_of("a1").body == page_with(moved, [])
   })
 }
@@ -1218,7 +1217,7 @@ test "entries come newest first, outlast a restart and go when they're supersede
     start([])
     expect page_of("a1").body == expected
 
-    _ = settle(assignment)
+    commit(assignment)
     expect page_of("a1").body == page_with(as_assigned, [])
   })
 }
@@ -1302,7 +1301,7 @@ fn fields_by_id() -> Map<Text, Text> {
 test "a snapshot's entries are just the changes that its commit then makes" (rounds: [Round; 3]) {
   set_time_limit(120s)
   with_server(() => {
-    _ = committed("p0 p1>p0 p2>p7 p3>p7 p4>p2 p5>p4@Sales")
+    commit(upload("p0 p1>p0 p2>p7 p3>p7 p4>p2 p5>p4@Sales"))
     for round in rounds {
       snapshots = round.proposals.filter_map(proposal => propose(proposal))
       if snapshots.is_empty() { continue }
@@ -1313,7 +1312,7 @@ test "a snapshot's entries are just the changes that its commit then makes" (rou
         expect client("rae").get("/people/{id}").body == page_with(fields, [])
       }
 
-      _ = settle(chosen)
+      commit(if chosen.text_at("status") == "held" { approve(chosen) } else { chosen })
       after = fields_by_id()
       for id, page in pages {
         entries = List.filled_by(page.int_at("pending.size"), i => page.json_at("pending.{i}"))
@@ -1336,12 +1335,12 @@ test "a snapshot's entries are just the changes that its commit then makes" (rou
 // route, including any that's added later.
 fn set_up_office(name: Str) -> Customer {
   for people in ["{company} {name}>vp@{name}", "{company} {name}>gone"] {
-    snapshot = upload(people)
-    _ = act("bo", snapshot, "approve")
-    _ = act("ann", snapshot, "commit")
+    commit(approve(upload(people)))
   }
 
-  _ = settle(send_assignments("{name}>lead"))
+  assignment = send_assignments("{name}>lead")
+  commit(assignment)
+  _ = changes_of(assignment)
   _ = send_assignments(name)
   _ = act("ann", upload("ceo"), "discard")
   _ = upload("ceo {name}>ceo")
