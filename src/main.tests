@@ -1,26 +1,29 @@
-// These tests run the real server on a simulated network, disk and clock.
+// Runs the real server on a simulated network, disk and clock. The tests here are about every
+// route at once. Each subject has a file in scenes/, and scenes/steps.tests has what those share.
 import json
 import tasks
 import server/access_test { Customer }
 import server/request_search
-import server/scenarios { Reply, TestClient, anonymous, as_user, kill, power_loss, start }
-import ./samples { SampleList, entries_of, file_of, flat, team }
+import server/scenarios { Reply, anonymous, kill, power_loss, start }
+import ./samples { SampleList, file_of, flat, team }
+import ./scenes/steps {
+  act, approve, body_of, changes_of, client, commit, company, company_hold, error_of, has_no_entry,
+  held, ids_at, ids_in, is_active, line_of, page_of, path_of, reasons_in, reread, sales_hold,
+  send_assignments, set_threshold, the_list, top_id, upload, upload_file, upload_ops, with_key,
+  with_orphans,
+}
 
 with scenarios
 
 // Ann and Bo are administrators, and Rae is a reader.
-fn with_server(scene: fn()) { with_files([], scene) }
+pub fn with_server(scene: fn()) { with_files([], scene) }
 
-fn with_files(files: [(Str, [u8])], scene: fn()) {
+pub fn with_files(files: [(Str, [u8])], scene: fn()) {
   admins = "ADMIN_TOKENS=ann:{token("ann")},bo:{token("bo")}"
   scenarios.run(main, settings: [admins, "READER_TOKENS=rae:{token("rae")}"], files: files, scene)
 }
 
-fn token(name: Str) -> Text { "{name}-0123456789abcdef" }
-
-fn client(name: Str) -> TestClient {
-  as_user(name).with_header("authorization", "Bearer {token(name)}")
-}
+pub fn token(name: Str) -> Text { "{name}-0123456789abcdef" }
 
 test "the directory is only for those who have a token" {
   with_server(() => {
@@ -30,25 +33,6 @@ test "the directory is only for those who have a token" {
     expect client("ann").get("/people/ceo").status() == 404
   })
 }
-
-const company = "ceo vp>ceo lead>vp@Sales a>lead@Sales b>lead@Sales c>lead@Sales d>lead@Sales"
-
-fn upload(people: Str, name: Str = "ann") -> Reply { upload_file(file_of(people), name) }
-
-fn upload_file(file: Str, name: Str = "ann") -> Reply {
-  client(name).post("/snapshots", file, :text)
-}
-
-// A snapshot is passed around as any reply that shows it. `field` is where that has its id.
-fn path_of(snapshot: Reply, field: Str = "id") -> Text { "/snapshots/{snapshot.text_at(field)}" }
-
-fn reread(snapshot: Reply, name: Str = "ann") -> Reply { client(name).get(path_of(snapshot)) }
-
-fn changes_of(snapshot: Reply, name: Str = "ann") -> Reply {
-  client(name).get("{path_of(snapshot)}/changes")
-}
-
-fn error_of(reply: Reply) -> Text { "{reply.status()} {reply.text_at("error")}" }
 
 test "an upload is described, and changes nobody" {
   with_server(() => {
@@ -110,35 +94,6 @@ test "ten snapshots may be pending, and discarding one makes room" {
       == "discarded"
   })
 }
-
-fn act(name: Str, snapshot: Reply, step: Str) -> Reply {
-  client(name).post("{path_of(snapshot)}/{step}", "")
-}
-
-// Bo approves one of Ann's snapshots. Returns it as it then is.
-fn approve(snapshot: Reply) -> Reply {
-  approved = act("bo", snapshot, "approve")
-  expect approved.status() == 200 and approved.text_at("status") == "ready"
-  approved
-}
-
-// Ann commits a snapshot, which has to have no holds unless it comes from `approve`.
-fn commit(snapshot: Reply) {
-  expect snapshot.text_at("status") == "ready"
-  expect snapshot.json_at("holds") == "[]" or snapshot.int_at("approvals.size") > 0
-  reply = act("ann", snapshot, "commit")
-  expect reply.status() == 200 and reply.text_at("status") == "committed"
-}
-
-// Uploads a list that has to wait, with just these holds, and returns its snapshot.
-fn held(people: Str, holds: [Str]) -> Reply {
-  reply = upload(people)
-  expect reply.text_at("status") == "held" and reply.json_at("holds") == "[{holds.join(",")}]"
-  expect error_of(act("ann", reply, "commit")) == "409 held"
-  reply
-}
-
-fn is_active(id: Str) -> Bool { client("rae").get("/people/{id}").status() == 200 }
 
 test "a commit applies departures, repairs, rehires and moves" {
   with_server(() => {
@@ -209,8 +164,6 @@ test "a list that has lost the top person's row doesn't put an orphan in their p
   })
 }
 
-fn top_id() -> Text { client("rae").get("/directory").text_at("top_id") }
-
 test "a lost top row and a stray blank manager wait for a second administrator" {
   with_server(() => {
     commit(upload("1@Ops 2>1@Ops 3>1@Ops 4>2@Ops 5>2@Ops 6>3@Ops"))
@@ -272,10 +225,6 @@ test "an approval ends when its administrator is removed" {
   })
 }
 
-fn set_threshold(name: Str, percent: Int) -> Reply {
-  client(name).put("/thresholds/Sales", json.object().put("percent", percent).finish())
-}
-
 test "one administrator can't raise a threshold to get departures through" {
   with_server(() => {
     commit(upload(company))
@@ -303,16 +252,6 @@ test "a lower threshold applies at once, even to a snapshot that was ready" {
     expect reread(snapshot).int_at("holds.0.threshold_percent") == 10
     expect error_of(act("ann", snapshot, "commit")) == "409 held"
   })
-}
-
-fn sales_hold(reason: Str, headcount: Int, departures: Int, percent: Int = 20) -> Text {
-  json.object()
-    .put("department", "Sales")
-    .put("reason", reason)
-    .put("headcount", headcount)
-    .put("departures", departures)
-    .put("threshold_percent", percent)
-    .finish()
 }
 
 test "departures add up until a second approval, even over a restart" {
@@ -432,15 +371,6 @@ test "old data's baseline is its directory, and its pending snapshots follow the
     start([])
     _ = held(flat("Sales", 7), [sales_hold("departures_add_up", 10, 3)])
   })
-}
-
-fn company_hold(headcount: Int, departures: Int) -> Text {
-  json.object()
-    .put("reason", "company_departures")
-    .put("headcount", headcount)
-    .put("departures", departures)
-    .put("threshold_percent", 5)
-    .finish()
 }
 
 test "the company can lose 20 people without a second approval, but not 21, whoever it hires" {
@@ -583,13 +513,6 @@ test "a request for a raise ends when its administrator is removed" {
     start(["ADMIN_TOKENS=ann:{token("ann")}"])
     expect set_threshold("ann", 90).int_at("percent") == 20
   })
-}
-
-// The ids in a list that Rae reads.
-fn ids_at(path: Str, list: Str = "items") -> Text { ids_in(client("rae").get(path), list) }
-
-fn ids_in(reply: Reply, list: Str) -> Text {
-  List.filled_by(reply.int_at("{list}.size"), i => reply.text_at("{list}.{i}.id")).join(" ")
 }
 
 test "a reader can browse the tree" {
@@ -769,8 +692,6 @@ test "whatever fails, a commit is whole or absent, and a retry applies it once" 
   })
 }
 
-fn with_key(name: Str, key: Str) -> TestClient { client(name).with_header("idempotency-key", key) }
-
 test "a repeated upload gets its first reply, even if its list would now be refused" {
   with_server(() => {
     commit(upload("ceo a>ceo b>ceo"))
@@ -830,48 +751,6 @@ test "a held snapshot and its approval outlast a power loss" {
 }
 
 // ## Assignments
-
-// Writes the request for entries such as "al>ceo bo", in which bo's assignment is withdrawn.
-fn body_of(lines: Str) -> Text {
-  entries = entries_of(lines).map(entry => {
-    manager = entry.manager.map(id => json.quote(id)) else "null"
-    "\{\"id\":{json.quote(entry.id)},\"manager_id\":{manager}}"
-  })
-
-  "\{\"assignments\":[{entries.join(",")}]}"
-}
-
-fn send_assignments(lines: Str, name: Str = "ann") -> Reply {
-  client(name).post("/assignments", body_of(lines))
-}
-
-fn upload_ops(people: Str) -> Reply { upload(people.words().map(word => "{word}@Ops").join(" ")) }
-
-// A's row has gone from this list, so a1 and a2 are provisional under T.
-const the_list = "T B>T a1>A a2>A c>a1 b1>B"
-
-fn with_orphans(scene: fn()) {
-  with_server(() => {
-    for people in ["{the_list} A>T", the_list] { commit(upload_ops(people)) }
-    scene()
-  })
-}
-
-// Someone's manager, and how they came by them.
-fn line_of(id: Str) -> Text {
-  person = client("rae").get("/people/{id}")
-  marks = ["provisional", "assigned"].filter(mark => person.json_at(mark) == "true")
-  "{person.text_at("manager_id")} {marks.join(" ")}".trim()
-}
-
-// The `id` and the `reason` of each item in a list.
-fn reasons_in(reply: Reply, list: Str) -> Text {
-  List
-    .filled_by(reply.int_at("{list}.size"), i => {
-      "{reply.text_at("{list}.{i}.id")} {reply.text_at("{list}.{i}.reason")}"
-    })
-    .join(", ")
-}
 
 test "a team is assigned in one move, and next week's file doesn't undo that" {
   with_orphans(() => {
@@ -1141,10 +1020,6 @@ test "old data has nobody assigned, and its snapshots are lists" {
 }
 
 // ## What pending snapshots would do to a person
-
-fn page_of(id: Str) -> Reply { client("ann").get("/people/{id}") }
-
-fn has_no_entry(id: Str) -> Bool { page_of(id).json_at("pending") == "[]" }
 
 // The page of someone who has these fields, and these entries in `pending`.
 fn page_with(fields: Str, entries: [Text]) -> Text {
