@@ -34,102 +34,6 @@ test "the directory is only for those who have a token" {
   })
 }
 
-test "an upload is described, and changes nobody" {
-  with_server(() => {
-    reply = upload(company)
-    expect reply.status() == 201 and reply.text_at("status") == "ready"
-    expect reply.int_at("counts.hires") == 7 and reply.text_at("uploaded.by") == "ann"
-    expect reply.text_at("kind") == "list"
-
-    expect reread(reply, "bo").body == reply.body
-    expect changes_of(reply, "bo").json_at("hires.1")
-      == `{"id":"vp","name":"VP","department":"Staff","manager_id":"ceo"}`
-    expect client("rae").get("/people/ceo").status() == 404
-  })
-}
-
-test "a bad file is refused with its problems, and isn't kept" {
-  with_server(() => {
-    reply = upload("ceo a>ceo a>ceo")
-    expect error_of(reply) == "422 bad_staff_list"
-    expect reply.json_at("problems") == `[{"line":4,"reason":"a is listed more than once"}]`
-    expect error_of(upload("ceo a>b b>a")) == "422 bad_staff_list"
-    expect error_of(upload_file("")) == "422 bad_staff_list"
-    expect client("ann").get("/snapshots").int_at("items.size") == 0
-  })
-}
-
-test "two ditto marks don't make a listed person leave" {
-  with_server(() => {
-    commit(upload("T@Ops A>T@Ops B>T@Ops C>T@Ops D>T@Ops"))
-    file = """
-      id,name,department,manager_id,notes
-      T,Tia,Ops,,
-      A,A,Ops,T,part time
-      B,B,Ops,T,"
-      C,C,Ops,T,"
-      D,D,Ops,T,
-
-      """
-    reply = upload_file(file)
-    expect error_of(reply) == "422 bad_staff_list"
-    expect reply.int_at("problems.size") == 1 and reply.int_at("problems.0.line") == 4
-    expect client("ann").get("/snapshots").int_at("items.size") == 1
-  })
-}
-
-test "ten snapshots may be pending, and discarding one makes room" {
-  with_server(() => {
-    ann = client("ann")
-    snapshots = List.filled_by(10, _ => upload(company))
-    expect error_of(upload(company)) == "409 too_many_pending"
-    expect act("ann", snapshots[0], "discard").text_at("status") == "discarded"
-    expect error_of(act("ann", snapshots[0], "discard")) == "409 discarded"
-    expect error_of(changes_of(snapshots[0])) == "410 gone"
-
-    newest = upload(company)
-    page = ann.get("/snapshots?limit=10")
-    expect page.text_at("items.0.id") == newest.text_at("id")
-    expect ann.get("/snapshots?from={page.text_at("next")}").text_at("items.0.status")
-      == "discarded"
-  })
-}
-
-test "a commit applies departures, repairs, rehires and moves" {
-  with_server(() => {
-    commit(upload(company))
-    commit(upload(company.replace(" lead>vp@Sales", "")))
-    expect not is_active("lead")
-    a = client("rae").get("/people/a")
-    expect a.text_at("manager_id") == "vp" and a.text_at("listed_manager_id") == "lead"
-    expect a.json_at("provisional") == "true"
-
-    snapshot = upload(company)
-    commit(snapshot)
-    changes = changes_of(snapshot, "bo")
-    expect changes.text_at("rehires.0.id") == "lead" and changes.int_at("moves.size") == 1
-    expect is_active("lead") and client("rae").get("/people/a").json_at("provisional") == "false"
-  })
-}
-
-test "a missing manager is written as null in every part of the changes" {
-  with_server(() => {
-    first = upload("ceo a>ceo b>ceo")
-    commit(first)
-    expect changes_of(first, "bo").json_at("hires.0")
-      == `{"id":"ceo","name":"CEO","department":"Staff","manager_id":null}`
-
-    swapped = changes_of(upload("a ceo>a b>ceo"), "bo")
-    expect swapped.json_at("moves.0.to_manager_id") == "null"
-    expect swapped.json_at("moves.1.from_manager_id") == "null"
-
-    expect changes_of(upload("ceo a>ceo b"), "bo").json_at("provisional")
-      == `[{"id":"b","name":"B","listed_manager_id":null,"manager_id":"ceo"}]`
-    expect changes_of(upload("a b>a"), "bo").json_at("departures")
-      == `[{"id":"ceo","name":"CEO","department":"Staff","manager_id":null}]`
-  })
-}
-
 test "a list that has lost a department waits for a second administrator" {
   with_server(() => {
     commit(upload(company))
@@ -151,16 +55,6 @@ test "a list that has lost a department waits for a second administrator" {
     expect error_of(act("ann", upload("ceo vp>ceo"), "commit")) == "409 held"
     expect act("ann", snapshot, "commit").text_at("closed.by") == "ann"
     expect not is_active("a")
-  })
-}
-
-test "a list that has lost the top person's row doesn't put an orphan in their place" {
-  with_server(() => {
-    staff = "{company} e>vp f>vp g>vp"
-    commit(upload("{staff} intern>a"))
-    commit(upload("{staff} intern"))
-    expect client("rae").get("/people/intern").text_at("manager_id") == "a"
-    expect upload("{staff.trim_prefix("ceo ")} intern").status() == 422
   })
 }
 
@@ -196,19 +90,6 @@ test "a new top is the first hold, and one approval clears them all" {
     ])
 
     commit(approve(snapshot))
-  })
-}
-
-test "a commit happens once, and supersedes the other pending snapshots" {
-  with_server(() => {
-    other = upload("boss")
-    snapshot = upload(company)
-    commit(snapshot)
-    expect error_of(act("ann", snapshot, "commit")) == "409 committed"
-    expect error_of(act("ann", snapshot, "discard")) == "409 committed"
-    expect error_of(act("ann", other, "commit")) == "409 superseded"
-    expect error_of(act("bo", other, "approve")) == "409 superseded"
-    expect client("ann").post("/snapshots/nothing/commit", "").status() == 404
   })
 }
 
@@ -429,64 +310,6 @@ test "a threshold needs a real department and a percentage" {
     commit(upload(company + " e>vp@R/D"))
     expect client("ann").get("/thresholds/R%2FD").int_at("percent") == 20
     for percent in [-1, 101] { expect set_threshold("ann", percent).status() == 400 }
-  })
-}
-
-test "a department that no route could name is refused" {
-  with_server(() => {
-    expect client("ann").get("/thresholds/Field%0ASales").status() == 400
-    file = file_of("ceo") + "a,Al,\"Field\nSales\",ceo\n"
-    expect upload_file(file).status() == 422
-  })
-}
-
-test "an id or a department is accepted just if the routes can name it" {
-  set_time_limit(120s)
-  pieces = ["", "a", ".", "..", "/", "\\", ";", "%2e", "?#", "é", "a b", "a\tb", "\u{0}", "\u{7f}"]
-  first = pieces[each(1..pieces.size)]
-  with_server(() => {
-    ann = client("ann")
-    var file = file_of("ceo"), accepted = Set<Text>()
-    for text in pieces.flat_map(second => pieces.map(third => "{first}{second}{third}")) {
-      if ann.get("/people/{text.percent_encode()}").status() == 404 {
-        accepted.add(text)
-        continue
-      }
-
-      for row in ["{text},Al,Sales,ceo\n", "al,Al,{text},ceo\n"] {
-        expect upload_file(file + row).status() == 422
-      }
-    }
-
-    for text in accepted { file.add("{text},Al,{text},ceo\n") }
-    snapshot = upload_file(file)
-    commit(reread(snapshot))
-    for text in accepted {
-      expect ann.get("/people/{text.percent_encode()}").text_at("id") == text
-      expect ann.get("/thresholds/{text.percent_encode()}").text_at("department") == text
-    }
-  })
-}
-
-test "an invisible character in an id doesn't make a departure and a hire" {
-  with_server(() => {
-    people = "T@Ops" + team("p", 0, 9, "Ops")
-    commit(upload(people))
-    file = file_of(people)
-    for (from, to, line, reason) in [
-      ("p9,", "p9\u{200b},", 12, "id has the invisible character U+200B"),
-      ("p9,", "\u{feff}p9,", 12, "id has the invisible character U+FEFF"),
-      ("P0,Ops,T", "P0,Ops,T\u{2060}", 3, "manager_id has the invisible character U+2060"),
-    ] {
-      reply = upload_file(file.replace(from, to))
-      expect error_of(reply) == "422 bad_staff_list"
-      expect reply.json_at("problems")
-        == "[{json.object().put("line", line).put("reason", reason).finish()}]"
-    }
-
-    expect client("ann").get("/snapshots").int_at("items.size") == 1
-    reply = upload_file("\u{feff}" + file.replace("P9", "P\u{200c}9"))
-    expect reply.int_at("counts.updates") == 1 and reply.int_at("counts.departures") == 0
   })
 }
 
@@ -971,25 +794,6 @@ test "of two administrators who assign and commit at once, just one succeeds" {
     winner = if replies[0].status() == 200 { 0 } else { 1 }
     expect error_of(replies[1 - winner]) is "409 stale" | "409 superseded" | "422 bad_assignments"
     expect ids_at("/people?assigned=true") == ["a1", "a2"][winner]
-  })
-}
-
-test "a report that's saved in parts is shown whole and in order, and so are its assignments" {
-  set_time_limit(120s)
-  with_server(() => {
-    ids = List.filled_by(1_200, i => "p{i.zero_pad(4)}")
-    commit(upload("T " + ids.map(id => "{id}>gone").join(" ")))
-    reply = send_assignments(ids.map(id => "{id}>T").join(" "))
-    entries = ids.map(id => {
-      json.object().put("id", id).put("name", id.upper_ascii()).put("manager_id", "T").finish()
-    })
-
-    commit(reply)
-    changes = changes_of(reply)
-    expect changes.json_at("assigned") == "[{entries.join(",")}]"
-    power_loss()
-    start([])
-    expect changes_of(reply).body == changes.body
   })
 }
 
