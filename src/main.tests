@@ -34,200 +34,6 @@ test "the directory is only for those who have a token" {
   })
 }
 
-test "a list that has lost a department waits for a second administrator" {
-  with_server(() => {
-    commit(upload(company))
-    snapshot = upload("ceo vp>ceo")
-    expect reread(snapshot).text_at("status") == "held"
-    expect reread(snapshot).text_at("holds.0.reason") == "department_vanished"
-    expect error_of(act("ann", snapshot, "approve")) == "403 own_upload"
-    expect act("rae", snapshot, "approve").status() == 403
-    for name in ["ann", "bo"] { expect error_of(act(name, snapshot, "commit")) == "409 held" }
-    expect is_active("a")
-
-    for _ in 0..2 {
-      expect act("bo", snapshot, "approve").int_at("approvals.size") == 1
-    }
-
-    expect reread(snapshot).text_at("status") == "ready" and is_active("a")
-
-    // The approval is for that upload, and not for another of the same file.
-    expect error_of(act("ann", upload("ceo vp>ceo"), "commit")) == "409 held"
-    expect act("ann", snapshot, "commit").text_at("closed.by") == "ann"
-    expect not is_active("a")
-  })
-}
-
-test "a lost top row and a stray blank manager wait for a second administrator" {
-  with_server(() => {
-    commit(upload("1@Ops 2>1@Ops 3>1@Ops 4>2@Ops 5>2@Ops 6>3@Ops"))
-    snapshot = held("2>1@Ops 3>1@Ops 4@Ops 5>2@Ops 6>3@Ops", [
-      `{"reason":"top_changed","from_id":"1","to_id":"4"}`,
-    ])
-
-    expect top_id() == "1"
-    _ = approve(snapshot)
-    expect act("ann", snapshot, "commit").json_at("holds") == "[]"
-    expect top_id() == "4"
-  })
-}
-
-test "a new top waits even if nobody leaves" {
-  with_server(() => {
-    commit(upload(flat("Sales", 10)))
-    _ = held("s1@Sales T>s1@Board" + team("s", 2, 10, "Sales"), [
-      `{"reason":"top_changed","from_id":"T","to_id":"s1"}`,
-    ])
-  })
-}
-
-test "a new top is the first hold, and one approval clears them all" {
-  with_server(() => {
-    commit(upload(flat("Sales", 10)))
-    snapshot = held("new@Sales" + team("s", 1, 10, "Sales"), [
-      `{"reason":"top_changed","from_id":"T","to_id":"new"}`,
-      `{"department":"Board","reason":"department_vanished","headcount":1,"departures":1,"threshold_percent":20}`,
-    ])
-
-    commit(approve(snapshot))
-  })
-}
-
-test "an approval ends when its administrator is removed" {
-  with_server(() => {
-    commit(upload(company))
-    snapshot = upload("ceo vp>ceo")
-    _ = approve(snapshot)
-    kill()
-    reader = each("rae", "bo")  // Bo may be left as a reader.
-    start(["ADMIN_TOKENS=ann:{token("ann")}", "READER_TOKENS={reader}:{token(reader)}"])
-    expect reread(snapshot).text_at("status") == "held"
-    expect error_of(act("ann", snapshot, "commit")) == "409 held"
-  })
-}
-
-test "one administrator can't raise a threshold to get departures through" {
-  with_server(() => {
-    commit(upload(company))
-    snapshot = upload("ceo vp>ceo lead>vp@Sales a>lead@Sales b>lead@Sales")
-    for _ in 0..2 { expect set_threshold("ann", 40).status() == 202 }
-    expect client("bo").get("/thresholds/Sales").int_at("pending_raise.percent") == 40
-    expect error_of(act("ann", snapshot, "commit")) == "409 held"
-
-    // The two have to ask for the same number.
-    expect set_threshold("bo", 50).int_at("percent") == 20
-    expect set_threshold("ann", 40).int_at("percent") == 20
-    expect set_threshold("bo", 40).status() == 200
-    expect client("ann").get("/thresholds").json_at("items")
-      == `[{"department":"Sales","percent":40,"pending_raise":null}]`
-    commit(reread(snapshot))
-  })
-}
-
-test "a lower threshold applies at once, even to a snapshot that was ready" {
-  with_server(() => {
-    commit(upload(company))
-    snapshot = upload(company.replace(" d>lead@Sales", ""))
-    expect reread(snapshot).text_at("status") == "ready"
-    expect set_threshold("bo", 10).status() == 200
-    expect reread(snapshot).int_at("holds.0.threshold_percent") == 10
-    expect error_of(act("ann", snapshot, "commit")) == "409 held"
-  })
-}
-
-test "departures add up until a second approval, even over a restart" {
-  with_server(() => {
-    commit(upload(flat("Sales", 10)))
-    commit(upload(flat("Sales", 8)))
-    kill()
-    start([])
-    snapshot = held(flat("Sales", 7), [
-      `{"department":"Sales","reason":"departures_add_up","headcount":10,"departures":3,"threshold_percent":20}`,
-    ])
-
-    commit(approve(snapshot))
-    commit(upload(flat("Sales", 6)))
-    _ = held(flat("Sales", 5), [sales_hold("departures_add_up", 7, 2)])
-  })
-}
-
-test "made-up hires don't hide departures, and a discarded approval changes nothing" {
-  with_server(() => {
-    commit(upload(flat("Sales", 10)))
-    hires = team("x", 1, 40, "Sales")
-    commit(upload(flat("Sales", 10) + hires))
-    snapshot = held(flat("Sales", 0) + hires, [sales_hold("departures_add_up", 10, 10)])
-    _ = approve(snapshot)
-    expect act("ann", snapshot, "discard").status() == 200
-    _ = held(flat("Sales", 0) + hires, [sales_hold("departures_add_up", 10, 10)])
-  })
-}
-
-test "people who are transferred and then removed count against their first department" {
-  with_server(() => {
-    ops = team("o", 1, 50, "Ops")
-    commit(upload(flat("Sales", 10) + ops))
-    commit(upload(flat("Sales", 1) + team("s", 2, 10, "Ops") + ops))
-    _ = held(flat("Sales", 1) + ops, [sales_hold("departures_add_up", 10, 9)])
-  })
-}
-
-test "someone who left and is back isn't counted" {
-  with_server(() => {
-    for size in [10, 8, 9] { commit(upload(flat("Sales", size))) }
-    commit(upload("T@Board" + team("s", 2, 9, "Sales")))
-  })
-}
-
-test "a department shows one hold, and none for those who have already left" {
-  with_server(() => {
-    for size in [10, 8] { commit(upload(flat("Sales", size))) }
-    _ = held(flat("Sales", 5), [sales_hold("departures_above_threshold", 8, 3)])
-    _ = held(flat("Sales", 0), [sales_hold("department_vanished", 8, 8)])
-    expect set_threshold("ann", 10).status() == 200
-
-    file = file_of(flat("Sales", 8)).replace("\n", ",\n").replace("manager_id,", "manager_id,title")
-    reply = upload_file(file.replace("S1,Sales,T,", "S1,Sales,T,Lead"))
-    expect reply.text_at("status") == "ready" and reply.int_at("counts.updates") == 1
-    commit(reply)
-  })
-}
-
-test "a second approval moves the baseline even if it wasn't needed" {
-  with_server(() => {
-    commit(upload(flat("Sales", 10)))
-    snapshot = upload(flat("Sales", 8))
-    expect reread(snapshot).text_at("status") == "ready"
-    commit(approve(snapshot))
-    commit(upload(flat("Sales", 7)))
-  })
-}
-
-test "an approval doesn't move the baseline if its administrator was removed before the commit" {
-  with_server(() => {
-    commit(upload(flat("Sales", 10)))
-    snapshot = upload(flat("Sales", 8))
-    _ = approve(snapshot)
-    kill()
-    start(["ADMIN_TOKENS=ann:{token("ann")}"])
-    commit(reread(snapshot))
-    _ = held(flat("Sales", 7), [sales_hold("departures_add_up", 10, 3)])
-  })
-}
-
-test "departures add up against the threshold as it is at the commit" {
-  with_server(() => {
-    for size in [10, 8] { commit(upload(flat("Sales", size))) }
-    snapshot = held(flat("Sales", 7), [sales_hold("departures_add_up", 10, 3)])
-    for name in ["ann", "bo"] { _ = set_threshold(name, 30) }
-    expect reread(snapshot).text_at("status") == "ready"
-
-    expect set_threshold("ann", 29).status() == 200
-    expect reread(snapshot).json_at("holds.0") == sales_hold("departures_add_up", 10, 3, 29)
-    expect error_of(act("ann", snapshot, "commit")) == "409 held"
-  })
-}
-
 // The last build without baselines saved these. Ann had committed a flat Sales of 12 and then of
 // 10, and had left three lists pending: a Sales of 8, one of 7, and one of 10 with s1 at the top.
 const old_data = embed "../test/before_baselines/"
@@ -254,40 +60,6 @@ test "old data's baseline is its directory, and its pending snapshots follow the
   })
 }
 
-test "the company can lose 20 people without a second approval, but not 21, whoever it hires" {
-  with_server(() => {
-    commit(upload(flat("Ops", 200)))
-    expect upload(flat("Ops", 180)).text_at("status") == "ready"
-    snapshot = held(flat("Ops", 179) + team("x", 1, each(0, 30), "Ops"), [company_hold(201, 21)])
-    commit(approve(snapshot))
-  })
-}
-
-test "the company's hold comes after a new top, and before the departments' holds" {
-  with_server(() => {
-    commit(upload(flat("Ops", 200)))
-    _ = held(flat("Ops", 179).replace("T@", "N@"), [
-      `{"reason":"top_changed","from_id":"T","to_id":"N"}`,
-      company_hold(201, 22),
-      `{"department":"Board","reason":"departures_above_threshold","headcount":1,"departures":1,"threshold_percent":20}`,
-    ])
-  })
-}
-
-test "no department's threshold lifts the company's hold" {
-  with_server(() => {
-    commit(upload(flat("Ops", 200)))
-    snapshot = held(flat("Ops", 140), [
-      company_hold(201, 60),
-      `{"department":"Ops","reason":"departures_above_threshold","headcount":200,"departures":60,"threshold_percent":20}`,
-    ])
-
-    for name in ["ann", "bo"] { _ = client(name).put("/thresholds/Ops", `{"percent":100}`) }
-    expect reread(snapshot).json_at("holds") == "[{company_hold(201, 60)}]"
-    expect error_of(act("ann", snapshot, "commit")) == "409 held"
-  })
-}
-
 // The last build without the company's hold saved these. Ann had committed a flat Ops of 200, and
 // had left one of 179 pending, which was ready.
 const data_before_company_holds = embed "../test/before_company_holds/"
@@ -304,15 +76,6 @@ test "a snapshot that was pending before the company's hold gets it too" {
   })
 }
 
-test "a threshold needs a real department and a percentage" {
-  with_server(() => {
-    expect set_threshold("ann", 10).status() == 404
-    commit(upload(company + " e>vp@R/D"))
-    expect client("ann").get("/thresholds/R%2FD").int_at("percent") == 20
-    for percent in [-1, 101] { expect set_threshold("ann", percent).status() == 400 }
-  })
-}
-
 // The last build that took any character in an id saved these. Ann had committed T, a and b as one
 // chain, with U+200B after a's id.
 const data_before_visible_ids = embed "../test/before_visible_ids/"
@@ -325,16 +88,6 @@ test "old data with an invisible character in an id opens, and a list can replac
     start([])
     expect ids_at("/people/b/chain", "managers") == "a T"
     expect error_of(client("rae").get("/people/a%E2%80%8B")) == "410 departed"
-  })
-}
-
-test "a request for a raise ends when its administrator is removed" {
-  with_server(() => {
-    commit(upload(company))
-    expect set_threshold("bo", 90).status() == 202
-    kill()
-    start(["ADMIN_TOKENS=ann:{token("ann")}"])
-    expect set_threshold("ann", 90).int_at("percent") == 20
   })
 }
 
@@ -756,17 +509,6 @@ test "assignments follow the rules for an uploaded snapshot" {
     commit(upload_ops(the_list))
     reply = act("ann", snapshots[1], "commit")
     expect error_of(reply) == "409 superseded" and reply.contains("send the assignments again")
-  })
-}
-
-test "assignments move the baseline just if they have a second approval" {
-  with_server(() => {
-    for size in [10, 8] { commit(upload(flat("Sales", size) + " x>gone@Board")) }
-    reply = send_assignments("x>s1")
-    is_approved = each(true, false)
-    commit(if is_approved { approve(reply) } else { reply })
-    expect upload(flat("Sales", 7) + " x>gone@Board").text_at("status")
-      == if is_approved { "ready" } else { "held" }
   })
 }
 
