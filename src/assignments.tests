@@ -2,7 +2,7 @@ import random
 import tasks
 import ./samples { applied, assigned, directory_after, entries_of, lines_of }
 
-// The ticket's office, in which a1 and a2 are provisional under T.
+// An office in which a1 and a2 are provisional under T.
 fn office() -> Directory {
   directory_after(["T A>T B>T a1>A a2>A c>a1 b1>B", "T B>T a1>A a2>A c>a1 b1>B"])
 }
@@ -67,7 +67,7 @@ test "the first hundred problems are reported, and a long loop is found quickly"
     == List.filled_by(100, i => "{i.zero_pad(4)} {reason}")
 }
 
-// ## A slow model, written from the ticket
+// ## A slow model, written from README.md and NOTES.md
 
 fn model_problems(entries: [Entry], people: Map<PersonId, Person>) -> List<Text> {
   ids = Set.of(entries.map(entry => entry.id)).keys().sorted()

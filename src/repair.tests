@@ -163,7 +163,7 @@ test "losing rows never puts anyone under a person who was below them" (seed: u6
   }
 }
 
-// ## A slow model, written from NOTES.md. It shares no code with `chart_for`.
+// ## A slow model, written from README.md and NOTES.md. It shares no code with `chart_for`.
 
 data Outcome { managers: Map<PersonId, PersonId?>, assigned: Set<PersonId> }
 
