@@ -1,5 +1,6 @@
 // Making assignments, and how later lists keep or end them.
 import server/scenarios { Reply, kill, start }
+import ../main { with_server }
 import ./steps {
   act, approve, changes_of, client, commit, error_of, ids_at, ids_in, line_of, reasons_in, reread,
   send_assignments, the_list, upload_ops, with_orphans,
@@ -75,6 +76,20 @@ test "one bad entry refuses them all, and they're judged together" {
     expect client("ann").get("/snapshots").int_at("items.size") == 2
     commit(send_assignments("a2>a1"))
     expect send_assignments("a1>a2 a2>B").status() == 201
+  })
+}
+
+test "a returning manager doesn't get an orphan back, and an entry's ids are compared exactly" {
+  with_server(() => {
+    commit(upload_ops("T M>T A>M a>A"))
+    commit(approve(upload_ops("T a>A")))
+    commit(upload_ops("T M>T a>A n>A"))
+    expect line_of("a") == "T provisional" and line_of("n") == "M provisional"
+
+    body = `{"assignments":[{"id":" a","manager_id":"M"},{"id":"n","manager_id":"m"}]}`
+    reply = client("ann").post("/assignments", body)
+    expect error_of(reply) == "422 bad_assignments"
+    expect reasons_in(reply, "problems") == " a not_active, n manager_not_active"
   })
 }
 

@@ -3,8 +3,8 @@ import server/scenarios { kill, start }
 import ../main { token, with_server }
 import ../samples { flat, team }
 import ./steps {
-  act, approve, client, commit, company, company_hold, error_of, held, is_active, reread, top_id,
-  upload,
+  act, approve, client, commit, company, company_hold, error_of, held, is_active, reread,
+  sales_hold, top_id, upload,
 }
 
 with scenarios
@@ -43,6 +43,19 @@ test "an approval ends when its administrator is removed" {
     start(["ADMIN_TOKENS=ann:{token("ann")}", "READER_TOKENS={reader}:{token(reader)}"])
     expect reread(snapshot).text_at("status") == "held"
     expect error_of(act("ann", snapshot, "commit")) == "409 held"
+  })
+}
+
+test "an approval counts again once its administrator is back, even with a new token" {
+  with_server(() => {
+    commit(upload(flat("Sales", 10)))
+    snapshot = approve(held(flat("Sales", 7), [sales_hold("departures_above_threshold", 10, 3)]))
+    kill()
+    start(["ADMIN_TOKENS=ann:{token("ann")}"])
+    expect error_of(act("ann", snapshot, "commit")) == "409 held"
+    kill()
+    start(["ADMIN_TOKENS=ann:{token("ann")},bo:{token("new")}"])
+    commit(reread(snapshot))
   })
 }
 

@@ -3,7 +3,8 @@ import json
 import server/scenarios { power_loss, start }
 import ../main { with_server }
 import ./steps {
-  act, changes_of, client, commit, company, error_of, is_active, send_assignments, upload,
+  act, changes_of, client, commit, company, error_of, ids_in, is_active, send_assignments, upload,
+  upload_file,
 }
 
 with scenarios
@@ -57,6 +58,30 @@ test "a missing manager is written as null in every part of the changes" {
       == `[{"id":"b","name":"B","listed_manager_id":null,"manager_id":"ceo"}]`
     expect changes_of(upload("a b>a"), "bo").json_at("departures")
       == `[{"id":"ceo","name":"CEO","department":"Staff","manager_id":null}]`
+  })
+}
+
+test "a list with no title or email column clears both, as updates" {
+  with_server(() => {
+    commit(upload_file("id,name,department,manager_id,title,email\nT,T,Ops,,Chief,t@example.com\n"))
+    snapshot = upload("T@Ops")
+    expect snapshot.text_at("status") == "ready"
+    expect changes_of(snapshot).json_at("updates")
+      == `[{"id":"T","field":"title","from":"Chief","to":""},{"id":"T","field":"email","from":"t@example.com","to":""}]`
+  })
+}
+
+test "a team's transfer is two moves if its middle manager was already there" {
+  with_server(() => {
+    commit(upload("T@Ops A>T@Ops m>A@Sales c>m@Ops"))
+    snapshot = upload("T@Ops A>T@Sales m>A@Sales c>m@Sales")
+    changes = changes_of(snapshot)
+    expect snapshot.text_at("status") == "ready" and changes.int_at("moves.size") == 2
+    for (move, manager, id) in [("moves.0", "T", "A"), ("moves.1", "m", "c")] {
+      expect changes.text_at("{move}.from_manager_id") == manager
+      expect changes.text_at("{move}.to_manager_id") == manager
+      expect ids_in(changes, "{move}.people") == id and changes.json_at("{move}.team") == "[]"
+    }
   })
 }
 

@@ -1,7 +1,10 @@
 // Setting a department's threshold.
 import server/scenarios { kill, start }
 import ../main { token, with_server }
-import ./steps { act, client, commit, company, error_of, reread, set_threshold, upload }
+import ../samples { flat, team }
+import ./steps {
+  act, approve, client, commit, company, error_of, held, reread, set_threshold, upload,
+}
 
 with scenarios
 
@@ -50,5 +53,22 @@ test "a request for a raise ends when its administrator is removed" {
     kill()
     start(["ADMIN_TOKENS=ann:{token("ann")}"])
     expect set_threshold("ann", 90).int_at("percent") == 20
+  })
+}
+
+test "a renamed department has vanished, and leaves its threshold behind" {
+  with_server(() => {
+    ann = client("ann")
+    commit(upload(flat("Security", 10)))
+    expect ann.put("/thresholds/Security", `{"percent":0}`).status() == 200
+    renaming = held("T@Board" + team("s", 1, 10, "InfoSec"), [
+      `{"department":"Security","reason":"department_vanished","headcount":10,"departures":0,"threshold_percent":0}`,
+    ])
+
+    expect ann.put("/thresholds/InfoSec", `{"percent":0}`).status() == 404
+    commit(approve(renaming))
+    expect ann.get("/thresholds/InfoSec").int_at("percent") == 20
+    expect ann.get("/thresholds/Security").int_at("percent") == 0
+    expect upload("T@Board" + team("s", 1, 8, "InfoSec")).text_at("status") == "ready"
   })
 }

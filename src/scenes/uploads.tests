@@ -51,6 +51,29 @@ test "two ditto marks don't make a listed person leave" {
   })
 }
 
+test "each bad row gets just its first problem, on the line where it begins" {
+  with_server(() => {
+    file = """
+      id,name,department,manager_id
+      T,T,Ops,
+      a\u{200b},A,Ops,T\u{2060}
+      b\u{200b},"B,Ops,T
+      c,C",Ops,T
+      d,,Ops,T
+
+      """
+    problems = [
+      `{"line":3,"reason":"id has the invisible character U+200B"}`,
+      `{"line":4,"reason":"a quote may have swallowed a row, since a cell has a line break and a row's commas"}`,
+      `{"line":6,"reason":"name must have 1 to 200 bytes"}`,
+    ]
+
+    reply = upload_file(file)
+    expect error_of(reply) == "422 bad_staff_list"
+    expect reply.json_at("problems") == "[{problems.join(",")}]"
+  })
+}
+
 test "a list that has lost the top person's row doesn't put an orphan in their place" {
   with_server(() => {
     staff = "{company} e>vp f>vp g>vp"
