@@ -44,6 +44,111 @@ pub data Hold is Json {
   to_id: Text? = none,
 }
 
+// All of a snapshot's holds, in the order that they're shown: a new top, the company's departures,
+// and then each department's. An empty directory has no `top`. `thresholds` has the departments
+// whose threshold has been set.
+pub fn find(
+  top: PersonId?,
+  new_top: PersonId,
+  departments: Map<Text, Impact>,
+  thresholds: Map<Text, Percent>,
+) -> List<Hold> {
+  claim every before: Map<PersonId, Person> {
+    every baseline: Baseline {
+      every after: Chart {
+        if are_impacts(departments, before, baseline, after) {
+          result.is_empty()
+            == ((top is none or top == new_top)
+              and not is_company_at_risk(before, after)
+              and every department: Text {
+                not is_at_risk(
+                  before,
+                  baseline,
+                  after,
+                  department,
+                  thresholds.get(department) else 20,
+                )
+              })
+        }
+      }
+    }
+  }
+
+  var holds = List<Hold>()
+  if for_top(top, new_top) is some(hold) { holds.push(hold) }
+  if for_company(departments) is some(hold) { holds.push(hold) }
+  holds.append(for_departments(departments, thresholds))
+  holds
+}
+
+fn for_top(top: PersonId?, new_top: PersonId) -> Hold? {
+  from_id = try top
+  if from_id == new_top { none } else { Hold { reason: :top_changed, from_id, to_id: new_top } }
+}
+
+// Each active person is in one department, so the departments' numbers add up to the company's.
+fn for_company(departments: Map<Text, Impact>) -> Hold? {
+  claim every before: Map<PersonId, Person> {
+    every after: Chart {
+      if add_up_to(departments, before, after) {
+        (result is not none) == is_company_at_risk(before, after)
+      }
+    }
+  }
+
+  all = departments.values()
+  headcount: Int = all.sum(it => it.headcount)
+  departures: Int = all.sum(it => it.departures)
+  if departures <= company_allowance or departures * 100 <= headcount * company_threshold {
+    return none
+  }
+
+  Hold { reason: :company_departures, headcount, departures, threshold_percent: company_threshold }
+}
+
+fn for_departments(departments: Map<Text, Impact>, thresholds: Map<Text, Percent>) -> List<Hold> {
+  claim result.is_empty() == every department, impact in departments {
+    impact.reason_to_hold(thresholds.get(department) else default_threshold) is none
+  }
+
+  claim every before: Map<PersonId, Person> {
+    every baseline: Baseline {
+      every after: Chart {
+        if are_impacts(departments, before, baseline, after) {
+          result.is_empty() == every department: Text {
+            not is_at_risk(before, baseline, after, department, thresholds.get(department) else 20)
+          }
+        }
+      }
+    }
+  }
+
+  var holds = List<Hold>()
+  for department, impact in departments {
+    threshold_percent = thresholds.get(department) else default_threshold
+    reason = impact.reason_to_hold(threshold_percent) else continue
+    (headcount, departures) = if reason is :departures_add_up {
+      (impact.since_baseline.headcount, impact.since_baseline.departures)
+    } else {
+      (impact.headcount, impact.departures)
+    }
+
+    holds.push(Hold { department, reason, headcount, departures, threshold_percent })
+  }
+
+  holds
+}
+
+// A department has just the first of its three holds that applies.
+fn Impact.reason_to_hold(self, threshold: Percent) -> Reason? {
+  if @has_vanished { return :department_vanished }
+  if @departures * 100 > @headcount * threshold { return :departures_above_threshold }
+  Loss { headcount, departures, is_growing } = @since_baseline
+  if is_growing and departures * 100 > headcount * threshold { :departures_add_up } else { none }
+}
+
+// ## What the claims compare the holds with
+
 spec fn headcount_of(people: Map<PersonId, Person>, department: Text) -> Int {
   people.count((_, person) => person.listing.department == department)
 }
@@ -125,20 +230,7 @@ pub proof fn order_is_ignored(
   permutation_of_equal_maps(a_baseline, b_baseline)
 }
 
-pub fn needs_second_approval(
-  before: Map<PersonId, Person>,
-  baseline: Baseline,
-  after: Chart,
-  thresholds: Map<Text, Percent>,
-) -> Bool {
-  claim result
-    == (is_company_at_risk(before, after) or any department: Text {
-      is_at_risk(before, baseline, after, department, thresholds.get(department) else 20)
-    })
-
-  found = impacts(before, baseline, after)
-  for_company(found) is not none or not find(found, thresholds).is_empty()
-}
+// ## The impact on each department
 
 spec fn is_sudden_impact(
   impact: Impact,
@@ -284,71 +376,4 @@ fn departments_in(chart: Chart) -> Set<Text> {
   claim every department: Text { result.has(department) == has_anyone_in(chart, department) }
 
   Set.of(chart.people.map((_, person) => Text(person.listing.department)))
-}
-
-// `top` is the directory's top person. An empty one has none.
-pub fn for_top(top: PersonId?, after: Chart) -> Hold? {
-  from_id = try top
-  if from_id == after.top { none } else { Hold { reason: :top_changed, from_id, to_id: after.top } }
-}
-
-// Each active person is in one department, so the departments' numbers add up to the company's.
-pub fn for_company(departments: Map<Text, Impact>) -> Hold? {
-  claim every before: Map<PersonId, Person> {
-    every after: Chart {
-      if add_up_to(departments, before, after) {
-        (result is not none) == is_company_at_risk(before, after)
-      }
-    }
-  }
-
-  all = departments.values()
-  headcount: Int = all.sum(it => it.headcount)
-  departures: Int = all.sum(it => it.departures)
-  if departures <= company_allowance or departures * 100 <= headcount * company_threshold {
-    return none
-  }
-
-  Hold { reason: :company_departures, headcount, departures, threshold_percent: company_threshold }
-}
-
-// `thresholds` has the departments whose threshold has been set.
-pub fn find(departments: Map<Text, Impact>, thresholds: Map<Text, Percent>) -> List<Hold> {
-  claim result.is_empty() == every department, impact in departments {
-    impact.reason_to_hold(thresholds.get(department) else default_threshold) is none
-  }
-
-  claim every before: Map<PersonId, Person> {
-    every baseline: Baseline {
-      every after: Chart {
-        if are_impacts(departments, before, baseline, after) {
-          result.is_empty() == every department: Text {
-            not is_at_risk(before, baseline, after, department, thresholds.get(department) else 20)
-          }
-        }
-      }
-    }
-  }
-
-  var holds = List<Hold>()
-  for department, impact in departments {
-    threshold_percent = thresholds.get(department) else default_threshold
-    reason = impact.reason_to_hold(threshold_percent) else continue
-    (headcount, departures) = if reason is :departures_add_up {
-      (impact.since_baseline.headcount, impact.since_baseline.departures)
-    } else {
-      (impact.headcount, impact.departures)
-    }
-
-    holds.push(Hold { department, reason, headcount, departures, threshold_percent })
-  }
-
-  holds
-}
-
-fn Impact.reason_to_hold(self, threshold: Percent) -> Reason? {
-  if @has_vanished { return :department_vanished }
-  if @departures * 100 > @headcount * threshold { return :departures_above_threshold }
-  Loss { headcount, departures, is_growing } = @since_baseline
-  if is_growing and departures * 100 > headcount * threshold { :departures_add_up } else { none }
 }

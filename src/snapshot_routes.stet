@@ -56,17 +56,11 @@ fn holds_of(state: State, id: Str) -> List<Hold> {
 
   proof promises.impacts_decide_risk(state, id)
   proof promises.any_map_decides_company_risk(state, id)
-  var found =
-    state.impacts.read(id, impacts => holds.find(impacts, state.threshold_percents())) else []
-  if state.impacts.read(id, impacts => holds.for_company(impacts)) is some(some(hold)) {
-    found.insert(0, hold)
-  }
-
-  if state.charts.read(id, chart => holds.for_top(state.top(), chart)) is some(some(hold)) {
-    found.insert(0, hold)
-  }
-
-  found
+  new_top = state.charts.read(id, chart => chart.top) else return []
+  state.impacts.read(
+    id,
+    impacts => holds.find(state.top(), new_top, impacts, state.threshold_percents()),
+  ) else panic("a pending snapshot has impacts")
 }
 
 fn view(state: State, id: Str, administrators: [Text]) -> SnapshotView {
