@@ -61,7 +61,7 @@ pub fn find(
             == ((top is none or top == new_top)
               and not is_company_at_risk(before, after)
               and every department: Text {
-                not is_at_risk(
+                not is_department_at_risk(
                   before,
                   baseline,
                   after,
@@ -116,7 +116,13 @@ fn for_departments(departments: Map<Text, Impact>, thresholds: Map<Text, Percent
       every after: Chart {
         if are_impacts(departments, before, baseline, after) {
           result.is_empty() == every department: Text {
-            not is_at_risk(before, baseline, after, department, thresholds.get(department) else 20)
+            not is_department_at_risk(
+              before,
+              baseline,
+              after,
+              department,
+              thresholds.get(department) else 20,
+            )
           }
         }
       }
@@ -192,7 +198,7 @@ pub spec fn loses_another(
 
 // Whether a department that has people would vanish, or lose more of them than `percent` allows,
 // either at once or since the baseline.
-pub spec fn is_at_risk(
+pub spec fn is_department_at_risk(
   before: Map<PersonId, Person>,
   baseline: Baseline,
   after: Chart,
@@ -209,7 +215,7 @@ pub spec fn is_at_risk(
   is_sudden or adds_up
 }
 
-pub proof fn order_is_ignored(
+pub proof fn department_risk_ignores_order(
   a: Map<PersonId, Person>,
   a_baseline: Baseline,
   b: Map<PersonId, Person>,
@@ -222,8 +228,8 @@ pub proof fn order_is_ignored(
   }
 
   claim every percent: Int {
-    is_at_risk(a, a_baseline, after, department, percent)
-      == is_at_risk(b, b_baseline, after, department, percent)
+    is_department_at_risk(a, a_baseline, after, department, percent)
+      == is_department_at_risk(b, b_baseline, after, department, percent)
   }
 
   permutation_of_equal_maps(a, b)

@@ -242,7 +242,13 @@ spec fn risks_no_department(state: State, id: Text) -> Bool {
   any people: Map<PersonId, Person> {
     any baseline: Baseline {
       state.has_active(people) and state.has_baseline(baseline) and every department: Text {
-        not holds.is_at_risk(people, baseline, chart, department, threshold_of(state, department))
+        not holds.is_department_at_risk(
+          people,
+          baseline,
+          chart,
+          department,
+          threshold_of(state, department),
+        )
       }
     }
   }

@@ -40,11 +40,11 @@ pub fn guard(before: State, after: State, administrators: [Text], edit tx: Tx) {
     has_approval = is_seconded(before, after, administrators)
     tx.guard_rule(
       "large departures need a second administrator",
-      has_approval or losses_are_small(before, people),
+      has_approval or departments_lose_few(before, people),
     )
     tx.guard_rule(
       "departures that add up need a second administrator",
-      has_approval or total_losses_are_small(before, people),
+      has_approval or departments_lose_few_since_baseline(before, people),
     )
     tx.guard_rule(
       "large departures from the company need a second administrator",
@@ -175,7 +175,7 @@ fn is_seconded(before: State, after: State, administrators: [Text]) -> Bool {
   )
 }
 
-fn losses_are_small(before: State, after: People) -> Bool {
+fn departments_lose_few(before: State, after: People) -> Bool {
   var departures = Map<Text, Int>()
   keeps_departments = after.all_changes(before.people, (_, was, now) => {
     department = was?.listing.department else return true
@@ -190,7 +190,7 @@ fn losses_are_small(before: State, after: People) -> Bool {
 }
 
 // Each department that loses one of its baseline people still has enough of the others.
-fn total_losses_are_small(before: State, after: People) -> Bool {
+fn departments_lose_few_since_baseline(before: State, after: People) -> Bool {
   var sizes = Map<Text, Int>(), missing = Map<Text, Int>(), shrinking = Set<Text>()
   for row in before.baseline.all() {
     (id, department) = (row.key(), row.value())

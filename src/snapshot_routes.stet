@@ -54,7 +54,7 @@ fn holds_of(state: State, id: Str) -> List<Hold> {
     result.is_empty() == promises.has_no_hold(state, id)
   }
 
-  proof promises.impacts_decide_risk(state, id)
+  proof promises.impacts_decide_department_risk(state, id)
   proof promises.any_map_decides_company_risk(state, id)
   new_top = state.charts.read(id, chart => chart.top) else return []
   state.impacts.read(

@@ -97,7 +97,7 @@ pub fn commit(edit state: State, id: Str, act: Act, administrators: [Text]) {
     // This looks at the people who would really be removed, and not at the impacts saved for
     // display.
     impacts = holds.impacts(before, baseline, chart)
-    proof promises.one_map_decides_risk(state, id, before, baseline)
+    proof promises.one_map_decides_department_risk(state, id, before, baseline)
     proof promises.any_map_decides_company_risk(state, id)
     if not holds.find(state.top(), chart.top, impacts, state.threshold_percents()).is_empty() {
       fail error.conflict("it's waiting for a second administrator's approval", code: "held")

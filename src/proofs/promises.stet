@@ -2,7 +2,7 @@
 part of promises
 
 // Any maps of the active people and the baseline give the same answer, whatever order they're in.
-pub proof fn one_map_decides_risk(
+pub proof fn one_map_decides_department_risk(
   state: State,
   id: Text,
   people: Map<PersonId, Person>,
@@ -11,7 +11,13 @@ pub proof fn one_map_decides_risk(
   require state.has_active(people), state.has_baseline(baseline)
   claim if risks_no_department(state, id) and state.charts.row(id) is some(chart) {
     every department: Text {
-      not holds.is_at_risk(people, baseline, chart, department, threshold_of(state, department))
+      not holds.is_department_at_risk(
+        people,
+        baseline,
+        chart,
+        department,
+        threshold_of(state, department),
+      )
     }
   }
 
@@ -20,14 +26,14 @@ pub proof fn one_map_decides_risk(
       every other_baseline: Baseline {
         every department: Text {
           if state.has_active(other) and state.has_baseline(other_baseline) {
-            holds.is_at_risk(
+            holds.is_department_at_risk(
               other,
               other_baseline,
               chart,
               department,
               threshold_of(state, department),
             )
-              == holds.is_at_risk(
+              == holds.is_department_at_risk(
                 people,
                 baseline,
                 chart,
@@ -38,16 +44,18 @@ pub proof fn one_map_decides_risk(
         }
       }
     } by {
-      holds.order_is_ignored(other, other_baseline, people, baseline, chart, department)
+      holds.department_risk_ignores_order(
+        other, other_baseline, people, baseline, chart, department,
+      )
     }
   }
 }
 
-pub proof fn impacts_decide_risk(state: State, id: Text) {
+pub proof fn impacts_decide_department_risk(state: State, id: Text) {
   claim every directory: Directory {
     if state.has_directory(directory) and state.charts.row(id) is some(chart) {
       risks_no_department(state, id) == every department: Text {
-        not holds.is_at_risk(
+        not holds.is_department_at_risk(
           directory.active,
           directory.baseline,
           chart,
@@ -58,7 +66,7 @@ pub proof fn impacts_decide_risk(state: State, id: Text) {
     }
   } by {
     if state.has_directory(directory) {
-      one_map_decides_risk(state, id, directory.active, directory.baseline)
+      one_map_decides_department_risk(state, id, directory.active, directory.baseline)
     }
   }
 }
@@ -125,7 +133,9 @@ proof fn safe_commit_keeps_enough(
     prove every people: Map<PersonId, Person> {
       if before.has_active(people) { keeps_enough(before, after, baseline, department) }
     } by {
-      if before.has_active(people) { one_map_decides_risk(before, id, people, baseline) }
+      if before.has_active(people) {
+        one_map_decides_department_risk(before, id, people, baseline)
+      }
     }
   }
 }
