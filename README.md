@@ -211,7 +211,7 @@ Below, a snapshot's *chart* is the directory as its commit would leave it, and i
 **Proved of the functions that today's routes call.** That a route gives them the right input, and saves
 or sends their answer, is only tested.
 - A list's chart has just the people who were read from the file, with their details.
-- A report that's saved in parts is read back whole and in order.
+- A report that's saved in slices is read back whole and in order.
 - If a request's assignments are accepted, each person that it names gets that manager, or stays where
   they are with no assignment if it's a withdrawal. Nobody else's line changes.
 - An approval is refused only if the snapshot isn't pending or is the approver's own, and a commit

@@ -17,7 +17,7 @@ pub spec fn is_valid(state: State) -> Bool {
     and all_chains_end(state)
     and pending_are_current(state)
     and impacts_are_current(state)
-    and parts_have_snapshots(state)
+    and slices_have_snapshots(state)
 }
 
 pub proof fn new_state_is_valid() { claim is_valid(State {}) }
@@ -97,8 +97,8 @@ pub spec fn impacts_are_current(state: State) -> Bool {
   }
 }
 
-// So a new snapshot's report can't run on into parts that were there before it.
-spec fn parts_have_snapshots(state: State) -> Bool {
+// So a new snapshot's report can't run on into slices that were there before it.
+spec fn slices_have_snapshots(state: State) -> Bool {
   every id: Text {
     every number: Int {
       if state.more_changes.row((id, number)) is not none { state.snapshots.row(id) is not none }

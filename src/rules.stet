@@ -9,7 +9,7 @@ import ./state { People, State }
 
 pub fn guard(before: State, after: State, administrators: [Text], edit tx: Tx) {
   // A new table won't compile until it's listed here. Give it a rule, or write `name: _`. The last
-  // four are checked by `keeps_parts`.
+  // four are checked by `keeps_what_was_reviewed`.
   State {
     version,
     latest_snapshot,
@@ -80,7 +80,7 @@ pub fn guard(before: State, after: State, administrators: [Text], edit tx: Tx) {
     }),
   )
 
-  tx.guard_rule("what was reviewed is never rewritten", keeps_parts(before, after))
+  tx.guard_rule("what was reviewed is never rewritten", keeps_what_was_reviewed(before, after))
 
   raises_are_seconded = thresholds.all_changes(before.thresholds, (_, was, now) => {
     percent = now?.percent else holds.default_threshold
@@ -140,8 +140,9 @@ fn applies_snapshot(before: State, after: State) -> Bool {
     and before.charts.read(id, chart => chart.people == after.active()) == true
 }
 
-// A snapshot's parts are only written with it, and only dropped once they're no longer needed.
-fn keeps_parts(before: State, after: State) -> Bool {
+// A snapshot's chart, impacts and report are only written with it, and only dropped once they're no
+// longer needed.
+fn keeps_what_was_reviewed(before: State, after: State) -> Bool {
   after.snapshots.all_changes(before.snapshots, (_, was, now) => {
     was is none
       or (was?.kind == now?.kind

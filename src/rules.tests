@@ -221,14 +221,14 @@ test "what was reviewed can't be rewritten or dropped, even after an approval" {
   expect broken_by(state, it => submit(edit it, "third", company)) == ""
 }
 
-test "the later parts of a long report can't be rewritten or dropped, unless it's discarded" {
+test "the later slices of a long report can't be rewritten or dropped, unless it's discarded" {
   state = with_pending("ceo" + team("p", 1, 2_499, "Staff", "ceo"))
   expect state.report("next")?.hires.size == 2_499 and state.more_changes.size() == 2
-  part = state.changes.get("next") else panic("it was just submitted")
+  slice = state.changes.get("next") else panic("it was just submitted")
   expect broken_by(state, it => match each(0..4) {
-    0 => it.more_changes.put(("next", 1), part)
-    1 => it.more_changes.put(("next", 3), part)
-    2 => it.more_changes.put(("first", 1), part)
+    0 => it.more_changes.put(("next", 1), slice)
+    1 => it.more_changes.put(("next", 3), slice)
+    2 => it.more_changes.put(("first", 1), slice)
     else => it.more_changes.remove(("next", 2))
   }) == "what was reviewed is never rewritten"
 

@@ -57,7 +57,7 @@ pub data Counts is Json {
   unassigned: Int = 0,
 }
 
-// What a snapshot would do to one version of the directory. Its parts can't be changed or mixed
+// What a snapshot would do to one version of the directory. Its fields can't be changed or mixed
 // with another plan's.
 pub type Plan {
   pub readonly kind: Kind,

@@ -8,7 +8,7 @@ import ./directory { Baseline, Directory }
 import ./holds { Impact, Percent }
 import ./person { Department, Person, PersonId }
 import ./promises
-import ./report_parts
+import ./report_slices
 import ./rules
 import ./snapshot { Snapshot }
 import ./threshold { Threshold }
@@ -48,14 +48,15 @@ pub type State {
   pub thresholds: store.Table<Text, Threshold> = store.Table(),  // By department.
   pub snapshots: store.Table<Text, Snapshot> = store.Table(),
 
-  // These are the large parts of a snapshot, under its id. Only a pending one has a chart and
-  // impacts. Its changes are also kept once it's committed.
+  // A snapshot's chart, impacts and report are large, so they're kept apart, under its id. Only a
+  // pending one has a chart and impacts. Its report, in `changes`, is also kept once it's
+  // committed.
   pub charts: store.Table<Text, Chart> = store.Table(),
   pub impacts: store.Table<Text, Map<Text, Impact>> = store.Table(),
   pub changes: store.Table<Text, Changes> = store.Table(),
 
-  // `changes` only has part 0 of a long report, and the other parts are here, under their numbers.
-  // Data from before there were parts has the whole of each report in `changes`.
+  // `changes` only has slice 0 of a long report, and the other slices are here, under their
+  // numbers. Data from before there were slices has the whole of each report in `changes`.
   pub more_changes: store.Table<(Text, Int), Changes> = store.Table(),
 }
 
@@ -125,15 +126,15 @@ pub fn State.threshold_percents(self) -> Map<Text, Percent> {
   percents
 }
 
-// Whether a snapshot's rows are just the parts of `whole`.
+// Whether a snapshot's rows are just the slices of `whole`.
 pub spec fn State.has_report(self, id: Text, whole: Changes) -> Bool {
   @changes.row(id) is some(first)
-    and report_parts.are_parts(first, whole, 0, 1)
+    and report_slices.are_slices(first, whole, 0, 1)
     and every number: Int {
-      if @more_changes.row((id, number)) is some(part) {
-        report_parts.are_parts(part, whole, number, number + 1)
+      if @more_changes.row((id, number)) is some(slice) {
+        report_slices.are_slices(slice, whole, number, number + 1)
       } else {
-        number < 1 or report_parts.fits_in(whole, number)
+        number < 1 or report_slices.fits_in(whole, number)
       }
     }
 }
@@ -145,12 +146,12 @@ pub fn State.report(self, id: Str) -> Changes? {
   }
 
   var found = try @changes.get(id), number = 1
-  while @more_changes.get((id, number)) is some(part) {
+  while @more_changes.get((id, number)) is some(slice) {
     invariant number >= 1 and every whole: Changes {
-      if @has_report(id, whole) { report_parts.are_parts(found, whole, 0, number) }
+      if @has_report(id, whole) { report_slices.are_slices(found, whole, 0, number) }
     }
 
-    report_parts.append(edit found, part)
+    report_slices.append(edit found, slice)
     number += 1
   }
 
@@ -164,9 +165,9 @@ pub fn State.insert_report(edit self, id: Str, whole: Changes) {
 
   claim every other: Text { other == id or promises.keeps_report(old self, self, other) }
 
-  @changes.insert(id, report_parts.cut(whole, 0))
-  for number in 1..report_parts.count(whole) {
-    @more_changes.insert((id, number), report_parts.cut(whole, number))
+  @changes.insert(id, report_slices.cut(whole, 0))
+  for number in 1..report_slices.count(whole) {
+    @more_changes.insert((id, number), report_slices.cut(whole, number))
   }
 }
 

@@ -218,7 +218,8 @@ fn pending(state: State, id: Str) -> Snapshot {
   }
 }
 
-// Saves a snapshot that's no longer pending, and drops the parts that it doesn't need now.
+// Saves a snapshot that's no longer pending, and drops its chart and impacts. Its report is only
+// kept if it's committed.
 fn close(edit state: State, id: Str, take snapshot: Snapshot) {
   state.charts.remove(id)
   state.impacts.remove(id)

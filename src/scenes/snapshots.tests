@@ -43,7 +43,7 @@ test "a commit applies departures, repairs, rehires and moves" {
   })
 }
 
-test "a missing manager is written as null in every part of the changes" {
+test "a missing manager is written as null in every list of the changes" {
   with_server(() => {
     first = upload("ceo a>ceo b>ceo")
     commit(first)
@@ -85,7 +85,7 @@ test "a team's transfer is two moves if its middle manager was already there" {
   })
 }
 
-test "a report that's saved in parts is shown whole and in order, and so are its assignments" {
+test "a report that's saved in slices is shown whole and in order, and so are its assignments" {
   set_time_limit(120s)
   with_server(() => {
     ids = List.filled_by(1_200, i => "p{i.zero_pad(4)}")

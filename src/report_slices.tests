@@ -30,15 +30,15 @@ fn report_of(sizes: [Int; 8]) -> Changes {
   }
 }
 
-test "whichever list is long, no part has over 1,000 of it, and the parts make up the report" {
+test "whichever list is long, no slice has over 1,000 of it, and the slices make up the report" {
   var sizes = [3; 8]
   sizes[each(0..8)] = each(0, 999, 1_000, 1_001, 2_500)
   whole = report_of(sizes)
   var found = Changes {}
   for number in 0..count(whole) {
-    part = cut(whole, number)
-    expect sizes_of(part).all(size => size <= 1_000)
-    append(edit found, part)
+    slice = cut(whole, number)
+    expect sizes_of(slice).all(size => size <= 1_000)
+    append(edit found, slice)
   }
 
   expect found == whole
