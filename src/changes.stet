@@ -1,4 +1,4 @@
-// Describes how a new chart differs from the directory, for the people who review it.
+// A snapshot's report, which tells those who review it how its chart differs from the directory.
 part proofs/changes
 
 import json { Json }
@@ -9,6 +9,8 @@ import ./moves { Move }
 import ./person { Person, PersonId }
 import ./snapshot { Kind }
 
+// A report. "Changes" is the name that it's saved under and has in its route, and it's a report
+// everywhere else.
 pub data Changes {
   hires: List<Position> = [],
   rehires: List<Position> = [],
@@ -316,50 +318,50 @@ pub spec fn Changes.describe(self, directory: Directory, chart: Chart, kind: Kin
 pub fn between(directory: Directory, chart: Chart, kind: Kind) -> Changes {
   claim result.describe(directory, chart, kind)
 
-  var changes = Changes { moves: team_moves(directory.active, chart) }
+  var report = Changes { moves: team_moves(directory.active, chart) }
   for id, person in chart.people {
     invariant are_positions_of(
-      changes.hires,
+      report.hires,
       chart.people,
       it => not _rest.has(it) and directory.person(it) is none,
     )
     invariant are_positions_of(
-      changes.rehires,
+      report.rehires,
       chart.people,
       it => not _rest.has(it) and has_left(directory, it),
     )
     invariant are_lines_of(
-      changes.provisional,
+      report.provisional,
       chart.people,
       it => not _rest.has(it) and is_provisional(chart, it),
     )
 
-    invariant are_updates_of(changes.updates, directory.active, chart, it => not _rest.has(it))
+    invariant are_updates_of(report.updates, directory.active, chart, it => not _rest.has(it))
 
     if directory.active.get(id) is some(was) {
-      changes.updates.append(updates(id, was, person))
+      report.updates.append(updates(id, was, person))
     } else if directory.former.has(id) {
-      changes.rehires.push(Position(id, person))
+      report.rehires.push(Position(id, person))
     } else {
-      changes.hires.push(Position(id, person))
+      report.hires.push(Position(id, person))
     }
 
-    if person.is_provisional() { changes.provisional.push(ProvisionalLine(id, person)) }
+    if person.is_provisional() { report.provisional.push(ProvisionalLine(id, person)) }
   }
 
   for id, person in directory.active {
     invariant are_positions_of(
-      changes.departures,
+      report.departures,
       directory.active,
       it => not _rest.has(it) and not chart.people.has(it),
     )
 
-    if not chart.people.has(id) { changes.departures.push(Position(id, person)) }
+    if not chart.people.has(id) { report.departures.push(Position(id, person)) }
   }
 
-  changes.assigned = new_assignments(directory.active, chart)
-  changes.unassigned = ended_assignments(directory.active, chart, kind)
-  changes
+  report.assigned = new_assignments(directory.active, chart)
+  report.unassigned = ended_assignments(directory.active, chart, kind)
+  report
 }
 
 fn new_assignments(before: Map<PersonId, Person>, after: Chart) -> List<Assignment> {

@@ -2,22 +2,22 @@ import ./assignments
 import ./repair
 import ./samples { SampleList, applied, assigned, directory_after, entries_of, list_of }
 
-fn changes_of(weeks: [Str], people: Str) -> Changes {
+fn report_of(weeks: [Str], people: Str) -> Changes {
   directory = directory_after(weeks)
   between(directory, repair.chart_for(list_of(people), directory), :list)
 }
 
 // Each move, as "FROM>TO: PEOPLE + TEAM".
 fn moves_of(before: Str, after: Str) -> List<Text> {
-  changes_of([before], after).moves.map(move => {
+  report_of([before], after).moves.map(move => {
     (people, team) = (move.people.map(it => it.id).join(" "), move.team.map(it => " + {it.id}"))
     "{move.from_manager_id else ""}>{move.to_manager_id else ""}: {people}{team.join("")}"
   })
 }
 
 test "hires, rehires and departures are told apart" {
-  changes = changes_of(["ceo al>ceo bo>ceo", "ceo bo>ceo"], "ceo al>ceo cy>al@Sales")
-  expect changes == Changes {
+  report = report_of(["ceo al>ceo bo>ceo", "ceo bo>ceo"], "ceo al>ceo cy>al@Sales")
+  expect report == Changes {
     hires: [Position { id: "cy", name: "CY", department: "Sales", manager_id: "al" }],
     rehires: [Position { id: "al", name: "AL", department: "Staff", manager_id: "ceo" }],
     departures: [Position { id: "bo", name: "BO", department: "Staff", manager_id: "ceo" }],
@@ -56,18 +56,18 @@ test "a change at the top is a move" {
 
 test "provisional lines are listed, and confirming one is an update" {
   gap = "ceo a>lead"
-  expect changes_of(["ceo lead>ceo a>lead"], gap).provisional
+  expect report_of(["ceo lead>ceo a>lead"], gap).provisional
     == [ProvisionalLine { id: "a", name: "A", listed_manager_id: "lead", manager_id: "ceo" }]
-  expect changes_of([gap], "ceo a>ceo") == Changes {
+  expect report_of([gap], "ceo a>ceo") == Changes {
     updates: [Update { id: "a", field: "listed_manager_id", from: "lead", to: "ceo" }],
   }
 }
 
 test "a listed manager that becomes blank, or stops being blank, is an update" {
   (named, blank) = ("ceo a>ceo", "ceo a")
-  expect changes_of([named], blank).updates
+  expect report_of([named], blank).updates
     == [Update { id: "a", field: "listed_manager_id", from: "ceo", to: "" }]
-  expect changes_of([named, blank], named).updates
+  expect report_of([named, blank], named).updates
     == [Update { id: "a", field: "listed_manager_id", from: "", to: "ceo" }]
 }
 
@@ -77,8 +77,8 @@ test "a new name, title or email is an update" {
   list["ceo"].name = "Jo"
   list["ceo"].title = "Chief"
   list["ceo"].email = "jo@example.com"
-  changes = between(directory, repair.chart_for(list, directory), :list)
-  expect changes.updates.map(it => "{it.field}:{it.from}>{it.to}")
+  report = between(directory, repair.chart_for(list, directory), :list)
+  expect report.updates.map(it => "{it.field}:{it.from}>{it.to}")
     == ["name:CEO>Jo", "title:>Chief", "email:>jo@example.com"]
 }
 
@@ -87,20 +87,20 @@ fn with_assignment() -> Directory {
   assigned(directory_after(["ceo x>ceo y>ceo a>gone b>gone"]), "a>x")
 }
 
-fn changes_by(lines: Str) -> Changes {
+fn report_by(lines: Str) -> Changes {
   directory = with_assignment()
   between(directory, assignments.chart_for(entries_of(lines), directory), :assignments)
 }
 
 test "an assignment is reported if it's new, has a new manager or is withdrawn" {
-  expect changes_by("b>ceo a>x")
+  expect report_by("b>ceo a>x")
     == Changes { assigned: [Assignment { id: "b", name: "B", manager_id: "ceo" }] }
 
-  replaced = changes_by("a>y")
+  replaced = report_by("a>y")
   expect replaced.assigned == [Assignment { id: "a", name: "A", manager_id: "y" }]
   expect replaced.unassigned.is_empty() and replaced.moves.size == 1
 
-  withdrawn = changes_by("a")
+  withdrawn = report_by("a")
   expect withdrawn.unassigned
     == [EndedAssignment { id: "a", name: "A", manager_id: "x", reason: :withdrawn }]
   expect withdrawn.assigned.is_empty() and withdrawn.moves.is_empty()
@@ -125,9 +125,9 @@ test "a file reports the first reason that ends an assignment, with the fields t
   var list = list_of(people)
   if edit list.get("a") is some(listing) { listing.name = "Renamed" }
   directory = with_assignment()
-  changes = between(directory, repair.chart_for(list, directory), :list)
-  expect changes.assigned.is_empty()
-  expect changes.unassigned == match reason {
+  report = between(directory, repair.chart_for(list, directory), :list)
+  expect report.assigned.is_empty()
+  expect report.unassigned == match reason {
     some(it) => [EndedAssignment { id: "a", name: "A", manager_id: "x", reason: it }]
     none => []
   }
@@ -140,14 +140,14 @@ fn places(people: Map<PersonId, Person>) -> Map<Text, (Text?, Text)> {
   found
 }
 
-test "the changes are enough to rebuild the new tree from the old" (weeks: List<SampleList>) {
+test "the report is enough to rebuild the new tree from the old" (weeks: List<SampleList>) {
   var directory = Directory {}
   for week in weeks {
     chart = repair.chart_for(list_of(week.text()), directory)
-    changes = between(directory, chart, :list)
+    report = between(directory, chart, :list)
     var rebuilt = places(directory.active), moved = Set<Text>()
-    for gone in changes.departures { expect rebuilt.swap_remove(gone.id) is not none }
-    for move in changes.moves {
+    for gone in report.departures { expect rebuilt.swap_remove(gone.id) is not none }
+    for move in report.moves {
       expect not move.people.is_empty()
       for mover in move.people {
         expect rebuilt[mover.id] != (move.to_manager_id, mover.to_department)
@@ -167,7 +167,7 @@ test "the changes are enough to rebuild the new tree from the old" (weeks: List<
       }
     }
 
-    for new in changes.hires + changes.rehires {
+    for new in report.hires + report.rehires {
       expect not rebuilt.has(new.id)
       rebuilt[new.id] = (new.manager_id, new.department)
     }

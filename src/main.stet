@@ -12,7 +12,7 @@ import ./snapshot_routes
 import ./state { database }
 import ./threshold_routes
 
-// A snapshot of the largest file is saved in one change, as a chart and as a list of changes.
+// A snapshot of the largest file is saved in one change, as a chart and as a report.
 const store_options = saved_state.Options { max_change_bytes: 256 << 20 }
 
 fn add_routes(edit router: http.Router<Text>) {

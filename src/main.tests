@@ -4,7 +4,7 @@ import server/access_test { Customer }
 import server/request_search
 import server/scenarios { anonymous }
 import ./scenes/steps {
-  act, approve, changes_of, client, commit, company, send_assignments, set_threshold, upload,
+  act, approve, client, commit, company, report_of, send_assignments, set_threshold, upload,
 }
 
 with scenarios
@@ -37,7 +37,7 @@ fn set_up_office(name: Str) -> Customer {
 
   assignment = send_assignments("{name}>lead")
   commit(assignment)
-  _ = changes_of(assignment)
+  _ = report_of(assignment)
   _ = send_assignments(name)
   _ = act("ann", upload("ceo"), "discard")
   _ = upload("ceo {name}>ceo")

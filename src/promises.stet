@@ -98,7 +98,7 @@ pub spec fn impacts_are_current(state: State) -> Bool {
 }
 
 // So a new snapshot's report can't run on into slices that were there before it.
-spec fn slices_have_snapshots(state: State) -> Bool {
+pub spec fn slices_have_snapshots(state: State) -> Bool {
   every id: Text {
     every number: Int {
       if state.more_changes.row((id, number)) is not none { state.snapshots.row(id) is not none }
@@ -106,7 +106,13 @@ spec fn slices_have_snapshots(state: State) -> Bool {
   }
 }
 
-// A new snapshot's changes, counts and impacts are those of its own chart, compared with the
+// Data from before there were slices meets that, whatever else is true of it.
+pub proof fn older_data_has_no_stray_slice(state: State) {
+  require identical(state.more_changes, State {}.more_changes)
+  claim slices_have_snapshots(state)
+}
+
+// A new snapshot's report, counts and impacts are those of its own chart, compared with the
 // directory as it is, and that chart's managers and assignments are right.
 pub spec fn adds_true_snapshot(before: State, after: State, id: Text) -> Bool {
   if before.snapshots.row(id) is not none { return true }
@@ -114,13 +120,13 @@ pub spec fn adds_true_snapshot(before: State, after: State, id: Text) -> Bool {
   snapshot.status is :pending
     and after.charts.row(id) is some(chart)
     and after.impacts.row(id) is some(impacts)
-    and any changes: Changes {
-      after.has_report(id, changes)
-        and snapshot.counts.are_of(chart, changes)
+    and any report: Changes {
+      after.has_report(id, report)
+        and snapshot.counts.are_of(chart, report)
         and any directory: Directory {
           after.has_directory(directory)
             and snapshot.kind.allows(chart, directory)
-            and changes.describe(directory, chart, snapshot.kind)
+            and report.describe(directory, chart, snapshot.kind)
             and holds.are_impacts(impacts, directory.active, directory.baseline, chart)
         }
     }
@@ -155,23 +161,22 @@ pub spec fn keeps_report(before: State, after: State, id: Text) -> Bool {
   }
 }
 
-// A snapshot's kind, chart, changes, counts and impacts stay as they were uploaded, and its changes
-// outlast its commit. Once it's closed it stays so, and so it's committed at most once.
+// A snapshot's kind, chart, report, counts and impacts stay as they were uploaded, and its report
+// outlasts its commit. Once it's closed it stays so, and so it's committed at most once.
 pub spec fn keeps_snapshot(before: State, after: State, id: Text) -> Bool {
   was = before.snapshots.row(id) else return true
   now = after.snapshots.row(id) else return false
-  keeps_changes = keeps_report(before, after, id)
-  if was.status is not :pending { return now == was and keeps_changes }
+  if was.status is not :pending { return now == was and keeps_report(before, after, id) }
 
   now.kind == was.kind
     and now.uploaded == was.uploaded
     and now.base_version == was.base_version
     and now.counts == was.counts
     and match now.status {
-      :pending => keeps_changes
+      :pending => keeps_report(before, after, id)
         and identical(after.charts.row(id), before.charts.row(id))
         and identical(after.impacts.row(id), before.impacts.row(id))
-      :committed(_) => keeps_changes and commits(before, after, id)
+      :committed(_) => keeps_report(before, after, id) and commits(before, after, id)
       :discarded(_) | :superseded => true
     }
 }

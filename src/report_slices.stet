@@ -1,4 +1,4 @@
-// Cuts a snapshot's changes into slices, since one row of the store holds at most 64 MiB.
+// Cuts a snapshot's report into slices, since one row of the store holds at most 64 MiB.
 import ./changes { Changes }
 
 // A slice has up to this many items of each list. A move may have any number of people, but nobody

@@ -255,9 +255,9 @@ fn reports_assignments(before: State, after: State) -> Bool {
   actual = assignments_in(after.people)
   if expected == actual { return true }  // So a usual week doesn't have to read the report.
 
-  changes = before.report(after.latest_snapshot else return false) else return false
-  for ended in changes.unassigned { _ = expected.swap_remove(ended.id) }
-  for new in changes.assigned { expected[new.id] = new.manager_id }
+  report = before.report(after.latest_snapshot else return false) else return false
+  for ended in report.unassigned { _ = expected.swap_remove(ended.id) }
+  for new in report.assigned { expected[new.id] = new.manager_id }
   expected == actual
 }
 

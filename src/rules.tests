@@ -205,14 +205,14 @@ test "what was reviewed can't be rewritten or dropped, even after an approval" {
   other = Plan(list_of("ceo"), state.directory(), state.version)
   expect broken_by(state, it => match each(0..11) {
     0 => it.charts.put("next", other.chart)
-    1 => it.changes.put("next", other.changes)
+    1 => it.changes.put("next", other.report)
     2 => it.impacts.put("next", other.impacts)
     3 => expect it.snapshots.update("next", snapshot => { snapshot.counts.departures = 0 })
     4 => expect it.snapshots.update("next", snapshot => { snapshot.base_version += 1 })
     5 => it.charts.remove("next")
     6 => it.changes.remove("next")
     7 => it.impacts.remove("next")
-    8 => it.changes.put("first", other.changes)  // This one has been committed.
+    8 => it.changes.put("first", other.report)  // This one has been committed.
     9 => expect it.snapshots.update("next", snapshot => { snapshot.kind = :assignments })
     else => it.changes.remove("first")
   }) == "what was reviewed is never rewritten"

@@ -64,11 +64,11 @@ pub type Plan {
   pub readonly base_version: Int,
   pub readonly directory: Directory,
   pub readonly chart: Chart,
-  pub readonly changes: Changes,
+  pub readonly report: Changes,
   pub readonly impacts: Map<Text, Impact>,
 }
   claim @kind.allows(@chart, @directory)
-  claim @changes.describe(@directory, @chart, @kind)
+  claim @report.describe(@directory, @chart, @kind)
   claim holds.are_impacts(@impacts, @directory.active, @directory.baseline, @chart)
 
 pub fn Plan.new(list: StaffList, take directory: Directory, base_version: Int) -> Plan {
@@ -101,37 +101,37 @@ fn Plan.of_chart(
   Plan {
     kind,
     base_version,
-    changes: changes.between(directory, chart, kind),
+    report: changes.between(directory, chart, kind),
     impacts: holds.impacts(directory.active, directory.baseline, chart),
     chart,
     directory,
   }
 }
 
-pub spec fn Counts.are_of(self, chart: Chart, changes: Changes) -> Bool {
+pub spec fn Counts.are_of(self, chart: Chart, report: Changes) -> Bool {
   @people == chart.people.size
-    and @hires == changes.hires.size
-    and @rehires == changes.rehires.size
-    and @departures == changes.departures.size
-    and @moves == changes.moves.size
-    and @updates == changes.updates.size
-    and @provisional == changes.provisional.size
-    and @assigned == changes.assigned.size
-    and @unassigned == changes.unassigned.size
+    and @hires == report.hires.size
+    and @rehires == report.rehires.size
+    and @departures == report.departures.size
+    and @moves == report.moves.size
+    and @updates == report.updates.size
+    and @provisional == report.provisional.size
+    and @assigned == report.assigned.size
+    and @unassigned == report.unassigned.size
 }
 
 pub fn Plan.counts(self) -> Counts {
-  claim result.are_of(@chart, @changes)
+  claim result.are_of(@chart, @report)
 
   Counts {
     people: @chart.people.size,
-    hires: @changes.hires.size,
-    rehires: @changes.rehires.size,
-    departures: @changes.departures.size,
-    moves: @changes.moves.size,
-    updates: @changes.updates.size,
-    provisional: @changes.provisional.size,
-    assigned: @changes.assigned.size,
-    unassigned: @changes.unassigned.size,
+    hires: @report.hires.size,
+    rehires: @report.rehires.size,
+    departures: @report.departures.size,
+    moves: @report.moves.size,
+    updates: @report.updates.size,
+    provisional: @report.provisional.size,
+    assigned: @report.assigned.size,
+    unassigned: @report.unassigned.size,
   }
 }

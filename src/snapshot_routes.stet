@@ -25,7 +25,7 @@ pub fn add_routes(edit router: http.Router<Text>) {
 
     group.read("GET /snapshots", list)
     group.read("GET /snapshots/:id", show)
-    group.read("GET /snapshots/:id/changes", show_changes)
+    group.read("GET /snapshots/:id/changes", show_report)
     group.write("POST /snapshots/:id/approve", approve)
     group.write("POST /snapshots/:id/commit", commit)
     group.write("POST /snapshots/:id/discard", discard)
@@ -172,12 +172,12 @@ fn show(_: Staff<Text>, request: Request, id: Str) -> SnapshotView {
   database.read(request, state => view(state, id, access.administrators()))
 }
 
-fn show_changes(_: Staff<Text>, request: Request, id: Str) -> Response {
+fn show_report(_: Staff<Text>, request: Request, id: Str) -> Response {
   database.read(request, state => {
     if not state.snapshots.has(id) { fail error.not_found() }
-    changes = state.report(id)
+    report = state.report(id)
       else fail error.new(410, "it was never committed, so its changes weren't kept", code: "gone")
-    http.json_of(200, changes)
+    http.json_of(200, report)
   })
 }
 

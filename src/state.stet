@@ -139,7 +139,7 @@ pub spec fn State.has_report(self, id: Text, whole: Changes) -> Bool {
     }
 }
 
-// All of a snapshot's changes, or none if they weren't kept.
+// A snapshot's whole report, or none if it wasn't kept.
 pub fn State.report(self, id: Str) -> Changes? {
   claim every whole: Changes {
     if @has_report(id, whole) { result == whole }
@@ -193,7 +193,10 @@ pub State is saved_state.Stored {
         every id: Text { promises.keeps_snapshot(before, after, id) }
       }
 
-      proved require if was_valid {
+      // These two suppose less than `was_valid`, so that they hold of older data too.
+      spec had_no_stray_slice = promises.slices_have_snapshots(before)
+      proved require if had_no_stray_slice { promises.slices_have_snapshots(after) }
+      proved require if had_no_stray_slice {
         every id: Text { promises.adds_true_snapshot(before, after, id) }
       }
 

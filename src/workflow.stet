@@ -47,7 +47,7 @@ pub fn submit(edit state: State, id: Str, plan: Plan, uploaded: Act) {
   state.snapshots.insert(id, snapshot)
   state.charts.insert(id, plan.chart)
   state.impacts.insert(id, plan.impacts)
-  state.insert_report(id, plan.changes)
+  state.insert_report(id, plan.report)
   prove state.has_directory(plan.directory)
   prove every directory: Directory {
     if (old state).has_directory(directory) { state.has_directory(directory) }

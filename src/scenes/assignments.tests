@@ -2,7 +2,7 @@
 import server/scenarios { Reply, kill, start }
 import ../main { with_server }
 import ./steps {
-  act, approve, changes_of, client, commit, error_of, ids_at, ids_in, line_of, reasons_in, reread,
+  act, approve, client, commit, error_of, ids_at, ids_in, line_of, reasons_in, report_of, reread,
   send_assignments, the_list, upload_ops, with_orphans,
 }
 
@@ -15,12 +15,12 @@ test "a team is assigned in one move, and next week's file doesn't undo that" {
     expect reply.status() == 201 and reply.text_at("kind") == "assignments"
     expect reply.text_at("status") == "ready" and reply.int_at("counts.assigned") == 2
 
-    changes = changes_of(reply)
-    expect changes.int_at("moves.size") == 1 and changes.json_at("provisional") == "[]"
-    expect changes.text_at("moves.0.from_manager_id") == "T"
-    expect changes.text_at("moves.0.to_manager_id") == "B"
-    expect ids_in(changes, "moves.0.people") == "a1 a2" and ids_in(changes, "moves.0.team") == "c"
-    expect changes.json_at("assigned")
+    report = report_of(reply)
+    expect report.int_at("moves.size") == 1 and report.json_at("provisional") == "[]"
+    expect report.text_at("moves.0.from_manager_id") == "T"
+    expect report.text_at("moves.0.to_manager_id") == "B"
+    expect ids_in(report, "moves.0.people") == "a1 a2" and ids_in(report, "moves.0.team") == "c"
+    expect report.json_at("assigned")
       == `[{"id":"a1","name":"A1","manager_id":"B"},{"id":"a2","name":"A2","manager_id":"B"}]`
     expect line_of("a1") == "T provisional"
 
@@ -44,15 +44,15 @@ test "an assignment can keep a manager, be replaced and be withdrawn" {
     for (lines, moves) in [("a1>T", 0), ("a1>B", 1)] {
       snapshot = send_assignments(lines)
       commit(snapshot)
-      changes = changes_of(snapshot)
-      expect changes.int_at("moves.size") == moves and ids_in(changes, "assigned") == "a1"
-      expect changes.json_at("unassigned") == "[]"
+      report = report_of(snapshot)
+      expect report.int_at("moves.size") == moves and ids_in(report, "assigned") == "a1"
+      expect report.json_at("unassigned") == "[]"
     }
 
     reply = send_assignments("a1")
     expect reply.int_at("counts.moves") == 0 and reply.int_at("counts.unassigned") == 1
     commit(reply)
-    expect changes_of(reply).json_at("unassigned")
+    expect report_of(reply).json_at("unassigned")
       == `[{"id":"a1","name":"A1","manager_id":"B","reason":"withdrawn"}]`
     expect line_of("a1") == "B provisional" and ids_at("/people?assigned=true") == ""
   })
@@ -120,7 +120,7 @@ test "assignments follow the rules for an uploaded snapshot" {
   })
 }
 
-fn endings(snapshot: Reply) -> Text { reasons_in(changes_of(snapshot), "unassigned") }
+fn endings(snapshot: Reply) -> Text { reasons_in(report_of(snapshot), "unassigned") }
 
 test "a file's own manager wins, and so does a new missing one, once the file is committed" {
   with_orphans(() => {
@@ -146,7 +146,7 @@ test "an assignment ends when either person leaves, and a rehire doesn't bring i
 
     returning = upload_ops(the_list)
     commit(returning)
-    expect ids_in(changes_of(returning), "rehires") == "a2 b1"
+    expect ids_in(report_of(returning), "rehires") == "a2 b1"
     expect line_of("a1") == "B provisional" and line_of("a2") == "T provisional"
     expect ids_at("/people?assigned=true") == ""
   })
@@ -182,7 +182,7 @@ test "an assignment outlasts a blank manager, and that blank doesn't become the 
     file = the_list.replace("a1>A", "a1")
     snapshot = upload_ops(file)
     commit(snapshot)
-    expect changes_of(snapshot).int_at("updates.size") == 1 and endings(snapshot) == ""
+    expect report_of(snapshot).int_at("updates.size") == 1 and endings(snapshot) == ""
     expect line_of("a1") == "B assigned"
     expect error_of(upload_ops(file.trim_prefix("T "))) == "422 bad_staff_list"
   })

@@ -4,7 +4,7 @@ import server/scenarios { Reply, kill, start }
 import ../main { token, with_server }
 import ../samples { SampleList, team }
 import ./steps {
-  act, approve, changes_of, client, commit, error_of, ids_at, is_active, reread, set_threshold,
+  act, approve, client, commit, error_of, ids_at, is_active, report_of, reread, set_threshold,
   top_id, upload,
 }
 
@@ -29,7 +29,7 @@ data Upload {
   by: Text,
   top: Text,
   departments: Map<Text, Text>,  // By person.
-  changes: Text,                 // As they were first shown.
+  report: Text,                  // As it was first shown.
   approvers: Set<Text> = Set(),
   ending: Text? = none,
 }
@@ -135,8 +135,8 @@ fn Office.upload(edit self, name: Str, people: Str) {
   expect reply.int_at("counts.rehires") == arrivals.count(id => @ever_active.has(id))
   expect reply.int_at("counts.departures") == @departments.count((id, _) => not departments.has(id))
 
-  changes = changes_of(reply, name).body
-  @uploads.push(Upload { reply, by: name, top: departments.keys()[0], departments, changes })
+  report = report_of(reply, name).body
+  @uploads.push(Upload { reply, by: name, top: departments.keys()[0], departments, report })
 }
 
 fn Office.act_on(edit self, name: Str, step: Str, is_newest: Bool) {
@@ -226,11 +226,11 @@ fn Office.compare_with_server(self) {
   for snapshot in @uploads.last_items(3) {
     status = @status(snapshot)
     @compare_holds(snapshot)
-    changes = changes_of(snapshot.reply)
+    report = report_of(snapshot.reply)
     if status is "discarded" | "superseded" {
-      expect changes.status() == 410
+      expect report.status() == 410
     } else {
-      expect changes.body == snapshot.changes
+      expect report.body == snapshot.report
     }
   }
 }

@@ -3,8 +3,8 @@ import server/scenarios { kill, start }
 import ../main { with_files }
 import ../samples { flat }
 import ./steps {
-  act, approve, changes_of, client, commit, company_hold, error_of, has_no_entry, held, ids_at,
-  line_of, path_of, sales_hold, send_assignments, upload,
+  act, approve, client, commit, company_hold, error_of, has_no_entry, held, ids_at, line_of,
+  path_of, report_of, sales_hold, send_assignments, upload,
 }
 
 with scenarios
@@ -45,10 +45,10 @@ test "old data has nobody assigned, and its snapshots are lists" {
     newest_first = client("ann").get("/snapshots")
     snapshots = List.filled_by(3, i => client("ann").get(path_of(newest_first, "items.{i}.id")))
     for snapshot in snapshots {
-      changes = changes_of(snapshot)
+      report = report_of(snapshot)
       expect snapshot.text_at("kind") == "list"
       for list in ["assigned", "unassigned"] {
-        expect snapshot.int_at("counts.{list}") == 0 and changes.json_at(list) == "[]"
+        expect snapshot.int_at("counts.{list}") == 0 and report.json_at(list) == "[]"
       }
     }
 

@@ -3,7 +3,7 @@ import json
 import server/scenarios { power_loss, start }
 import ../main { with_server }
 import ./steps {
-  act, changes_of, client, commit, company, error_of, ids_in, is_active, send_assignments, upload,
+  act, client, commit, company, error_of, ids_in, is_active, report_of, send_assignments, upload,
   upload_file,
 }
 
@@ -16,7 +16,7 @@ test "ten snapshots may be pending, and discarding one makes room" {
     expect error_of(upload(company)) == "409 too_many_pending"
     expect act("ann", snapshots[0], "discard").text_at("status") == "discarded"
     expect error_of(act("ann", snapshots[0], "discard")) == "409 discarded"
-    expect error_of(changes_of(snapshots[0])) == "410 gone"
+    expect error_of(report_of(snapshots[0])) == "410 gone"
 
     newest = upload(company)
     page = ann.get("/snapshots?limit=10")
@@ -37,26 +37,26 @@ test "a commit applies departures, repairs, rehires and moves" {
 
     snapshot = upload(company)
     commit(snapshot)
-    changes = changes_of(snapshot, "bo")
-    expect changes.text_at("rehires.0.id") == "lead" and changes.int_at("moves.size") == 1
+    report = report_of(snapshot, "bo")
+    expect report.text_at("rehires.0.id") == "lead" and report.int_at("moves.size") == 1
     expect is_active("lead") and client("rae").get("/people/a").json_at("provisional") == "false"
   })
 }
 
-test "a missing manager is written as null in every list of the changes" {
+test "a missing manager is written as null in every list of the report" {
   with_server(() => {
     first = upload("ceo a>ceo b>ceo")
     commit(first)
-    expect changes_of(first, "bo").json_at("hires.0")
+    expect report_of(first, "bo").json_at("hires.0")
       == `{"id":"ceo","name":"CEO","department":"Staff","manager_id":null}`
 
-    swapped = changes_of(upload("a ceo>a b>ceo"), "bo")
+    swapped = report_of(upload("a ceo>a b>ceo"), "bo")
     expect swapped.json_at("moves.0.to_manager_id") == "null"
     expect swapped.json_at("moves.1.from_manager_id") == "null"
 
-    expect changes_of(upload("ceo a>ceo b"), "bo").json_at("provisional")
+    expect report_of(upload("ceo a>ceo b"), "bo").json_at("provisional")
       == `[{"id":"b","name":"B","listed_manager_id":null,"manager_id":"ceo"}]`
-    expect changes_of(upload("a b>a"), "bo").json_at("departures")
+    expect report_of(upload("a b>a"), "bo").json_at("departures")
       == `[{"id":"ceo","name":"CEO","department":"Staff","manager_id":null}]`
   })
 }
@@ -66,7 +66,7 @@ test "a list with no title or email column clears both, as updates" {
     commit(upload_file("id,name,department,manager_id,title,email\nT,T,Ops,,Chief,t@example.com\n"))
     snapshot = upload("T@Ops")
     expect snapshot.text_at("status") == "ready"
-    expect changes_of(snapshot).json_at("updates")
+    expect report_of(snapshot).json_at("updates")
       == `[{"id":"T","field":"title","from":"Chief","to":""},{"id":"T","field":"email","from":"t@example.com","to":""}]`
   })
 }
@@ -75,12 +75,12 @@ test "a team's transfer is two moves if its middle manager was already there" {
   with_server(() => {
     commit(upload("T@Ops A>T@Ops m>A@Sales c>m@Ops"))
     snapshot = upload("T@Ops A>T@Sales m>A@Sales c>m@Sales")
-    changes = changes_of(snapshot)
-    expect snapshot.text_at("status") == "ready" and changes.int_at("moves.size") == 2
+    report = report_of(snapshot)
+    expect snapshot.text_at("status") == "ready" and report.int_at("moves.size") == 2
     for (move, manager, id) in [("moves.0", "T", "A"), ("moves.1", "m", "c")] {
-      expect changes.text_at("{move}.from_manager_id") == manager
-      expect changes.text_at("{move}.to_manager_id") == manager
-      expect ids_in(changes, "{move}.people") == id and changes.json_at("{move}.team") == "[]"
+      expect report.text_at("{move}.from_manager_id") == manager
+      expect report.text_at("{move}.to_manager_id") == manager
+      expect ids_in(report, "{move}.people") == id and report.json_at("{move}.team") == "[]"
     }
   })
 }
@@ -96,11 +96,11 @@ test "a report that's saved in slices is shown whole and in order, and so are it
     })
 
     commit(reply)
-    changes = changes_of(reply)
-    expect changes.json_at("assigned") == "[{entries.join(",")}]"
+    report = report_of(reply)
+    expect report.json_at("assigned") == "[{entries.join(",")}]"
     power_loss()
     start([])
-    expect changes_of(reply).body == changes.body
+    expect report_of(reply).body == report.body
   })
 }
 

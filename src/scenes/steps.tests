@@ -61,7 +61,7 @@ pub fn path_of(snapshot: Reply, field: Str = "id") -> Text {
 
 pub fn reread(snapshot: Reply, name: Str = "ann") -> Reply { client(name).get(path_of(snapshot)) }
 
-pub fn changes_of(snapshot: Reply, name: Str = "ann") -> Reply {
+pub fn report_of(snapshot: Reply, name: Str = "ann") -> Reply {
   client(name).get("{path_of(snapshot)}/changes")
 }
 

@@ -3,7 +3,7 @@ import json
 import server/scenarios
 import ../main { with_server }
 import ../samples { file_of, team }
-import ./steps { changes_of, client, commit, company, error_of, reread, upload, upload_file }
+import ./steps { client, commit, company, error_of, report_of, reread, upload, upload_file }
 
 with scenarios
 
@@ -15,7 +15,7 @@ test "an upload is described, and changes nobody" {
     expect reply.text_at("kind") == "list"
 
     expect reread(reply, "bo").body == reply.body
-    expect changes_of(reply, "bo").json_at("hires.1")
+    expect report_of(reply, "bo").json_at("hires.1")
       == `{"id":"vp","name":"VP","department":"Staff","manager_id":"ceo"}`
     expect client("rae").get("/people/ceo").status() == 404
   })
