@@ -22,7 +22,7 @@
 13. An assignment lasts until it's replaced, withdrawn or ended for one of the five reasons, and that
     snapshot's report says so.
 14. A snapshot of assignments changes nothing about anyone, except the lines of those it names.
-15. An entry in a person's `pending` shows exactly what committing its snapshot would make of them.
+15. A preview in a person's `pending` shows exactly what committing its snapshot would make of them.
 16. An administrator's `pending` leaves out no pending snapshot that would change the person.
 17. No commit removes more than 20 people who are also more than 5% of the company on the uploader's
     approval alone.
@@ -99,7 +99,7 @@
   in one.
 
 **A person's page**
-- A pending snapshot, held or ready, has an entry in `pending` if the person would leave, or if any other
+- A pending snapshot, held or ready, has a preview in `pending` if the person would leave, or if any other
   field of their page would differ. Coming along in a manager's move, in the same department, isn't that.
 - Someone who has left gets 410, and an unknown id 404, even if a pending snapshot would bring them in.
 

@@ -83,12 +83,12 @@ After the last three, the person gets a provisional manager. A withdrawal's reas
 ## What's pending for a person
 
 Committing an assignment supersedes any pending upload, so first see whether one already deals with that
-person. In `GET /people/:id`, `pending` has an entry for each pending snapshot that would change them,
-held or ready, newest first. An entry has the `snapshot_id`, its `kind`, and `person`: the other fields of
+person. In `GET /people/:id`, `pending` has a preview for each pending snapshot that would change them,
+held or ready, newest first. A preview has the `snapshot_id`, its `kind`, and `person`: the other fields of
 their page as they'd be after that commit, or `null` if they'd leave. Someone who only comes along in
-their manager's move, in the same department, has no entry.
+their manager's move, in the same department, has no preview.
 
-**Only administrators get entries.** For a reader `pending` is always `[]`, whatever is pending, since a
+**Only administrators get previews.** For a reader `pending` is always `[]`, whatever is pending, since a
 reader learns nothing of a snapshot until it's committed.
 
 ## Holds
@@ -217,7 +217,7 @@ or sends their answer, is only tested.
 - An approval is refused only if the snapshot isn't pending or is the approver's own, and a commit
   only if it isn't pending or is held. A lower threshold, or a seconded raise, applies at once.
 - A pending snapshot's `status` is `held` exactly when its commit would be refused, and otherwise `ready`.
-- Every active person has a page, and nobody else does. For an administrator, its `pending` has one entry
+- Every active person has a page, and nobody else does. For an administrator, its `pending` has one preview
   for each pending snapshot whose commit would change the page or remove the person, and no others. Each
   has its snapshot's kind, and exactly the page that the commit would leave. The highest snapshot id comes
   first. For a reader, `pending` is empty.
@@ -244,8 +244,8 @@ or sends their answer, is only tested.
 - What the routes pass in and send back: the JSON, the reasons, numbers and order of the `holds` that
   are shown, and that the run-time checks let a fair change through. The server's uploads, approvals and
   thresholds are compared with a plain model.
-- How a person is written as the fields of a page or an entry, and that a newer snapshot has a higher id.
-  Entries are also compared with what their commits then do.
+- How a person is written as the fields of a page or a preview, and that a newer snapshot has a higher id.
+  Previews are also compared with what their commits then do.
 - That data from earlier versions opens, and follows the same rules.
 - Who counts as an administrator, who may call each route, and that a reader learns nothing of a
   snapshot before it's committed.

@@ -3,7 +3,7 @@ import server/scenarios { kill, start }
 import ../main { with_files }
 import ../samples { flat }
 import ./steps {
-  act, approve, client, commit, company_hold, error_of, has_no_entry, held, ids_at, line_of,
+  act, approve, client, commit, company_hold, error_of, has_no_preview, held, ids_at, line_of,
   path_of, report_of, sales_hold, send_assignments, upload,
 }
 
@@ -52,7 +52,7 @@ test "old data has nobody assigned, and its snapshots are lists" {
       }
     }
 
-    expect has_no_entry("a1")  // The old chart's people don't differ for lacking a field.
+    expect has_no_preview("a1")  // The old chart's people don't differ for lacking a field.
     commit(snapshots[0])
     commit(send_assignments("a1>B new>a1"))
     kill()

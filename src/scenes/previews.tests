@@ -4,24 +4,24 @@ import server/scenarios { Reply, kill, start }
 import ../main { with_server }
 import ../samples { SampleList }
 import ./steps {
-  act, approve, client, commit, error_of, has_no_entry, ids_at, page_of, send_assignments, the_list,
-  upload, upload_file, upload_ops, with_orphans,
+  act, approve, client, commit, error_of, has_no_preview, ids_at, page_of, send_assignments,
+  the_list, upload, upload_file, upload_ops, with_orphans,
 }
 
 with scenarios
 
-// The page of someone who has these fields, and these entries in `pending`.
-fn page_with(fields: Str, entries: [Text]) -> Text {
-  "{fields.trim_suffix("}")},\"pending\":[{entries.join(",")}]}"
+// The page of someone who has these fields, and these previews in `pending`.
+fn page_with(fields: Str, previews: [Text]) -> Text {
+  "{fields.trim_suffix("}")},\"pending\":[{previews.join(",")}]}"
 }
 
-fn entry_for(snapshot: Reply, kind: Str, person: Str) -> Text {
+fn preview_for(snapshot: Reply, kind: Str, person: Str) -> Text {
   "\{\"snapshot_id\":{snapshot.json_at("id")},\"kind\":\"{kind}\",\"person\":{person}}"
 }
 
 const a1_as_orphan = `{"id":"a1","name":"A1","department":"Ops","title":"","email":"","manager_id":"T","provisional":true,"assigned":false,"listed_manager_id":"A"}`
 
-test "a page has no entry if nothing is pending, or the pending list changes nothing" {
+test "a page has no preview if nothing is pending, or the pending list changes nothing" {
   with_orphans(() => {
     expect page_of("a1").body == page_with(a1_as_orphan, [])
     expect upload_ops(the_list).status() == 201
@@ -33,8 +33,8 @@ test "a page shows a pending move, but not for those who only come along" {
   with_orphans(() => {
     reply = upload_ops(the_list.replace("a1>A", "a1>B"))
     moved = `{"id":"a1","name":"A1","department":"Ops","title":"","email":"","manager_id":"B","provisional":false,"assigned":false,"listed_manager_id":"B"}`
-    expect page_of("a1").body == page_with(a1_as_orphan, [entry_for(reply, "list", moved)])
-    for id in ["c", "a2", "B"] { expect has_no_entry(id) }
+    expect page_of("a1").body == page_with(a1_as_orphan, [preview_for(reply, "list", moved)])
+    for id in ["c", "a2", "B"] { expect has_no_preview(id) }
 
     commit(reply)
     expect page_of("a1").body == page_with(moved, [])
@@ -47,15 +47,15 @@ test "a held snapshot's departures and repairs show until it's discarded" {
     expect reply.text_at("status") == "held"
     repaired = `{"id":"b1","name":"B1","department":"Ops","title":"","email":"","manager_id":"T","provisional":true,"assigned":false,"listed_manager_id":"B"}`
     for (id, person) in [("B", "null"), ("a2", "null"), ("b1", repaired)] {
-      expect page_of(id).json_at("pending") == "[{entry_for(reply, "list", person)}]"
+      expect page_of(id).json_at("pending") == "[{preview_for(reply, "list", person)}]"
     }
 
     expect act("ann", reply, "discard").status() == 200
-    for id in ["B", "a2", "b1"] { expect has_no_entry(id) }
+    for id in ["B", "a2", "b1"] { expect has_no_preview(id) }
   })
 }
 
-test "entries come newest first, outlast a restart and go when they're superseded" {
+test "previews come newest first, outlast a restart and go when they're superseded" {
   with_orphans(() => {
     file = """
       id,name,department,manager_id,title
@@ -72,8 +72,8 @@ test "entries come newest first, outlast a restart and go when they're supersede
     as_lead = a1_as_orphan.replace(`"title":""`, `"title":"Lead"`)
     as_assigned = a1_as_orphan.replace(`true,"assigned":false`, `false,"assigned":true`)
     expected = page_with(a1_as_orphan, [
-      entry_for(assignment, "assignments", as_assigned),
-      entry_for(list, "list", as_lead),
+      preview_for(assignment, "assignments", as_assigned),
+      preview_for(list, "list", as_lead),
     ])
 
     expect page_of("a1").body == expected
@@ -86,7 +86,7 @@ test "entries come newest first, outlast a restart and go when they're supersede
   })
 }
 
-test "a pending hire or rehire has no page, and only a page has entries" {
+test "a pending hire or rehire has no page, and only a page has previews" {
   with_orphans(() => {
     _ = upload_ops("{the_list} A>T n>T")
     expect error_of(page_of("A")) == "410 departed" and page_of("n").status() == 404
@@ -100,11 +100,11 @@ test "a pending hire or rehire has no page, and only a page has entries" {
   })
 }
 
-test "every administrator sees a person's entries, and a reader sees none" {
+test "every administrator sees a person's previews, and a reader sees none" {
   with_orphans(() => {
     reply = upload_ops("T B>T a2>A b1>B")
     expect client("bo").get("/people/a1").body
-      == page_with(a1_as_orphan, [entry_for(reply, "list", "null")])
+      == page_with(a1_as_orphan, [preview_for(reply, "list", "null")])
     expect client("rae").get("/people/a1").body == page_with(a1_as_orphan, [])
   })
 }
@@ -162,7 +162,7 @@ fn fields_by_id() -> Map<Text, Text> {
 }
 
 // The commit itself says what's right here, so this needs no model of repairs or assignments.
-test "a snapshot's entries are just the changes that its commit then makes" (rounds: [Round; 3]) {
+test "a snapshot's previews are just the changes that its commit then makes" (rounds: [Round; 3]) {
   set_time_limit(120s)
   with_server(() => {
     commit(upload("p0 p1>p0 p2>p7 p3>p7 p4>p2 p5>p4@Sales"))
@@ -179,14 +179,14 @@ test "a snapshot's entries are just the changes that its commit then makes" (rou
       commit(if chosen.text_at("status") == "held" { approve(chosen) } else { chosen })
       after = fields_by_id()
       for id, page in pages {
-        entries = List.filled_by(page.int_at("pending.size"), i => page.json_at("pending.{i}"))
-        expect page.body == page_with(before[id], entries)
+        previews = List.filled_by(page.int_at("pending.size"), i => page.json_at("pending.{i}"))
+        expect page.body == page_with(before[id], previews)
 
-        shown = entries.filter(entry => entry.contains(chosen.text_at("id")))
+        shown = previews.filter(preview => preview.contains(chosen.text_at("id")))
         if after.get(id) == before[id] {
           expect shown.is_empty()
         } else {
-          expect shown == [entry_for(chosen, chosen.text_at("kind"), after.get(id) else "null")]
+          expect shown == [preview_for(chosen, chosen.text_at("kind"), after.get(id) else "null")]
         }
       }
 

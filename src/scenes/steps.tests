@@ -148,4 +148,4 @@ pub fn line_of(id: Str) -> Text {
 
 pub fn page_of(id: Str) -> Reply { client("ann").get("/people/{id}") }
 
-pub fn has_no_entry(id: Str) -> Bool { page_of(id).json_at("pending") == "[]" }
+pub fn has_no_preview(id: Str) -> Bool { page_of(id).json_at("pending") == "[]" }
