@@ -3,8 +3,8 @@ import json { Json }
 import server/http
 import server/store
 
-pub type PageSize = Int where 1 <= it <= 1_000
-pub const default_size: PageSize = 100
+type PageSize = Int where 1 <= it <= 1_000
+const default_size: PageSize = 100
 
 // `from` is the `next` of the page before.
 pub data Wanted is http.Query { from: Text = "", limit: PageSize = default_size }
