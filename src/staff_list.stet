@@ -96,9 +96,6 @@ fn Sheet.cell(self, column: Str) -> Text {
   unicode.trim(@reader.row[@columns.get(column) else return ""])
 }
 
-fn Sheet.problem(self, reason: Str) -> Problem { Problem { line: @reader.line, reason } }
-fn Sheet.bad_row(self, reason: Str) -> BadList { BadList { problems: [@problem(reason)] } }
-
 fn read_rows(text: Str) -> StaffList {
   var sheet = Sheet(text) catch csv.ParseError(e) { fail BadList { problems: [Problem(e)] } }
   var list = Map<PersonId, Listing>(), problems = List<Problem>()
@@ -110,63 +107,67 @@ fn read_rows(text: Str) -> StaffList {
     }
 
     if not has_row { break }
-    if may_hide_a_row(sheet.reader.row, sheet.width) {
-      problems.push(sheet.problem(swallowed_row))
+    person = read_row(sheet, list) catch BadRow(bad) {
+      problems.push(Problem { line: sheet.reader.line, reason: bad.reason })
       continue
     }
 
-    if sheet.reader.row.size != sheet.width {
-      problems.push(sheet.problem("a row has a different number of cells than the header"))
-      continue
+    (id, listing) = person else continue
+    if list.size == max_people {
+      fail BadList.because("the file lists more than {max_people} people", sheet.reader.line)
     }
 
-    // A spreadsheet writes an empty row as a line of commas.
-    if sheet.reader.row.all(cell => cell.is_blank()) { continue }
-
-    (id, listing) = read_row(sheet) catch e {
-      problems.append(e.problems)
-      continue
-    }
-
-    if list.has(id) {
-      problems.push(sheet.problem("{id} is listed more than once"))
-    } else if list.size == max_people {
-      fail sheet.bad_row("the file lists more than {max_people} people")
-    } else {
-      list[id] = listing
-    }
+    list[id] = listing
   }
 
   if not problems.is_empty() { fail BadList { problems } }
   list
 }
 
-fn read_row(sheet: Sheet) -> (PersonId, Listing) {
-  if is_header(sheet.reader.row) { fail sheet.bad_row("this row is another header") }
+data BadRow { reason: Text }
+
+fn BadRow.new(reason: Str) -> BadRow { BadRow { reason } }
+fn bad_size(column: Str, sizes: Str) -> BadRow { BadRow("{column} must have {sizes} bytes") }
+
+// Returns the person in the current row, or none if it's empty. All of a row's checks are here, and
+// a bad row's one problem is the first that it fails.
+fn read_row(sheet: Sheet, earlier: StaffList) -> (PersonId, Listing)? {
+  row = sheet.reader.row
+  if may_hide_a_row(row, sheet.width) { fail BadRow(swallowed_row) }
+  if row.size != sheet.width {
+    fail BadRow("a row has a different number of cells than the header")
+  }
+
+  // A spreadsheet writes an empty row as a line of commas.
+  if row.all(cell => cell.is_blank()) { return none }
+  if is_header(row) { fail BadRow("this row is another header") }
 
   for column in ["id", "manager_id"] {
     if sheet.cell(column).chars.first_where(c => is_invisible(c)) is some(c) {
-      fail sheet.bad_row("{column} has the invisible character U+{Int(c).hex(4).upper_ascii()}")
+      fail BadRow("{column} has the invisible character U+{Int(c).hex(4).upper_ascii()}")
     }
   }
 
-  id = PersonId.of(sheet.cell("id")) else fail bad_size(sheet, "id", "1 to 64")
-  listing = Listing {
-    name: Name.of(sheet.cell("name")) else fail bad_size(sheet, "name", "1 to 200"),
-    department: Department.of(sheet.cell("department"))
-      else fail bad_size(sheet, "department", "1 to 200"),
-    title: Detail.of(sheet.cell("title")) else fail bad_size(sheet, "title", "at most 254"),
-    email: Detail.of(sheet.cell("email")) else fail bad_size(sheet, "email", "at most 254"),
-    manager: read_manager(sheet),
+  id = PersonId.of(sheet.cell("id")) else fail bad_size("id", "1 to 64")
+  name = Name.of(sheet.cell("name")) else fail bad_size("name", "1 to 200")
+  department = Department.of(sheet.cell("department")) else fail bad_size("department", "1 to 200")
+  title = Detail.of(sheet.cell("title")) else fail bad_size("title", "at most 254")
+  email = Detail.of(sheet.cell("email")) else fail bad_size("email", "at most 254")
+  named = sheet.cell("manager_id")
+  manager: PersonId? = if named.is_empty() {
+    none
+  } else {
+    PersonId.of(named) else fail bad_size("manager_id", "at most 64")
   }
 
-  for (column, text) in [("id", id[..]), ("department", listing.department[..])] {
+  for (column, text) in [("id", id[..]), ("department", department[..])] {
     if not fits_in_a_path(text) {
-      fail sheet.bad_row("{column} can't have a control character, or a part that's just . or ..")
+      fail BadRow("{column} can't have a control character, or a part that's just . or ..")
     }
   }
 
-  (id, listing)
+  if earlier.has(id) { fail BadRow("{id} is listed more than once") }
+  (id, Listing { name, department, title, email, manager })
 }
 
 // One of these would make two ids that look the same. This isn't a rule of PersonId, since people
@@ -180,15 +181,4 @@ fn is_invisible(c: Char) -> Bool {
 fn fits_in_a_path(text: Str) -> Bool {
   text.bytes.all(byte => byte >= ' ' and byte != 0x7f)
     and text.split_in(path_separators).all(part => part is not ("." | ".."))
-}
-
-fn read_manager(sheet: Sheet) -> PersonId? {
-  text = sheet.cell("manager_id")
-  if text.is_empty() { return none }
-  manager = PersonId.of(text) else fail bad_size(sheet, "manager_id", "at most 64")
-  manager
-}
-
-fn bad_size(sheet: Sheet, column: Str, sizes: Str) -> BadList {
-  sheet.bad_row("{column} must have {sizes} bytes")
 }

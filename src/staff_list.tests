@@ -96,6 +96,33 @@ test "each bad row is reported with its line" {
   expect problems_in(header + ",Bo,Sales,\n".repeat(500)).size == 100
 }
 
+test "a bad row gets just the first of its problems" {
+  long = "x".repeat(255)
+  var row = "\u{ad}{long},,,\u{2060}{long},t{long},e{long},\"\n,,,,,\""
+
+  // Each step mends the problem that it names, which brings out the next.
+  for (problem, from, to) in [
+    (swallowed[..], "\"\n,,,,,\"", "extra"),
+    ("a row has a different number of cells than the header", ",extra", ""),
+    ("id has the invisible character U+00AD", "\u{ad}", "i"),
+    ("manager_id has the invisible character U+2060", "\u{2060}", "m"),
+    ("id must have 1 to 64 bytes", "i{long},", "..,"),
+    ("name must have 1 to 200 bytes", "..,,", "..,Al,"),
+    ("department must have 1 to 200 bytes", "Al,,", "Al,Ops/.,"),
+    ("title must have at most 254 bytes", "t{long}", ""),
+    ("email must have at most 254 bytes", "e{long}", ""),
+    ("manager_id must have at most 64 bytes", "m{long}", ""),
+    ("id can't have a control character, or a part that's just . or ..", "..,", "a,"),
+    ("department can't have a control character, or a part that's just . or ..", "/.", ""),
+    ("a is listed more than once", "a,", "b,"),
+  ] {
+    expect problems_in("{all_columns.join(",")}\na,Al,Ops,,,\n{row}\n") == ["3: {problem}"]
+    row = row.replace(from, to)
+  }
+
+  expect row == "b,Al,Ops,,,"
+}
+
 test "a short row doesn't hide the other bad rows" {
   expect problems_in(header + "a,Al,Sales,\n,Bo,Sales,a\nc,Cy\nd,Di,,a\n") == [
     "3: id must have 1 to 64 bytes",
