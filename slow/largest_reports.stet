@@ -3,10 +3,8 @@
 //
 //     stet build
 //     DATA=$(mktemp -d) PROGRAM=tmp/main PORT=8099 URL=http://127.0.0.1:8099 stet run slow/largest_reports.stet
-import exec
-import json
-import ../test/harness { id_of, size, start }
-import ../test/reports { apply, sync }
+import ../test/harness { id_of, size, start, stop }
+import ../test/requests { assign, assignments, sync }
 
 // A file of nearly 16 MiB, whose names and titles are mostly `filler`. Every detail changes with
 // the week, and all but the top person name a missing manager. Their numbers come after `base`.
@@ -23,19 +21,15 @@ fn filled_file(week: Str, filler: Str, base: Int) -> Text {
 
 // Assigns the people of a filled file in one chain.
 fn assign_everyone(base: Int) {
-  entries = List.filled_by(size - 1, i => {
-    manager = if i == 0 { 0 } else { base + i }
-    json.object().put("id", id_of(base + i + 1)).put("manager_id", id_of(manager)).finish()
-  })
-
-  body = "\{\"assignments\":[{entries.join(",")}]}"
-  _ = apply("/assignments", :bytes("application/json", body), "ready", [("assigned", size - 1)])
+  numbers = List.filled_by(size - 1, i => base + i + 1)
+  chain = assignments(numbers, number => if number == base + 1 { 0 } else { number - 1 })
+  assign(chain, size - 1)
 }
 
 // Fills every list of a report, and as many at once as a snapshot can. A line break takes two bytes
 // in the store, and U+0001 takes six in JSON, which is the most that any character does.
 fn main() {
-  var server = start()
+  server = start()
   others = size - 1
   _ = sync(filled_file("c", "\n", 0), "ready", [("hires", size)])
   for (week, filler) in [("d", "\n"), ("e", "\u{1}"), ("f", "\u{1}")] {
@@ -56,5 +50,5 @@ fn main() {
     ("unassigned", others),
   ])
 
-  if exec.stop(server, :term, 30s) is not :exited(0) { panic("the server didn't stop cleanly") }
+  stop(server)
 }

@@ -1,4 +1,4 @@
-// What the scripts in this folder share.
+// Starts and stops the built server for the scripts, which call it by the steps in requests.stet.
 import exec
 import settings
 import web
@@ -20,6 +20,17 @@ pub fn start() -> exec.Child {
   :started(server) = exec.start(program, options) else panic("the server didn't start")
   if Exec.stream(server, :output)?.next() is none { panic("the server didn't start") }
   server
+}
+
+// Stops the server as an operator would, and checks that it ends cleanly.
+pub fn stop(server: exec.Child) {
+  if exec.stop(server, :term, 30s) is not :exited(0) { panic("the server didn't stop cleanly") }
+}
+
+// Kills the server and starts another, which knows only what's on the disk.
+pub fn restart(edit server: exec.Child) {
+  _ = exec.stop(server, :kill, 0s)
+  server = start()
 }
 
 pub fn client(token: Str) -> web.Client {

@@ -1,7 +1,6 @@
 // Takes a list that changes every field of 50,000 people through the built server.
-import exec
-import ./harness { id_of, size, start }
-import ./reports { report_of, sync }
+import ./harness { id_of, restart, size, start, stop }
+import ./requests { report_of, sync }
 
 // A file of 16,399,979 bytes, in which everyone has the same details.
 fn uniform_file(letter: Str, manager: Str) -> Text {
@@ -24,8 +23,7 @@ fn main() {
   ])
 
   report = report_of(id).body
-  _ = exec.stop(server, :kill, 0s)
-  server = start()
+  restart(edit server)
   if report_of(id).body != report { panic("the report has changed") }
-  if exec.stop(server, :term, 30s) is not :exited(0) { panic("the server didn't stop cleanly") }
+  stop(server)
 }

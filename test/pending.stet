@@ -1,11 +1,11 @@
 // Reads people's pages from the built server, with the most and largest snapshots pending.
-import exec
-import ./harness { ann_token, client, id_of, size, start }
+import ./harness { ann_token, client, id_of, size, start, stop }
+import ./requests { commit, upload }
 
 const promoted = 31_416
 
 // Uploads a file of nearly 16 MiB, in which just one person has a title. Returns its snapshot's id.
-fn upload(title: Str) -> Text {
+fn upload_title(title: Str) -> Text {
   var file = "id,name,department,manager_id,title\n"
   for row in 0..size {
     text = "{row}".pad_end(100, 'x')
@@ -13,30 +13,30 @@ fn upload(title: Str) -> Text {
     file.add("{id_of(row)},{text},{text},{manager},{if row == promoted { title } else { "" }}\n")
   }
 
-  client(ann_token).post("/snapshots", :bytes("text/csv", file)).json().at("id").text()
+  upload(file).at("id").text()
 }
 
-// The snapshot and the title in each of a person's entries.
+// The snapshot and the title in each of a person's previews.
 fn pending_titles(number: Int) -> List<(Text, Text)> {
   began = Clock.monotonic()
   page = client(ann_token).get("/people/{id_of(number)}").json()
   Log.line("page {Clock.monotonic() - began}")
-  page.at("pending").items().map(entry => {
-    (entry.at("snapshot_id").text(), entry.at("person").at("title").text())
+  page.at("pending").items().map(preview => {
+    (preview.at("snapshot_id").text(), preview.at("person").at("title").text())
   })
 }
 
 fn main() {
-  var server = start()
-  _ = client(ann_token).post("/snapshots/{upload("")}/commit", :empty)
+  server = start()
+  commit(upload_title(""))
 
   var uploads = List<(Text, Text)>()
   for week in 0..10 {
     title = "Title {week}"
-    uploads.push((upload(title), title))
+    uploads.push((upload_title(title), title))
   }
 
-  if pending_titles(promoted) != uploads.reversed() { panic("the entries are wrong") }
-  if not pending_titles(promoted + 1).is_empty() { panic("someone unchanged has an entry") }
-  if exec.stop(server, :term, 30s) is not :exited(0) { panic("the server didn't stop cleanly") }
+  if pending_titles(promoted) != uploads.reversed() { panic("the previews are wrong") }
+  if not pending_titles(promoted + 1).is_empty() { panic("someone unchanged has a preview") }
+  stop(server)
 }

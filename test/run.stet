@@ -1,8 +1,7 @@
 // Runs the built server on real sockets and files, with the largest requests that it accepts.
-import exec
-import json
 import web
-import ./harness { ann_token, bo_token, client, id_of, size, start }
+import ./harness { ann_token, client, id_of, restart, size, start, stop }
+import ./requests { assign, assignments, commit, sync, upload }
 
 // A file of nearly 16 MiB. Everyone's name and department change with the week, and `line_of` gives
 // each row's number and its manager's.
@@ -15,28 +14,6 @@ fn file_for(week: Int, line_of: fn(Int) -> (Int, Int?)) -> Text {
   }
 
   file
-}
-
-// Uploads, reviews, approves and commits a file, and checks some of its counts.
-fn sync(file: Str, counts: [(Str, Int)]) { apply("/snapshots", :bytes("text/csv", file), counts) }
-
-fn apply(path: Url, body: web.Body, counts: [(Str, Int)]) {
-  (ann, bo) = (client(ann_token), client(bo_token))
-  began = Clock.monotonic()
-  reply = ann.post(path, body).json()
-  for (name, count) in counts {
-    if reply.at("counts").at(name).int() != count { panic("the count of {name} is wrong") }
-  }
-
-  id = reply.at("id").text()
-  uploaded = Clock.monotonic()
-  _ = bo.request("/snapshots/{id}/changes", web.Request { max_body: 256 << 20 })
-  _ = bo.post("/snapshots/{id}/approve", :empty)
-  approved = Clock.monotonic()
-  _ = ann.post("/snapshots/{id}/commit", :empty)
-  Log.line(
-    "upload {uploaded - began}, review {approved - uploaded}, commit {Clock.monotonic() - approved}"
-  )
 }
 
 // A file of departments of ten people. Those among the first `cut` rows keep just their first
@@ -54,27 +31,15 @@ fn file_of_departments(staff: Int, cut: Int = size) -> Text {
 
 // Ann alone can take a fifth of every department, in steps of under 5% of the company, and no more.
 fn shrink_departments() {
-  ann = client(ann_token)
-  sync(file_of_departments(10), [("people", size)])
+  _ = sync(file_of_departments(10), "held", [("people", size)])
   for step in 1..=5 {
-    file = file_of_departments(8, cut: size * step / 5)
-    id = ann.post("/snapshots", :bytes("text/csv", file)).json().at("id").text()
-    _ = ann.post("/snapshots/{id}/commit", :empty)
+    commit(upload(file_of_departments(8, cut: size * step / 5)).at("id").text())
   }
 
-  reply = ann.post("/snapshots", :bytes("text/csv", file_of_departments(7))).json()
+  reply = upload(file_of_departments(7))
   reasons = reply.at("holds").items().map(hold => hold.at("reason").text())
   expected = [Text("company_departures")] + List.filled(size / 10, Text("departures_add_up"))
   if reasons != expected { panic("the holds are wrong") }
-}
-
-// A request of just 16 MiB, which assigns each of these numbers to the one that `manager_of` gives.
-fn assignments(numbers: [Int], manager_of: fn(Int) -> Int) -> Text {
-  entries = numbers.map(number => {
-    json.object().put("id", id_of(number)).put("manager_id", id_of(manager_of(number))).finish()
-  })
-
-  "\{\"assignments\":[{entries.join(",")}]}".pad_end(16 << 20)
 }
 
 fn expect_refusal(body: Str, status: Int, problems: Int) {
@@ -96,12 +61,12 @@ fn assign_everyone(file: Str, top: Int) {
   // One loop of them all, and then one chain.
   expect_refusal(assignments(orphans, it => previous(it, top, size)), 422, 100)
   chain = assignments(orphans, it => previous(it, top, top))
-  apply("/assignments", :bytes("application/json", chain), [("assigned", orphans.size)])
+  assign(chain, orphans.size)
   if chain_size(size) != orphans.size { panic("the assigned chain is wrong") }
 
   // The same file keeps them all, and one that names another missing manager ends them all.
-  sync(file, [("moves", 0), ("provisional", 0), ("unassigned", 0)])
-  sync(file.replace(",{id_of(0)}\n", ",gone\n"), [("unassigned", orphans.size)])
+  _ = sync(file, "ready", [("moves", 0), ("provisional", 0), ("unassigned", 0)])
+  _ = sync(file.replace(",{id_of(0)}\n", ",gone\n"), "ready", [("unassigned", orphans.size)])
 }
 
 // The orphan before this one, or `before_first` for the first.
@@ -120,30 +85,29 @@ fn main() {
 
   // One chain of everybody, and then the same chain upside down.
   last = size - 1
-  sync(file_for(1, i => (i, if i == 0 { none } else { i - 1 })), [("hires", size)])
-  sync(file_for(2, i => (i, if i == last { none } else { i + 1 })), [("moves", size)])
+  _ = sync(file_for(1, i => (i, if i == 0 { none } else { i - 1 })), "ready", [("hires", size)])
+  _ = sync(file_for(2, i => (i, if i == last { none } else { i + 1 })), "held", [("moves", size)])
   if chain_size(0) != last { panic("the chain is wrong") }
 
   // All but the top are replaced, by people whose listed managers are those who leave.
-  sync(file_for(3, i => if i == last { (i, none) } else { (size + i, i) }), [
+  _ = sync(file_for(3, i => if i == last { (i, none) } else { (size + i, i) }), "held", [
     ("departures", last),
     ("provisional", last),
   ])
 
   // The commit is really on the disk.
-  _ = exec.stop(server, :kill, 0s)
-  server = start()
+  restart(edit server)
   if chain_size(size) != 1 { panic("the last commit is lost") }
-  sync(file_for(4, i => (i, if i == 0 { none } else { i / 8 })), [("rehires", last)])
+  _ = sync(file_for(4, i => (i, if i == 0 { none } else { i / 8 })), "held", [("rehires", last)])
 
   // The last person in one long chain leaves, and is named as everyone's manager. Each orphan's
   // search then starts below all those who were repaired before.
-  sync(file_for(5, i => (i, if i == last { none } else { i + 1 })), [("people", size)])
+  _ = sync(file_for(5, i => (i, if i == last { none } else { i + 1 })), "held", [("people", size)])
   orphaned = file_for(5, i => (i + 1, if i + 1 == last { none } else { 0 }))
-  sync(orphaned, [("provisional", last)])
+  _ = sync(orphaned, "held", [("provisional", last)])
   if chain_size(1) != last - 1 { panic("the repaired chain is wrong") }
 
   assign_everyone(orphaned, last)
   shrink_departments()
-  if exec.stop(server, :term, 30s) is not :exited(0) { panic("the server didn't stop cleanly") }
+  stop(server)
 }

@@ -1,20 +1,20 @@
 // Uploads the first rows of the largest company's list to the built server.
-import exec
 import web
-import ./harness { ann_token, bo_token, client, size, start }
+import ./harness { ann_token, client, restart, size, start, stop }
+import ./requests { approve, commit, upload }
 
 const hold =
   `[{"reason":"company_departures","headcount":50000,"departures":10000,"threshold_percent":5}]`
 
 // Uploads the first `rows` people, who are spread evenly over 20 departments. Returns the
 // snapshot's id.
-fn upload(rows: Int, status: Str) -> Text {
+fn upload_first(rows: Int, status: Str) -> Text {
   var file = "id,name,department,manager_id\n"
   for row in 0..rows {
     file.add("{row.zero_pad(5)},N,D{row % 20},{if row == 0 { "" } else { "00000" }}\n")
   }
 
-  reply = client(ann_token).post("/snapshots", :bytes("text/csv", file)).json()
+  reply = upload(file)
   if reply.at("status").text() != status { panic("the status of {rows} rows is wrong") }
   reply.at("id").text()
 }
@@ -29,16 +29,15 @@ fn expect_held(id: Str) {
 
 fn main() {
   var server = start()
-  _ = client(ann_token).post("/snapshots/{upload(size, "ready")}/commit", :empty)
-  _ = upload(47_500, "ready")
-  _ = upload(47_499, "held")
-  id = upload(40_000, "held")
+  commit(upload_first(size, "ready"))
+  _ = upload_first(47_500, "ready")
+  _ = upload_first(47_499, "held")
+  id = upload_first(40_000, "held")
   expect_held(id)
 
-  _ = exec.stop(server, :kill, 0s)
-  server = start()
+  restart(edit server)
   expect_held(id)
-  _ = client(bo_token).post("/snapshots/{id}/approve", :empty)
-  _ = client(ann_token).post("/snapshots/{id}/commit", :empty)
-  if exec.stop(server, :term, 30s) is not :exited(0) { panic("the server didn't stop cleanly") }
+  approve(id)
+  commit(id)
+  stop(server)
 }
