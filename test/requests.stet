@@ -14,6 +14,12 @@ pub fn report_of(id: Str) -> web.Response {
   client(bo_token).request("/snapshots/{id}/changes", web.Request { max_body: 1 << 30 })
 }
 
+pub fn chain_size(number: Int) -> Int {
+  reply =
+    client(ann_token).request("/people/{id_of(number)}/chain", web.Request { max_body: 256 << 20 })
+  reply.json().at("managers").items().count()
+}
+
 // A request of just 16 MiB, which assigns each of these numbers to the one that `manager_of` gives.
 pub fn assignments(numbers: [Int], manager_of: fn(Int) -> Int) -> Text {
   entries = numbers.map(number => {
