@@ -57,18 +57,7 @@ pub fn find(
     every baseline: Baseline {
       every after: Chart {
         if are_impacts(departments, before, baseline, after) {
-          result.is_empty()
-            == ((top is none or top == new_top)
-              and not is_company_at_risk(before, after)
-              and every department: Text {
-                not is_department_at_risk(
-                  before,
-                  baseline,
-                  after,
-                  department,
-                  thresholds.get(department) else 20,
-                )
-              })
+          result.is_empty() != is_held(top, new_top, before, baseline, after, thresholds)
         }
       }
     }
@@ -79,6 +68,20 @@ pub fn find(
   if for_company(departments) is some(hold) { holds.push(hold) }
   holds.append(for_departments(departments, thresholds))
   holds
+}
+
+// Whether `find` has any hold for this chart, going by the people themselves.
+pub fn needs_second_approval(
+  top: PersonId?,
+  before: Map<PersonId, Person>,
+  baseline: Baseline,
+  after: Chart,
+  thresholds: Map<Text, Percent>,
+) -> Bool {
+  claim result == is_held(top, after.top, before, baseline, after, thresholds)
+
+  if for_top(top, after.top) is not none { return true }  // This saves working out the impacts.
+  not find(top, after.top, impacts(before, baseline, after), thresholds).is_empty()
 }
 
 fn for_top(top: PersonId?, new_top: PersonId) -> Hold? {
@@ -154,6 +157,21 @@ fn Impact.reason_to_hold(self, threshold: Percent) -> Reason? {
 }
 
 // ## What the claims compare the holds with
+
+spec fn is_held(
+  top: PersonId?,
+  new_top: PersonId,
+  before: Map<PersonId, Person>,
+  baseline: Baseline,
+  after: Chart,
+  thresholds: Map<Text, Percent>,
+) -> Bool {
+  (top is not none and top != new_top)
+    or is_company_at_risk(before, after)
+    or any department: Text {
+      is_department_at_risk(before, baseline, after, department, thresholds.get(department) else 20)
+    }
+}
 
 spec fn headcount_of(people: Map<PersonId, Person>, department: Text) -> Int {
   people.count((_, person) => person.listing.department == department)

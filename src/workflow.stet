@@ -90,18 +90,22 @@ pub fn commit(edit state: State, id: Str, act: Act, administrators: [Text]) {
 
   snapshot = pending(state, id)
   chart = state.charts.get(id) else panic("a pending snapshot has a chart")
+
+  // This looks at the people who would really be removed, and not at the impacts saved for display.
   before = state.active()
   baseline = state.baseline.all().to_map()
+  proof promises.one_map_decides_department_risk(state, id, before, baseline)
+  proof promises.any_map_decides_company_risk(state, id)
   is_seconded = snapshot.has_second_approval(administrators)
-  if not is_seconded {
-    // This looks at the people who would really be removed, and not at the impacts saved for
-    // display.
-    impacts = holds.impacts(before, baseline, chart)
-    proof promises.one_map_decides_department_risk(state, id, before, baseline)
-    proof promises.any_map_decides_company_risk(state, id)
-    if not holds.find(state.top(), chart.top, impacts, state.threshold_percents()).is_empty() {
-      fail error.conflict("it's waiting for a second administrator's approval", code: "held")
-    }
+  if not is_seconded
+      and holds.needs_second_approval(
+        state.top(),
+        before,
+        baseline,
+        chart,
+        state.threshold_percents(),
+      ) {
+    fail error.conflict("it's waiting for a second administrator's approval", code: "held")
   }
 
   prove before.is_empty() == every person: PersonId { state.people.row(person) is none }
