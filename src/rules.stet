@@ -3,7 +3,6 @@
 // code that they check, and shouldn't come to share its helpers.
 import server/saved_state { Tx }
 import ./holds
-import ./person { PersonId }
 import ./snapshot { Snapshot }
 import ./state { People, State }
 

@@ -4,8 +4,7 @@ import server/scenarios { Reply, kill, start }
 import ../main { token, with_server }
 import ../samples { SampleList, team }
 import ./steps {
-  act, approve, client, commit, error_of, ids_at, is_active, report_of, reread, set_threshold,
-  top_id, upload,
+  act, client, error_of, ids_at, is_active, report_of, reread, set_threshold, top_id, upload,
 }
 
 with scenarios
